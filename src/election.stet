@@ -1,0 +1,38 @@
+// What the manager says about the election, the room and the pace of work.
+import json { Json }
+import unicode
+import ./steps { PerStep }
+
+pub type Affiliation = Text where 1 <= it.size <= 100
+
+pub type Affiliations = List<Affiliation>
+  where 2 <= it.size <= 100 and are_distinct(it), "must be 2 to 100 different names"
+
+pub type NoticeHours = Int where 1 <= it <= 8_760
+pub type TableCount = Int where 1 <= it <= 100
+pub type PlaceCount = Int where 1 <= it <= 200
+pub type HourlyRate = Int where 1 <= it <= 100_000
+pub type PerThousand = Int where 0 <= it <= 1_000
+
+// How many envelopes one table handles at a step, and what share it's expected to set aside.
+pub data Speed { per_table_hour: HourlyRate, set_aside_per_thousand: PerThousand = 0 }
+
+pub data Election {
+  counting_starts_at: Moment,
+  notice_hours: NoticeHours,
+  tables: TableCount,
+  observer_places: PlaceCount,
+  affiliations: Affiliations,
+  speeds: PerStep<Speed>,
+}
+
+pub Election is Json
+
+// Two spellings of one affiliation would pass for a mixed pair.
+fn are_distinct(names: [Affiliation]) -> Bool {
+  keys = names.map(name => unicode.name_key(name))
+  not keys.has("") and Set.of(keys).size == names.size
+}
+
+expect are_distinct(["Red", "Blue"])
+expect not are_distinct(["Red", each("red", " RED ", " ")])

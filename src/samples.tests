@@ -1,0 +1,25 @@
+// Values that many tests start from.
+import ./election { Election, Speed }
+import ./steps { PerStep }
+
+pub fn election() -> Election {
+  Election {
+    counting_starts_at: march(10, 8),
+    notice_hours: 24,
+    tables: 3,
+    observer_places: 2,
+    affiliations: ["Red", "Blue", "Green"],
+    speeds: PerStep {
+      checking: Speed { per_table_hour: 100 },
+      opening: Speed { per_table_hour: 200 },
+      flattening: Speed { per_table_hour: 300 },
+    },
+  }
+}
+
+// An hour of a day in March 2027, in UTC.
+pub fn march(day: Int, hour: Int) -> Moment {
+  Moment.from_seconds(1_803_859_200) + 24h * (day - 1) + 1h * hour
+}
+
+expect "{march(2, 9)}" == "2027-03-02T09:00:00.000Z"

@@ -1,0 +1,26 @@
+// Helpers for tests that run the whole server. Its clock begins on 2027-03-01, just after 09:00.
+import json
+import server/scenarios { Reply, TestClient, anonymous, as_user }
+import ./main
+import ./samples
+
+pub fn with_server(scene: fn()) {
+  scenarios.run(main.main, settings: ["MANAGER_NAME=meg", "MANAGER_PASSWORD=meg password"], scene)
+}
+
+// Runs a scene in which the manager, who is passed to it, has set up the sample election.
+pub fn with_election(scene: fn(TestClient)) {
+  with_server(() => {
+    manager = log_in("meg")
+    expect manager.put("/election", json.encode(samples.election())).status() == 200
+    scene(manager)
+  })
+}
+
+pub fn log_in(name: Str) -> TestClient {
+  as_user(name)
+    .with_login(anonymous().post("/login", "name={name}&password={name}+password", :form))
+}
+
+// The status and the code of a refusal, as in "409 no_work".
+pub fn refusal(reply: Reply) -> Text { "{reply.status()} {reply.text_at("error")}" }
