@@ -1,6 +1,7 @@
 // Values that many tests start from.
 import ./election { Election, Speed }
 import ./steps { PerStep }
+import ./trays { Envelopes, Trays }
 
 pub fn election() -> Election {
   Election {
@@ -23,3 +24,13 @@ pub fn march(day: Int, hour: Int) -> Moment {
 }
 
 expect "{march(2, 9)}" == "2027-03-02T09:00:00.000Z"
+
+pub fn piles(
+  checking: Envelopes,
+  opening: Envelopes,
+  flattening: Envelopes,
+  set_aside: Envelopes = 0,
+  finished: Envelopes = 0,
+) -> Trays {
+  Trays { waiting: PerStep { checking, opening, flattening }, set_aside, finished }
+}
