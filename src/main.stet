@@ -11,12 +11,16 @@ import server/http
 import server/members
 import server/saved_state
 import ./routes/accounts
+import ./routes/counts
+import ./routes/deliveries
 import ./routes/setup
 import ./state { database, manager_role }
 
 fn add_routes(edit router: http.Router<Text>) {
   accounts.add_routes(edit router)
   setup.add_routes(edit router)
+  deliveries.add_routes(edit router)
+  counts.add_routes(edit router)
   router.health("/healthz", () => true)
 }
 

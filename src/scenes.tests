@@ -24,3 +24,21 @@ pub fn log_in(name: Str) -> TestClient {
 
 // The status and the code of a refusal, as in "409 no_work".
 pub fn refusal(reply: Reply) -> Text { "{reply.status()} {reply.text_at("error")}" }
+
+// Returns the delivery's id.
+pub fn expect_delivery(manager: TestClient, due_at: Moment, expected: Int) -> Text {
+  body = json.object().put("due_at", "{due_at}").put("expected", expected).finish()
+  manager.post("/deliveries", body).text_at("id")
+}
+
+pub fn count_delivery(manager: TestClient, id: Str, received: Int) {
+  body = json.object().put("received", received).finish()
+  expect manager.put("/deliveries/{id}/count", body).status() == 200
+}
+
+// Counts in a delivery that has just come, and returns its id.
+pub fn receive(manager: TestClient, envelopes: Int) -> Text {
+  id = expect_delivery(manager, samples.march(1, 8), envelopes)
+  count_delivery(manager, id, envelopes)
+  id
+}

@@ -2,10 +2,19 @@
 import server/saved_state { Tx }
 import server/store
 import ./election { Election }
+import ./trays { Envelopes, Ledger }
 
 pub const manager_role = 1
 
-pub type State { pub election: Election? = none }
+// One day's post, or any other batch. `received` is none until it has been counted.
+pub data Delivery { due_at: Moment, expected: Envelopes, received: Envelopes? = none }
+
+pub type State {
+  pub election: Election? = none,
+  pub ledger: Ledger = Ledger(),
+  pub deliveries: store.Table<Text, Delivery> = store.Table(),
+}
+
 pub State is store.Tables
 
 pub const database = saved_state.Database<State>.new()
@@ -15,9 +24,11 @@ pub State is saved_state.Stored {
 
   fn rules(before: State, after: State, edit tx: Tx) {
     by_manager = tx.role >= manager_role
-    tx.guard_rule(
-      "only the manager sets up the election",
-      by_manager or after.election == before.election,
-    )
+    is_untouched = after.election == before.election and after.ledger == before.ledger
+    tx.guard_rule("only the manager changes the election or the counts", by_manager or is_untouched)
+
+    counted = after.deliveries.total_change(before.deliveries, delivery => delivery.received else 0)
+    adds_up = counted == after.ledger.received - before.ledger.received
+    tx.guard_rule("the deliveries' counts add up to the envelopes received", adds_up)
   }
 }
