@@ -13,6 +13,7 @@ import server/saved_state
 import ./routes/accounts
 import ./routes/counts
 import ./routes/deliveries
+import ./routes/people
 import ./routes/setup
 import ./state { database, manager_role }
 
@@ -21,6 +22,7 @@ fn add_routes(edit router: http.Router<Text>) {
   setup.add_routes(edit router)
   deliveries.add_routes(edit router)
   counts.add_routes(edit router)
+  people.add_routes(edit router)
   router.health("/healthz", () => true)
 }
 

@@ -42,3 +42,20 @@ pub fn receive(manager: TestClient, envelopes: Int) -> Text {
   count_delivery(manager, id, envelopes)
   id
 }
+
+// Signs up a worker, or an observer if there's no affiliation.
+pub fn sign_up(name: Str, affiliation: Str? = none) -> TestClient {
+  login = json.object().put("name", name).put("password", "{name} password")
+  body = match affiliation {
+    some(declared) => login.put("role", "worker").put("affiliation", declared)
+    none => login.put("role", "observer")
+  }
+
+  as_user(name).with_login(anonymous().post("/join", body.finish()))
+}
+
+pub fn id_of(client: TestClient) -> Text { client.get("/me").text_at("id") }
+
+pub fn let_in(manager: TestClient, client: TestClient) {
+  expect manager.post("/people/{id_of(client)}/approve", "").status() == 200
+}

@@ -2,6 +2,7 @@
 import server/saved_state { Tx }
 import server/store
 import ./election { Election }
+import ./person { Person }
 import ./trays { Envelopes, Ledger }
 
 pub const manager_role = 1
@@ -9,15 +10,32 @@ pub const manager_role = 1
 // One day's post, or any other batch. `received` is none until it has been counted.
 pub data Delivery { due_at: Moment, expected: Envelopes, received: Envelopes? = none }
 
+pub data PersonIndexes { approved_affiliation: store.Index<Text> }
+
+pub PersonIndexes is store.Indexes<Text, Person> {
+  fn add_keys(edit self, _id: Text, person: Person) {
+    if person.is_approved and person.role is :worker(affiliation) {
+      @approved_affiliation.add(affiliation)
+    }
+  }
+}
+
 pub type State {
   pub election: Election? = none,
   pub ledger: Ledger = Ledger(),
   pub deliveries: store.Table<Text, Delivery> = store.Table(),
+  pub people: store.Table<Text, Person, store.InMemory, PersonIndexes> = store.Table(),
 }
 
 pub State is store.Tables
 
 pub const database = saved_state.Database<State>.new()
+
+pub fn State.lists(self, affiliation: Str) -> Bool {
+  @election is some(election) and election.affiliations.any(listed => listed == affiliation)
+}
+
+pub fn State.remove_person(edit self, id: Str) { @people.remove(id) }
 
 pub State is saved_state.Stored {
   keeps_members = true

@@ -7,11 +7,11 @@ import ../state { database }
 pub fn add_routes(edit router: http.Router<Text>) {
   router.write("POST /logout", log_out)
 
-  // These hash a password, so they get a longer time limit.
+  // This hashes a password, so it gets a longer time limit.
   router.with(members.slow, group => { group.write("POST /login", log_in) })
 }
 
-// server/members limits the rate of logins and sign-ups itself.
+// server/members limits the rate of logins itself.
 fn log_in(_: Anyone<NoLimit>, request: Request) -> Response {
   members.log_in_by_name(request, database)
 }

@@ -3,7 +3,7 @@ import error
 import server/http { Anyone, Request, Response, Staff }
 import server/verbs { Verbs }
 import ../election { Election }
-import ../state { database }
+import ../state { database, State }
 
 pub fn add_routes(edit router: http.Router<Text>) {
   router.read("GET /election", show)
@@ -16,7 +16,22 @@ fn show(_: Anyone) -> Election { error.found(database.state().election) }
 
 fn set_up(manager: Staff<Text>, request: Request, wanted: Election) -> Response {
   database.write(request, manager, (state, _) => {
+    if state.election is some(current) { check_change(state, current, wanted) }
     state.election = wanted
     http.json_of(200, wanted)
   })
+}
+
+// Refuses new settings that would undo what has been arranged under the current ones.
+fn check_change(state: State, current: Election, wanted: Election) {
+  // Otherwise workers under its old name and its new one would pass for a mixed pair.
+  for affiliation in current.affiliations {
+    is_in_use = state.people.count_by(it => it.approved_affiliation, affiliation) > 0
+    if is_in_use and not wanted.affiliations.has(affiliation) {
+      fail error.conflict(
+        "an approved worker's affiliation has to stay listed",
+        code: "affiliation_in_use",
+      )
+    }
+  }
 }
