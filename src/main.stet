@@ -13,6 +13,7 @@ import server/saved_state
 import ./routes/accounts
 import ./routes/counts
 import ./routes/deliveries
+import ./routes/hours
 import ./routes/people
 import ./routes/setup
 import ./state { database, manager_role }
@@ -23,6 +24,7 @@ fn add_routes(edit router: http.Router<Text>) {
   deliveries.add_routes(edit router)
   counts.add_routes(edit router)
   people.add_routes(edit router)
+  hours.add_routes(edit router)
   router.health("/healthz", () => true)
 }
 

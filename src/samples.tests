@@ -1,5 +1,6 @@
 // Values that many tests start from.
 import ./election { Election, Speed }
+import ./spans { Span }
 import ./steps { PerStep }
 import ./trays { Envelopes, Trays }
 
@@ -33,4 +34,8 @@ pub fn piles(
   finished: Envelopes = 0,
 ) -> Trays {
   Trays { waiting: PerStep { checking, opening, flattening }, set_aside, finished }
+}
+
+pub fn on_march(day: Int, from_hour: Int, to_hour: Int) -> Span {
+  Span { starts_at: march(day, from_hour), ends_at: march(day, to_hour) }
 }

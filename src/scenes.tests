@@ -3,6 +3,7 @@ import json
 import server/scenarios { Reply, TestClient, anonymous, as_user }
 import ./main
 import ./samples
+import ./spans { Span }
 
 pub fn with_server(scene: fn()) {
   scenarios.run(main.main, settings: ["MANAGER_NAME=meg", "MANAGER_PASSWORD=meg password"], scene)
@@ -58,4 +59,16 @@ pub fn id_of(client: TestClient) -> Text { client.get("/me").text_at("id") }
 
 pub fn let_in(manager: TestClient, client: TestClient) {
   expect manager.post("/people/{id_of(client)}/approve", "").status() == 200
+}
+
+pub fn offer_hours(worker: TestClient, hours: List<Span>) -> Reply {
+  worker.put("/me/hours", json.object().put("hours", hours).finish())
+}
+
+// Returns an approved worker, who is free until counting day.
+pub fn hire(manager: TestClient, name: Str, affiliation: Str) -> TestClient {
+  worker = sign_up(name, affiliation)
+  let_in(manager, worker)
+  expect offer_hours(worker, [samples.on_march(1, 0, 240)]).status() == 200
+  worker
 }

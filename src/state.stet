@@ -3,6 +3,7 @@ import server/saved_state { Tx }
 import server/store
 import ./election { Election }
 import ./person { Person }
+import ./spans { Hours }
 import ./trays { Envelopes, Ledger }
 
 pub const manager_role = 1
@@ -25,6 +26,7 @@ pub type State {
   pub ledger: Ledger = Ledger(),
   pub deliveries: store.Table<Text, Delivery> = store.Table(),
   pub people: store.Table<Text, Person, store.InMemory, PersonIndexes> = store.Table(),
+  pub hours: store.Table<Text, Hours> = store.Table(),  // by worker
 }
 
 pub State is store.Tables
@@ -35,7 +37,10 @@ pub fn State.lists(self, affiliation: Str) -> Bool {
   @election is some(election) and election.affiliations.any(listed => listed == affiliation)
 }
 
-pub fn State.remove_person(edit self, id: Str) { @people.remove(id) }
+pub fn State.remove_person(edit self, id: Str) {
+  @people.remove(id)
+  @hours.remove(id)
+}
 
 pub State is saved_state.Stored {
   keeps_members = true
@@ -48,5 +53,11 @@ pub State is saved_state.Stored {
     counted = after.deliveries.total_change(before.deliveries, delivery => delivery.received else 0)
     adds_up = counted == after.ledger.received - before.ledger.received
     tx.guard_rule("the deliveries' counts add up to the envelopes received", adds_up)
+
+    own_hours = after.hours.all_changes(before.hours, (worker, _, _) => {
+      worker == tx.user_id or not after.people.has(worker)
+    })
+
+    tx.guard_rule("only a worker changes their own hours", own_hours)
   }
 }
