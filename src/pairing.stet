@@ -1,0 +1,75 @@
+// Seats workers in pairs whose affiliations differ.
+import server/store
+
+pub data Worker { id: Text, name: Text, affiliation: Text }
+
+// The two workers at one table.
+pub type Pair { pub readonly first: Worker, pub readonly second: Worker }
+  claim @first.affiliation != @second.affiliation
+
+pub Pair is store.Row
+pub Pair is Equal
+
+spec fn seats_of(pair: Pair, worker: Worker) -> Int {
+  (if pair.first == worker { 1 } else { 0 }) + (if pair.second == worker { 1 } else { 0 })
+}
+
+// Makes `wanted` pairs, or else as many as the workers allow. It goes no further down the list than
+// it has to, so pairs that are listed first stay together unless splitting one fills another table.
+pub fn pair_up(workers: [Worker], wanted: Size) -> List<Pair> {
+  claim result.size <= wanted
+
+  // Only these workers are seated, and one who is listed once gets at most one seat.
+  claim every worker: Worker {
+    result.sum(pair => seats_of(pair, worker)) <= workers.count(listed => listed == worker)
+  }
+
+  // Those who are left over share an affiliation, or two of them would have been paired.
+  var pairs = List<Pair>(), left_over = List<Worker>()
+  for at, next in workers {
+    invariant pairs.size <= wanted
+    invariant every worker: Worker {
+      pairs.sum(pair => seats_of(pair, worker))
+          + left_over.count(listed => listed == worker)
+          + workers[at..].count(listed => listed == worker)
+        == workers.count(listed => listed == worker)
+    }
+
+    if pairs.size == wanted { break }
+    if left_over.first() is some(longest_waiting) and add_table(edit pairs, longest_waiting, next) {
+      _ = left_over.remove(0)
+    } else {
+      left_over.push(next)
+    }
+  }
+
+  pairs
+}
+
+// Seats two more workers. If they share an affiliation, each takes a partner from a pair that
+// doesn't have it. Returns false if there's no such pair.
+fn add_table(edit pairs: List<Pair>, one: Worker, other: Worker) -> Bool {
+  claim if result { pairs.size == (old pairs).size + 1 } else { pairs == old pairs }
+  claim if result {
+    every worker: Worker {
+      pairs.sum(pair => seats_of(pair, worker))
+        == (old pairs).sum(pair => seats_of(pair, worker))
+          + (if one == worker { 1 } else { 0 })
+          + (if other == worker { 1 } else { 0 })
+    }
+  }
+
+  if one.affiliation != other.affiliation {
+    pairs.push(Pair { first: one, second: other })
+    return true
+  }
+
+  at = pairs.find_last_where(pair => {
+    pair.first.affiliation != one.affiliation and pair.second.affiliation != one.affiliation
+  }) else return false
+
+  Pair { first, second } = copy pairs[at]
+  pairs[at] = Pair { first, second: one }
+  pairs.push(Pair { first: second, second: other })
+  true
+}
