@@ -28,6 +28,8 @@ pub data Election {
 
 pub Election is Json
 
+pub fn Election.notice(self) -> Duration { 1h * @notice_hours }
+
 // Two spellings of one affiliation would pass for a mixed pair.
 fn are_distinct(names: [Affiliation]) -> Bool {
   keys = names.map(name => unicode.name_key(name))

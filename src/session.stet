@@ -1,0 +1,101 @@
+// One session, from its announcement to its count.
+import server/store
+import ./election { Election }
+import ./pairing { Pair }
+import ./spans { Span }
+import ./steps { Step }
+import ./trays { Envelopes }
+
+// A session is missed if it's still only planned when its time is over.
+pub type Status = planned | running | finished | canceled | missed
+
+// What was counted when a session finished.
+pub data Outcome { passed: Envelopes, set_aside: Envelopes }
+
+pub type Session {
+  pub readonly step: Step,
+  pub readonly span: Span,
+  pub readonly announced_at: Moment,
+  pub readonly notice_ends_at: Moment,
+  pub readonly status: Status = :planned,
+  pub readonly envelopes: Size = 0,  // how many it's planned to process
+  pub readonly tables: List<Pair> = [],
+  pub readonly started_at: Moment? = none,
+  pub readonly outcome: Outcome? = none,
+}
+  // No session starts before the observers' notice period ends, on paper or in fact.
+  claim @notice_ends_at <= @span.starts_at
+  claim if @started_at is some(time) { @span.starts_at <= time }
+  claim if @status is :running | :finished { @started_at is not none }
+
+pub Session is store.Row
+pub Session is Equal
+
+pub type Refusal =
+  | short_notice
+  | after_counting
+  | room_taken
+  | no_work
+  | no_pair
+  | too_early
+  | not_planned
+  | not_running
+
+pub fn Session.announce(step: Step, span: Span, election: Election, now: Moment) -> Session {
+  claim succeeds
+    == (now + 1h * election.notice_hours <= span.starts_at
+      and span.ends_at <= election.counting_starts_at)
+  claim if succeeds {
+    result.span == span
+      and result.announced_at == now
+      and result.notice_ends_at == now + 1h * election.notice_hours
+  }
+
+  if timing_refusal(span, election, now) is some(refusal) { fail refusal }
+  Session { step, span, announced_at: now, notice_ends_at: now + election.notice() }
+}
+
+// Why a session that's announced at that time can't have this span, if there's a reason.
+pub fn timing_refusal(span: Span, election: Election, announced_at: Moment) -> Refusal? {
+  if span.starts_at < announced_at + election.notice() { return :short_notice }
+  if span.ends_at > election.counting_starts_at { return :after_counting }
+  none
+}
+
+pub fn Session.holds_room(self) -> Bool { @status is :planned | :running }
+
+pub fn Session.resize(edit self, envelopes: Size, take tables: List<Pair>) {
+  require @status is :planned
+
+  @envelopes = envelopes
+  @tables = tables
+}
+
+pub fn Session.start(edit self, now: Moment) {
+  claim succeeds == (old @status == :planned and @span.starts_at <= now < @span.ends_at)
+  claim if succeeds { @started_at == now and @notice_ends_at <= now }
+
+  if @status is not :planned or now >= @span.ends_at { fail Refusal.not_planned }
+  if now < @span.starts_at { fail Refusal.too_early }
+  @started_at = now
+  @status = :running
+}
+
+pub fn Session.finish(edit self, outcome: Outcome) {
+  if @status is not :running { fail Refusal.not_running }
+  @outcome = outcome
+  @status = :finished
+}
+
+pub fn Session.cancel(edit self) {
+  if @status is not :planned { fail Refusal.not_planned }
+  @resize(0, [])
+  @status = :canceled
+}
+
+pub fn Session.lapse_if_over(edit self, now: Moment) {
+  if @status is :planned and now >= @span.ends_at {
+    @resize(0, [])
+    @status = :missed
+  }
+}
