@@ -8,6 +8,7 @@ import system
 import server/auth
 import server/config
 import server/http
+import server/jobs
 import server/members
 import server/saved_state
 import ./routes/accounts
@@ -16,6 +17,7 @@ import ./routes/deliveries
 import ./routes/hours
 import ./routes/people
 import ./routes/setup
+import ./schedule
 import ./state { database, manager_role }
 
 fn add_routes(edit router: http.Router<Text>) {
@@ -26,6 +28,16 @@ fn add_routes(edit router: http.Router<Text>) {
   people.add_routes(edit router)
   hours.add_routes(edit router)
   router.health("/healthz", () => true)
+  router.background(() => notice_missed_sessions())
+}
+
+// Later sessions count on a session's work until its time runs out, which no request announces.
+fn notice_missed_sessions() {
+  jobs.when_due(
+    database,
+    state => state.sessions.times(it => it.lapses),
+    (state, tx, _) => schedule.revise(edit state, tx.now),
+  )
 }
 
 fn sign_in(request: http.SignInRequest) -> auth.SignIn<Text> {

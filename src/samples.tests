@@ -1,6 +1,8 @@
 // Values that many tests start from.
 import ./election { Election, Speed }
-import ./spans { Span }
+import ./person { Person }
+import ./spans { Hours, Span }
+import ./state { State }
 import ./steps { PerStep }
 import ./trays { Envelopes, Trays }
 
@@ -38,4 +40,16 @@ pub fn piles(
 
 pub fn on_march(day: Int, from_hour: Int, to_hour: Int) -> Span {
   Span { starts_at: march(day, from_hour), ends_at: march(day, to_hour) }
+}
+
+// The sample election, with two Red workers and two Blue ones who are free until counting day.
+pub fn office(received: Envelopes) -> State {
+  var state = State { election: election() }
+  state.ledger.receive(received, earlier: 0)
+  for (id, affiliation) in [("r1", "Red"), ("r2", "Red"), ("b1", "Blue"), ("b2", "Blue")] {
+    state.people.insert(id, Person { name: id, role: :worker(affiliation), is_approved: true })
+    state.hours.insert(id, Hours([on_march(1, 0, 240)]))
+  }
+
+  state
 }

@@ -32,6 +32,7 @@ pub Session is store.Row
 pub Session is Equal
 
 pub type Refusal =
+  | no_election
   | short_notice
   | after_counting
   | room_taken

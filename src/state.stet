@@ -3,6 +3,8 @@ import server/saved_state { Tx }
 import server/store
 import ./election { Election }
 import ./person { Person }
+import ./schedule
+import ./session { Session }
 import ./spans { Hours }
 import ./trays { Envelopes, Ledger }
 
@@ -21,12 +23,21 @@ pub PersonIndexes is store.Indexes<Text, Person> {
   }
 }
 
+pub data SessionIndexes { lapses: store.Due }
+
+pub SessionIndexes is store.Indexes<Text, Session> {
+  fn add_keys(edit self, _id: Text, session: Session) {
+    if session.status is :planned { @lapses.add(session.span.ends_at) }
+  }
+}
+
 pub type State {
   pub election: Election? = none,
   pub ledger: Ledger = Ledger(),
   pub deliveries: store.Table<Text, Delivery> = store.Table(),
   pub people: store.Table<Text, Person, store.InMemory, PersonIndexes> = store.Table(),
   pub hours: store.Table<Text, Hours> = store.Table(),  // by worker
+  pub sessions: store.Table<Text, Session, store.InMemory, SessionIndexes> = store.Table(),
 }
 
 pub State is store.Tables
@@ -44,6 +55,11 @@ pub fn State.remove_person(edit self, id: Str) {
 
 pub State is saved_state.Stored {
   keeps_members = true
+
+  // Nearly every change can alter the projection, so no route is trusted to remember it.
+  fn add_to_change(_before: State, edit after: State, edit tx: Tx) {
+    schedule.revise(edit after, tx.now)
+  }
 
   fn rules(before: State, after: State, edit tx: Tx) {
     by_manager = tx.role >= manager_role
