@@ -16,6 +16,7 @@ import ./routes/counts
 import ./routes/deliveries
 import ./routes/hours
 import ./routes/people
+import ./routes/sessions
 import ./routes/setup
 import ./schedule
 import ./state { database, manager_role }
@@ -27,6 +28,7 @@ fn add_routes(edit router: http.Router<Text>) {
   counts.add_routes(edit router)
   people.add_routes(edit router)
   hours.add_routes(edit router)
+  sessions.add_routes(edit router)
   router.health("/healthz", () => true)
   router.background(() => notice_missed_sessions())
 }

@@ -10,6 +10,12 @@ pub type Pair { pub readonly first: Worker, pub readonly second: Worker }
 pub Pair is store.Row
 pub Pair is Equal
 
+pub fn Pair.workers(self) -> List<Worker> { [@first, @second] }
+
+pub fn Pair.partner_of(self, worker_id: Str) -> Worker? {
+  if @first.id == worker_id { @second } else if @second.id == worker_id { @first } else { none }
+}
+
 spec fn seats_of(pair: Pair, worker: Worker) -> Int {
   (if pair.first == worker { 1 } else { 0 }) + (if pair.second == worker { 1 } else { 0 })
 }

@@ -4,6 +4,7 @@ import server/scenarios { Reply, TestClient, anonymous, as_user }
 import ./main
 import ./samples
 import ./spans { Span }
+import ./steps { Step }
 
 pub fn with_server(scene: fn()) {
   scenarios.run(main.main, settings: ["MANAGER_NAME=meg", "MANAGER_PASSWORD=meg password"], scene)
@@ -14,6 +15,15 @@ pub fn with_election(scene: fn(TestClient)) {
   with_server(() => {
     manager = log_in("meg")
     expect manager.put("/election", json.encode(samples.election())).status() == 200
+    scene(manager)
+  })
+}
+
+// The same, with enough workers for two tables.
+pub fn with_staff(scene: fn(TestClient)) {
+  with_election(manager => {
+    for name in ["rita", "rob"] { _ = hire(manager, name, "Red") }
+    for name in ["bea", "ben"] { _ = hire(manager, name, "Blue") }
     scene(manager)
   })
 }
@@ -71,4 +81,26 @@ pub fn hire(manager: TestClient, name: Str, affiliation: Str) -> TestClient {
   let_in(manager, worker)
   expect offer_hours(worker, [samples.on_march(1, 0, 240)]).status() == 200
   worker
+}
+
+pub fn request_session(manager: TestClient, step: Step, span: Span) -> Reply {
+  times = json.object().put("starts_at", "{span.starts_at}").put("ends_at", "{span.ends_at}")
+  manager.post("/sessions", times.put("step", step.name).finish())
+}
+
+// Books 09:00 to 12:00 on a day in March, and returns the session's id.
+pub fn book_morning(manager: TestClient, day: Int, step: Step) -> Text {
+  request_session(manager, step, samples.on_march(day, 9, 12)).text_at("id")
+}
+
+// Each session's status, envelopes and tables, as in "planned 400/2, planned 400/1".
+pub fn sizes() -> Text {
+  listed = anonymous().get("/sessions")
+  each_size = List.filled_by(listed.int_at("sessions.size"), i => {
+    at = "sessions.{i}"
+    (envelopes, tables) = (listed.int_at("{at}.envelopes"), listed.int_at("{at}.tables"))
+    "{listed.text_at("{at}.status")} {envelopes}/{tables}"
+  })
+
+  each_size.join(", ")
 }

@@ -1,5 +1,6 @@
 // Words each refusal for the client.
 import error { Error }
+import ../session { Refusal }
 import ../trays { max_envelopes, Miscount }
 
 pub fn of_count(miscount: Miscount) -> Error {
@@ -12,6 +13,22 @@ pub fn of_count(miscount: Miscount) -> Error {
     )
     :too_many_envelopes => over_quota(max_envelopes, "envelopes")
   }
+}
+
+pub fn of_session(refusal: Refusal) -> Error {
+  error.conflict("{reason(refusal)}", code: "{refusal}")
+}
+
+table reason(refusal: Refusal) -> Literal {
+  :no_election    => "the election hasn't been set up"
+  :short_notice   => "a session would start before the observers' notice period ends"
+  :after_counting => "a session would end after counting starts"
+  :room_taken     => "another session has the room"
+  :no_work        => "the session would have no envelopes to process"
+  :no_pair        => "no two workers of different affiliations are free for the whole session"
+  :too_early      => "the session can't start before its announced time"
+  :not_planned    => "the session has started, ended or been canceled"
+  :not_running    => "the session isn't running"
 }
 
 pub fn over_quota(limit: Int, things: Literal) -> Error {

@@ -3,7 +3,10 @@ import error
 import server/http { Anyone, Request, Response, Staff }
 import server/verbs { Verbs }
 import ../election { Election }
+import ../schedule
+import ../session { timing_refusal }
 import ../state { database, State }
+import ./refusals
 
 pub fn add_routes(edit router: http.Router<Text>) {
   router.read("GET /election", show)
@@ -32,6 +35,14 @@ fn check_change(state: State, current: Election, wanted: Election) {
         "an approved worker's affiliation has to stay listed",
         code: "affiliation_in_use",
       )
+    }
+  }
+
+  for (_, session) in schedule.upcoming(state) {
+    if session.status is :running {
+      if session.tables.size > wanted.tables { fail refusals.of_session(:room_taken) }
+    } else if timing_refusal(session.span, wanted, session.announced_at) is some(refusal) {
+      fail refusals.of_session(refusal)
     }
   }
 }

@@ -1,0 +1,89 @@
+// The public notice of every session, and the manager's booking of them.
+import error
+import json { Json }
+import server/http { Anyone, Created, Reply, Request, Response, SignedIn, Staff }
+import server/verbs { Verbs }
+import ../access
+import ../schedule
+import ../spans { Span }
+import ../state { database, State }
+import ../steps { Step }
+import ./refusals
+import ./views { Detail, Notice }
+
+const max_sessions = 500
+
+pub fn add_routes(edit router: http.Router<Text>) {
+  router.read("GET /sessions", list)
+  router.read("GET /me/shifts", list_shifts)
+  router.read("GET /sessions/:id", show)
+  router.write("POST /sessions", book)
+  router.write("POST /sessions/:id/cancel", cancel)
+}
+
+pub fn check_quota(state: State, adding: Size) {
+  if state.sessions.size() + adding > max_sessions {
+    fail refusals.over_quota(max_sessions, "sessions")
+  }
+}
+
+data NoticeList is Json { sessions: List<Notice> }
+
+fn list(_: Anyone, request: Request) -> NoticeList {
+  database.read(request, state => NoticeList { sessions: views.notices(state, _ => true) })
+}
+
+// Tables are numbered from 1.
+data Shift { session: Notice, table_number: Int, partner: Text }
+data ShiftList is Json { shifts: List<Shift> }
+
+fn list_shifts(caller: SignedIn<Text>, request: Request) -> ShiftList {
+  database.read(request, state => {
+    access.check_worker(state, caller.id)
+    var shifts = List<Shift>()
+    for (id, session) in schedule.upcoming(state) {
+      for at, pair in session.tables {
+        partner = pair.partner_of(caller.id) else continue
+        shifts.push(Shift {
+          session: views.notice(state, id, session),
+          table_number: at + 1,
+          partner: partner.name,
+        })
+      }
+    }
+
+    ShiftList { shifts }
+  })
+}
+
+fn show(_: Staff<Text>, id: Str) -> Detail {
+  state = database.state()
+  views.detail(state, id, error.found(state.sessions.get(id)))
+}
+
+data Booking { step: Step, starts_at: Moment, ends_at: Moment }
+  where starts_at < ends_at, "has to end after it starts"
+
+Booking is Json
+
+fn book(manager: Staff<Text>, request: Request, booking: Booking) -> Response {
+  span = Span { starts_at: booking.starts_at, ends_at: booking.ends_at }
+  database.write(request, manager, (state, tx) => {
+    check_quota(state, adding: 1)
+    id = tx.new_id()
+    session = schedule.book(edit state, id, booking.step, span, tx.now) catch e {
+      fail refusals.of_session(e)
+    }
+
+    Created(views.detail(state, id, session)).respond()
+  })
+}
+
+fn cancel(manager: Staff<Text>, request: Request, id: Str) -> Response {
+  database.write(request, manager, (state, _) => {
+    var session = error.found(state.sessions.get(id))
+    session.cancel() catch e { fail refusals.of_session(e) }
+    state.sessions.put(id, session)
+    http.json_of(200, views.detail(state, id, session))
+  })
+}

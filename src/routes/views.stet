@@ -1,0 +1,69 @@
+// What clients are shown of a session.
+import format
+import json { Json }
+import ../pairing { Worker }
+import ../session { Outcome, Session, Status }
+import ../state { State }
+import ../steps { Step }
+
+// What anyone may know. It names nobody.
+pub data Notice {
+  id: Text,
+  step: Step,
+  status: Status,
+  starts_at: Moment,
+  ends_at: Moment,
+  announced_at: Moment,
+  notice_ends_at: Moment,
+  envelopes: Int,
+  tables: Int,
+  free_places: Int,
+}
+
+pub Notice is Json
+
+// What the manager sees. `pairs` has the two workers at each table.
+pub data Detail {
+  notice: format.Flat<Notice>,
+  pairs: List<List<Worker>>,
+  started_at: Moment?,
+  outcome: Outcome?,
+}
+
+pub Detail is Json
+
+pub fn notice(state: State, id: Str, session: Session) -> Notice {
+  election = state.election else panic("a session belongs to an election")
+  Notice {
+    id,
+    step: session.step,
+    status: session.status,
+    starts_at: session.span.starts_at,
+    ends_at: session.span.ends_at,
+    announced_at: session.announced_at,
+    notice_ends_at: session.notice_ends_at,
+    envelopes: session.envelopes,
+    tables: session.tables.size,
+    free_places: if session.holds_room() { election.observer_places } else { 0 },
+  }
+}
+
+// The notices of the sessions that are wanted, in order of time.
+pub fn notices(state: State, is_wanted: fn(Session) -> Bool) -> List<Notice> {
+  var found = List<Notice>()
+  for row in state.sessions.all() {
+    session = row.value()
+    if is_wanted(session) { found.push(notice(state, row.key(), session)) }
+  }
+
+  found.sorted_by(listed => listed.starts_at)
+}
+
+pub fn detail(state: State, id: Str, session: Session) -> Detail {
+  Detail {
+    notice: format.Flat { value: notice(state, id, session) },
+    pairs: session.tables.map(pair => pair.workers()),
+    started_at: session.started_at,
+    outcome: session.outcome,
+  }
+}
