@@ -1,6 +1,6 @@
 // Helpers for tests that run the whole server. Its clock begins on 2027-03-01, just after 09:00.
 import json
-import server/scenarios { Reply, TestClient, anonymous, as_user }
+import server/scenarios { Reply, TestClient, anonymous, as_user, checkpoint, move_clock }
 import ./main
 import ./samples
 import ./spans { Span }
@@ -103,4 +103,15 @@ pub fn sizes() -> Text {
   })
 
   each_size.join(", ")
+}
+
+pub fn set_clock(time: Moment) { move_clock(time - Moment.from_ms(checkpoint().at)) }
+
+pub fn start_session(manager: TestClient, id: Str) -> Reply {
+  manager.post("/sessions/{id}/start", "")
+}
+
+pub fn finish_session(manager: TestClient, id: Str, passed: Int, set_aside: Int) -> Reply {
+  counts = json.object().put("passed", passed).put("set_aside", set_aside)
+  manager.post("/sessions/{id}/finish", counts.finish())
 }

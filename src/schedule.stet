@@ -16,6 +16,14 @@ pub fn upcoming(state: State) -> List<(Text, Session)> {
   sessions
 }
 
+pub fn running(state: State) -> Session? {
+  for row in state.sessions.all() {
+    if row.value().status is :running { return row.value() }
+  }
+
+  none
+}
+
 pub fn forecast_of(state: State, election: Election) -> Forecast {
   uncounted = state.deliveries.all().values().filter(delivery => delivery.received is none)
   arrivals =
@@ -87,5 +95,23 @@ pub fn book(edit state: State, id: Str, step: Step, span: Span, now: Moment) -> 
   revise(edit state, now)
   session = state.sessions.get(id) else panic("the session was just announced")
   if session.envelopes == 0 { fail Refusal.no_work }
+  session
+}
+
+// Returns the session as it would start now. A delivery that it was planned on may be late, so it's
+// cut down to the envelopes that are really in its tray.
+pub fn started(state: State, take session: Session, now: Moment) -> Session {
+  claim if succeeds {
+    0 < result.envelopes <= state.ledger.trays.waiting.at(result.step)
+  }
+
+  room = room_of(state, state.election else fail Refusal.no_election)
+  session.start(now)
+  if running(state) is not none { fail Refusal.room_taken }
+  if room.most_tables(session.span) == 0 { fail Refusal.no_pair }
+
+  envelopes = min(session.envelopes, state.ledger.trays.waiting.at(session.step))
+  if envelopes == 0 { fail Refusal.no_work }
+  session.resize(envelopes, room.book_tables(session.step, session.span, envelopes, session.tables))
   session
 }

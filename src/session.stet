@@ -66,7 +66,7 @@ pub fn timing_refusal(span: Span, election: Election, announced_at: Moment) -> R
 pub fn Session.holds_room(self) -> Bool { @status is :planned | :running }
 
 pub fn Session.resize(edit self, envelopes: Size, take tables: List<Pair>) {
-  require @status is :planned
+  require @holds_room()
 
   @envelopes = envelopes
   @tables = tables

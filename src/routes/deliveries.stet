@@ -3,6 +3,7 @@ import error
 import json { Json }
 import server/http { Created, Reply, Request, Response, Staff }
 import server/verbs { Verbs }
+import ../schedule
 import ../state { database, Delivery }
 import ../trays { Envelopes }
 import ./refusals
@@ -79,6 +80,11 @@ fn count(manager: Staff<Text>, request: Request, id: Str, counted: DeliveryCount
     var delivery = error.found(state.deliveries.get(id))
     earlier = delivery.received else 0
     state.ledger.receive(counted.received, earlier) catch e { fail refusals.of_count(e) }
+    if schedule.running(state) is some(session)
+        and session.envelopes > state.ledger.trays.waiting.at(session.step) {
+      fail error.conflict("the running session has those envelopes", code: "session_running")
+    }
+
     delivery.received = counted.received
     state.deliveries.put(id, delivery)
     http.json_of(200, view(id, delivery))

@@ -1,13 +1,15 @@
-// The public notice of every session, and the manager's booking of them.
+// The public notice of every session, and the manager's booking and running of them.
 import error
 import json { Json }
 import server/http { Anyone, Created, Reply, Request, Response, SignedIn, Staff }
 import server/verbs { Verbs }
 import ../access
 import ../schedule
+import ../session { Outcome }
 import ../spans { Span }
 import ../state { database, State }
 import ../steps { Step }
+import ../trays { Envelopes }
 import ./refusals
 import ./views { Detail, Notice }
 
@@ -19,6 +21,8 @@ pub fn add_routes(edit router: http.Router<Text>) {
   router.read("GET /sessions/:id", show)
   router.write("POST /sessions", book)
   router.write("POST /sessions/:id/cancel", cancel)
+  router.write("POST /sessions/:id/start", start)
+  router.write("POST /sessions/:id/finish", finish)
 }
 
 pub fn check_quota(state: State, adding: Size) {
@@ -83,6 +87,28 @@ fn cancel(manager: Staff<Text>, request: Request, id: Str) -> Response {
   database.write(request, manager, (state, _) => {
     var session = error.found(state.sessions.get(id))
     session.cancel() catch e { fail refusals.of_session(e) }
+    state.sessions.put(id, session)
+    http.json_of(200, views.detail(state, id, session))
+  })
+}
+
+fn start(manager: Staff<Text>, request: Request, id: Str) -> Response {
+  database.write(request, manager, (state, tx) => {
+    planned = error.found(state.sessions.get(id))
+    session = schedule.started(state, planned, tx.now) catch e { fail refusals.of_session(e) }
+    state.sessions.put(id, session)
+    http.json_of(200, views.detail(state, id, session))
+  })
+}
+
+data TrayCount is Json { passed: Envelopes, set_aside: Envelopes }
+
+fn finish(manager: Staff<Text>, request: Request, id: Str, counted: TrayCount) -> Response {
+  TrayCount { passed, set_aside } = counted
+  database.write(request, manager, (state, _) => {
+    var session = error.found(state.sessions.get(id))
+    session.finish(Outcome { passed, set_aside }) catch e { fail refusals.of_session(e) }
+    state.ledger.process(session.step, passed, set_aside) catch e { fail refusals.of_count(e) }
     state.sessions.put(id, session)
     http.json_of(200, views.detail(state, id, session))
   })

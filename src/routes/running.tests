@@ -1,0 +1,73 @@
+// Starting and finishing sessions.
+import json
+import tasks
+import server/scenarios
+import ../samples { march, piles }
+import ../scenes {
+  book_morning, count_delivery, expect_delivery, finish_session, receive, refusal, set_clock, sizes,
+  start_session, with_staff,
+}
+
+with scenarios
+
+test "a session's count moves the envelopes and resizes the next session" {
+  with_staff(manager => {
+    _ = receive(manager, 400)
+    (first, second) = (book_morning(manager, 3, :checking), book_morning(manager, 4, :opening))
+    expect refusal(start_session(manager, first)) == "409 too_early"
+    expect refusal(finish_session(manager, first, 1, 0)) == "409 not_running"
+
+    set_clock(march(3, 9))
+    expect start_session(manager, first).status() == 200
+    set_clock(march(4, 9))
+    expect refusal(start_session(manager, second)) == "409 room_taken"
+    expect refusal(finish_session(manager, first, 400, 1)) == "409 too_few_waiting"
+    expect sizes() == "running 400/2, planned 400/1"
+
+    expect finish_session(manager, first, 250, 10).status() == 200
+    expect sizes() == "finished 400/2, planned 250/1"
+    expect manager.get("/trays").json_at("trays") == json.encode(piles(140, 250, 0, set_aside: 10))
+  })
+}
+
+test "a session starts only on envelopes that have really come" {
+  with_staff(manager => {
+    ids = [100, 400].map(expected => expect_delivery(manager, march(3, 8), expected))
+    session = book_morning(manager, 3, :checking)
+    expect sizes() == "planned 500/2"
+
+    set_clock(march(3, 9))
+    expect refusal(start_session(manager, session)) == "409 no_work"
+    count_delivery(manager, ids[0], 90)
+    expect start_session(manager, session).status() == 200
+    count_delivery(manager, ids[1], 400)
+    expect sizes() == "running 90/1"
+  })
+}
+
+test "a running session's envelopes can't be counted away" {
+  with_staff(manager => {
+    delivery = receive(manager, 400)
+    session = book_morning(manager, 3, :checking)
+    set_clock(march(3, 9))
+    expect start_session(manager, session).status() == 200
+    expect refusal(manager.put("/trays", json.encode(piles(300, 100, 0)))) == "409 session_running"
+    lowered = manager.put("/deliveries/{delivery}/count", `{"received":399}`)
+    expect refusal(lowered) == "409 session_running"
+  })
+}
+
+test "a count that's sent twice at once moves the envelopes once" {
+  with_staff(manager => {
+    _ = receive(manager, 400)
+    session = book_morning(manager, 3, :checking)
+    set_clock(march(3, 9))
+    expect start_session(manager, session).status() == 200
+    statuses = simulate(only: [], () => tasks.map_index(2, _ => {
+      finish_session(manager, session, 100, 0).status()
+    }))
+
+    expect statuses.sorted() == [200, 409]
+    expect manager.get("/trays").json_at("trays") == json.encode(piles(300, 100, 0))
+  })
+}
