@@ -12,6 +12,15 @@ pub fn check_worker(state: State, id: Str) {
   }
 }
 
+pub fn check_observer(state: State, id: Str) {
+  claim succeeds
+    == (state.people.row(id) is some(person) and person.is_approved and person.role is :observer)
+
+  if approved_role(state, id) is not :observer {
+    fail error.forbidden("this is for observers", code: "wrong_role")
+  }
+}
+
 fn approved_role(state: State, id: Str) -> Role {
   person =
     state.people.get(id) else fail error.forbidden("this isn't for the manager", code: "wrong_role")

@@ -16,6 +16,7 @@ import ./routes/counts
 import ./routes/deliveries
 import ./routes/hours
 import ./routes/people
+import ./routes/places
 import ./routes/sessions
 import ./routes/setup
 import ./schedule
@@ -29,6 +30,7 @@ fn add_routes(edit router: http.Router<Text>) {
   people.add_routes(edit router)
   hours.add_routes(edit router)
   sessions.add_routes(edit router)
+  places.add_routes(edit router)
   router.health("/healthz", () => true)
   router.background(() => notice_missed_sessions())
 }

@@ -115,3 +115,10 @@ pub fn finish_session(manager: TestClient, id: Str, passed: Int, set_aside: Int)
   counts = json.object().put("passed", passed).put("set_aside", set_aside)
   manager.post("/sessions/{id}/finish", counts.finish())
 }
+
+// Returns an approved observer.
+pub fn accredit(manager: TestClient, name: Str) -> TestClient {
+  observer = sign_up(name)
+  let_in(manager, observer)
+  observer
+}

@@ -20,6 +20,7 @@ pub type Session {
   pub readonly status: Status = :planned,
   pub readonly envelopes: Size = 0,  // how many it's planned to process
   pub readonly tables: List<Pair> = [],
+  pub readonly observers: List<Text> = [],
   pub readonly started_at: Moment? = none,
   pub readonly outcome: Outcome? = none,
 }
@@ -41,6 +42,8 @@ pub type Refusal =
   | too_early
   | not_planned
   | not_running
+  | session_over
+  | no_place
 
 pub fn Session.announce(step: Step, span: Span, election: Election, now: Moment) -> Session {
   claim succeeds
@@ -100,3 +103,16 @@ pub fn Session.lapse_if_over(edit self, now: Moment) {
     @status = :missed
   }
 }
+
+// Asking again changes nothing, so an observer never holds two places.
+pub fn Session.reserve(edit self, observer: Str, places: Size) {
+  claim if succeeds { @observers.has(observer) }
+  claim @observers.size <= max(places, (old @observers).size)
+
+  if not @holds_room() { fail Refusal.session_over }
+  if @observers.has(observer) { return }
+  if @observers.size >= places { fail Refusal.no_place }
+  @observers.push(observer)
+}
+
+pub fn Session.release(edit self, observer: Str) { @observers.retain(holder => holder != observer) }

@@ -48,9 +48,13 @@ pub fn State.lists(self, affiliation: Str) -> Bool {
   @election is some(election) and election.affiliations.any(listed => listed == affiliation)
 }
 
+// Sessions that are over go on recording who was at them.
 pub fn State.remove_person(edit self, id: Str) {
   @people.remove(id)
   @hours.remove(id)
+  for (session_id, session) in schedule.upcoming(self) {
+    if session.observers.has(id) { _ = @sessions.update(session_id, held => held.release(id)) }
+  }
 }
 
 pub State is saved_state.Stored {

@@ -29,6 +29,8 @@ table reason(refusal: Refusal) -> Literal {
   :too_early      => "the session can't start before its announced time"
   :not_planned    => "the session has started, ended or been canceled"
   :not_running    => "the session isn't running"
+  :session_over   => "the session has ended or been canceled"
+  :no_place       => "a session would have more observers than places"
 }
 
 pub fn over_quota(limit: Int, things: Literal) -> Error {

@@ -11,7 +11,7 @@ import ../state { database, State }
 import ../steps { Step }
 import ../trays { Envelopes }
 import ./refusals
-import ./views { Detail, Notice }
+import ./views { Detail, Notice, NoticeList }
 
 const max_sessions = 500
 
@@ -31,10 +31,8 @@ pub fn check_quota(state: State, adding: Size) {
   }
 }
 
-data NoticeList is Json { sessions: List<Notice> }
-
 fn list(_: Anyone, request: Request) -> NoticeList {
-  database.read(request, state => NoticeList { sessions: views.notices(state, _ => true) })
+  database.read(request, state => views.notices(state, _ => true))
 }
 
 // Tables are numbered from 1.

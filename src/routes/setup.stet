@@ -39,8 +39,11 @@ fn check_change(state: State, current: Election, wanted: Election) {
   }
 
   for (_, session) in schedule.upcoming(state) {
+    if session.observers.size > wanted.observer_places { fail refusals.of_session(:no_place) }
     if session.status is :running {
-      if session.tables.size > wanted.tables { fail refusals.of_session(:room_taken) }
+      if session.tables.size > wanted.tables {
+        fail error.conflict("the running session has those tables", code: "session_running")
+      }
     } else if timing_refusal(session.span, wanted, session.announced_at) is some(refusal) {
       fail refusals.of_session(refusal)
     }

@@ -22,10 +22,17 @@ pub data Notice {
 
 pub Notice is Json
 
+pub data NoticeList { sessions: List<Notice> }
+pub NoticeList is Json
+
+// One who has been removed has no name.
+pub data Observer { id: Text, name: Text? }
+
 // What the manager sees. `pairs` has the two workers at each table.
 pub data Detail {
   notice: format.Flat<Notice>,
   pairs: List<List<Worker>>,
+  observers: List<Observer>,
   started_at: Moment?,
   outcome: Outcome?,
 }
@@ -34,6 +41,7 @@ pub Detail is Json
 
 pub fn notice(state: State, id: Str, session: Session) -> Notice {
   election = state.election else panic("a session belongs to an election")
+  unreserved = election.observer_places - session.observers.size
   Notice {
     id,
     step: session.step,
@@ -44,25 +52,29 @@ pub fn notice(state: State, id: Str, session: Session) -> Notice {
     notice_ends_at: session.notice_ends_at,
     envelopes: session.envelopes,
     tables: session.tables.size,
-    free_places: if session.holds_room() { election.observer_places } else { 0 },
+    free_places: if session.holds_room() { unreserved } else { 0 },
   }
 }
 
 // The notices of the sessions that are wanted, in order of time.
-pub fn notices(state: State, is_wanted: fn(Session) -> Bool) -> List<Notice> {
+pub fn notices(state: State, is_wanted: fn(Session) -> Bool) -> NoticeList {
   var found = List<Notice>()
   for row in state.sessions.all() {
     session = row.value()
     if is_wanted(session) { found.push(notice(state, row.key(), session)) }
   }
 
-  found.sorted_by(listed => listed.starts_at)
+  NoticeList { sessions: found.sorted_by(listed => listed.starts_at) }
 }
 
 pub fn detail(state: State, id: Str, session: Session) -> Detail {
   Detail {
     notice: format.Flat { value: notice(state, id, session) },
     pairs: session.tables.map(pair => pair.workers()),
+    observers: session.observers.map(holder => Observer {
+      id: holder,
+      name: state.people.get(holder)?.name,
+    }),
     started_at: session.started_at,
     outcome: session.outcome,
   }
