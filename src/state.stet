@@ -1,6 +1,7 @@
 // The stored data, and the rules that every change to it has to pass.
 import server/saved_state { Tx }
 import server/store
+import ./audit
 import ./election { Election }
 import ./person { Person }
 import ./schedule
@@ -79,5 +80,6 @@ pub State is saved_state.Stored {
     })
 
     tx.guard_rule("only a worker changes their own hours", own_hours)
+    audit.guard_schedule(before, after, edit tx)
   }
 }
