@@ -15,6 +15,7 @@ import ./routes/accounts
 import ./routes/counts
 import ./routes/deliveries
 import ./routes/hours
+import ./routes/outlook
 import ./routes/people
 import ./routes/places
 import ./routes/sessions
@@ -31,6 +32,7 @@ fn add_routes(edit router: http.Router<Text>) {
   hours.add_routes(edit router)
   sessions.add_routes(edit router)
   places.add_routes(edit router)
+  outlook.add_routes(edit router)
   router.health("/healthz", () => true)
   router.background(() => notice_missed_sessions())
 }

@@ -1,7 +1,7 @@
 // Projects the pile at each step, from today's trays, the deliveries to come and the work to be
 // done.
 import ./election { Speed }
-import ./steps { PerStep, Step }
+import ./steps { PerStep, per_step, Step }
 import ./trays { Envelopes, Trays }
 
 // A delivery that hasn't been counted yet.
@@ -26,6 +26,8 @@ pub fn Forecast.arriving_by(self, time: Moment) -> Int {
   @arrivals.sum(arrival => if arrival.due_at <= time { arrival.envelopes } else { 0 })
 }
 
+pub fn Forecast.still_expected(self) -> Int { @arrivals.sum(arrival => arrival.envelopes) }
+
 // Rounds down, so that the next step never counts on part of an envelope.
 fn passed_on(speed: Speed, envelopes: Int) -> Int {
   claim result == survivors(speed, envelopes)
@@ -42,6 +44,25 @@ pub fn Forecast.waiting(self, step: Step, arrived: Int, done: Progress) -> Int {
   }
 
   @trays.waiting.at(step) + added - done.at(step)
+}
+
+pub fn Forecast.piles(self, arrived: Int, done: Progress) -> PerStep<Int> {
+  per_step(step => @waiting(step, arrived, done))
+}
+
+// Work that no session is planned to do.
+pub data Shortfall { step: Step, envelopes: Int }
+
+// What each step has left to do after `done`, including envelopes that are held up before it.
+pub fn Forecast.shortfalls(self, done: Progress) -> List<Shortfall> {
+  var shortfalls = List<Shortfall>(), cleared = done
+  for step in Step.all {
+    envelopes = @waiting(step, @still_expected(), cleared)
+    cleared.at(step) += envelopes
+    if envelopes > 0 { shortfalls.push(Shortfall { step, envelopes }) }
+  }
+
+  shortfalls
 }
 
 // Sizes each session by the work that deliveries and earlier sessions will have produced.

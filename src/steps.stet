@@ -14,3 +14,7 @@ pub fn PerStep.at(self, step: Step) -> edit T {
     :flattening => @flattening
   }
 }
+
+pub fn per_step<T: Owned>(value: fn(Step) -> T) -> PerStep<T> {
+  PerStep { checking: value(:checking), opening: value(:opening), flattening: value(:flattening) }
+}
