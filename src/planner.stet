@@ -1,0 +1,113 @@
+// Chooses a step for each free slot, so as to leave few envelopes waiting on counting day.
+//
+// It only proposes. What it chooses is sized, staffed and audited like any other booking.
+import ./projection { Forecast, no_progress, Progress }
+import ./steps { PerStep, Step }
+
+// How many partial plans the search keeps. It finds the best plan unless it has to drop some.
+const beam_width = 64
+
+// A free slot, or a session that's already `booked` for a step.
+pub data Period { starts_at: Moment, capacity: PerStep<Size>, booked: Step? = none }
+
+// `arrived` has, for each period, the envelopes that will have been delivered by its start.
+type Search { forecast: read Forecast, periods: [Period], arrived: List<Int>, expected: Int }
+
+data Candidate { steps: List<Step?>, done: Progress }
+
+// Returns each period's step, or none for a slot that isn't needed. They have to be in time order.
+pub fn choose_steps(forecast: Forecast, periods: [Period]) -> List<Step?> {
+  arrived = periods.map(period => forecast.arriving_by(period.starts_at))
+  search = Search { forecast, periods, arrived, expected: forecast.still_expected() }
+  search.without_spare_sessions(search.fill_every_period())
+}
+
+fn Search.fill_every_period(self) -> List<Step?> {
+  var beam: List<Candidate> = [Candidate { steps: [], done: no_progress }]
+  for at, period in @periods {
+    var next = List<Candidate>()
+    for Candidate { steps, done } in beam {
+      for step in Step.all {
+        if period.booked is some(booked) and booked != step { continue }
+        extended = Candidate { steps: steps + [some(step)], done: @advance(done, at, step) }
+        add_if_useful(edit next, extended)
+      }
+    }
+
+    table_hours = @periods[at + 1..].sum(later => @table_hours(later))
+    next.sort_by(candidate => @prospects(candidate.done, table_hours))
+    next.truncate(beam_width)
+    beam = next
+  }
+
+  best = beam.min_by(candidate => @work_left(candidate.done)) else panic("a plan is always kept")
+  best.steps
+}
+
+// A plan that's no further on than another at any step can never overtake it.
+fn add_if_useful(edit candidates: List<Candidate>, take new: Candidate) {
+  if candidates.any(kept => keeps_up(kept.done, new.done)) { return }
+  candidates.retain(kept => not keeps_up(new.done, kept.done))
+  candidates.push(new)
+}
+
+fn keeps_up(one: Progress, other: Progress) -> Bool {
+  one.checking >= other.checking
+    and one.opening >= other.opening
+    and one.flattening >= other.flattening
+}
+
+// Drops the latest sessions first, which leaves the last slots free for surprises.
+fn Search.without_spare_sessions(self, take steps: List<Step?>) -> List<Step?> {
+  goal = @work_left(@progress(steps))
+  for at, period in reverse @periods {
+    if period.booked is not none { continue }
+    step = steps[at].take()
+    if @work_left(@progress(steps)) > goal { steps[at] = step }
+  }
+
+  steps
+}
+
+fn Search.progress(self, steps: [Step?]) -> Progress {
+  var done = no_progress
+  for at, choice in steps {
+    if choice is some(step) { done = @advance(done, at, step) }
+  }
+
+  done
+}
+
+fn Search.advance(self, take done: Progress, at: Size, step: Step) -> Progress {
+  load = min(@forecast.waiting(step, @arrived[at], done), @periods[at].capacity.at(step))
+  done.at(step) += load
+  done
+}
+
+// Ranks whole plans, by the envelopes left waiting and then by the steps that those still need.
+fn Search.work_left(self, done: Progress) -> (Int, Int) {
+  PerStep { checking, opening, flattening } = @forecast.piles(@expected, done)
+  (checking + opening + flattening, 3 * checking + 2 * opening + flattening)
+}
+
+// Ranks partial plans, as if the table-hours to come could be divided freely among the steps: by
+// the envelopes that would still be left, and then by the most hours to spare.
+fn Search.prospects(self, done: Progress, table_hours: F64) -> (F64, F64) {
+  var spare_hours = table_hours, hours_to_finish_one = 0.0, left = 0.0
+  for step in reverse Step.all {
+    hours_to_finish_one += 1.0 / @hourly_rate(step)
+    waiting = F64(@forecast.waiting(step, @expected, done))
+    hours_needed = waiting * hours_to_finish_one
+    left += max(hours_needed - spare_hours, 0.0) / hours_to_finish_one
+    spare_hours = max(spare_hours - hours_needed, 0.0)
+  }
+
+  (left, -spare_hours)
+}
+
+fn Search.table_hours(self, period: Period) -> F64 {
+  step = period.booked else :checking  // A free slot has the same hours for any step.
+  F64(period.capacity.at(step)) / @hourly_rate(step)
+}
+
+fn Search.hourly_rate(self, step: Step) -> F64 { F64(@forecast.speeds.at(step).per_table_hour) }

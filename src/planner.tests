@@ -1,0 +1,70 @@
+import ./projection { Arrival }
+import ./samples { march, piles }
+import ./steps { per_step }
+import ./trays { Envelopes }
+
+// One day: the envelopes that come at 08:00, and the table-hours in its period at 09:00.
+data Day { arriving: Envelopes, table_hours: Size, booked: Step? = none }
+
+fn plan_days(days: [Day]) -> List<Step?> {
+  speeds = samples.election().speeds
+  var arrivals = List<Arrival>(), periods = List<Period>()
+  for at, day in days {
+    arrivals.push(Arrival { due_at: march(at, 8), envelopes: day.arriving })
+    capacity = per_step<Size>(step => day.table_hours * speeds.at(step).per_table_hour)
+    periods.push(Period { starts_at: march(at, 9), capacity, booked: day.booked })
+  }
+
+  choose_steps(Forecast { trays: piles(0, 0, 0), arrivals, speeds }, periods)
+}
+
+// A plain model, which moves envelopes along four trays. The last has the finished ones.
+fn play(days: [Day], steps: [Step?]) -> [Int; 4] {
+  var trays = [0, 0, 0, 0]
+  for at, day in days {
+    trays[0] += day.arriving
+    step = steps[at] else continue
+    from = Int(step)
+    moved = min(trays[from], day.table_hours * [100, 200, 300][from])
+    trays[from] -= moved
+    trays[from + 1] += moved
+  }
+
+  trays
+}
+
+fn most_finished(days: [Day], chosen: List<Step?>) -> Int {
+  day = days.get(chosen.size) else return play(days, chosen)[3]
+  allowed = Step.all.filter(step => (day.booked else step) == step)
+  allowed.map(step => most_finished(days, chosen + [some(step)])).max() else 0
+}
+
+test "it waits for the last delivery if one session can then take everything" {
+  days = [100, 100, 0, 0, 0].map(arriving => Day { arriving, table_hours: 2 })
+  expect plan_days(days) == [none, :checking, :opening, :flattening, none]
+}
+
+test "a long plan divides its time by the steps' speeds" {
+  // 6,000 envelopes take 60 table-hours to check, 30 to open and 20 to flatten.
+  days = List.filled(110, Day { arriving: 1_000, table_hours: 1 })
+  expect play(days, plan_days(days))[3] == 6_000
+}
+
+type Few = Int where 0 <= it <= 6
+type Week = List<(Few, Few, Step?)> where it.size <= 7
+
+test "no plan for a week finishes more, and every session is needed" (week: Week) {
+  days =
+    week.map(((sacks, table_hours, booked)) => Day { arriving: sacks * 130, table_hours, booked })
+  steps = plan_days(days)
+  expect play(days, steps)[3] == most_finished(days, [])
+  for at, day in days {
+    if day.booked is not none {
+      expect steps[at] == day.booked
+    } else if steps[at] is not none {
+      var without = copy steps
+      without[at] = none
+      expect play(days, without) != play(days, steps)
+    }
+  }
+}
