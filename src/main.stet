@@ -18,6 +18,7 @@ import ./routes/hours
 import ./routes/outlook
 import ./routes/people
 import ./routes/places
+import ./routes/plan
 import ./routes/sessions
 import ./routes/setup
 import ./schedule
@@ -33,6 +34,7 @@ fn add_routes(edit router: http.Router<Text>) {
   sessions.add_routes(edit router)
   places.add_routes(edit router)
   outlook.add_routes(edit router)
+  plan.add_routes(edit router)
   router.health("/healthz", () => true)
   router.background(() => notice_missed_sessions())
 }

@@ -2,13 +2,14 @@
 //
 // It only proposes. What it chooses is sized, staffed and audited like any other booking.
 import ./projection { Forecast, no_progress, Progress }
+import ./spans { Span }
 import ./steps { PerStep, Step }
 
 // How many partial plans the search keeps. It finds the best plan unless it has to drop some.
 const beam_width = 64
 
 // A free slot, or a session that's already `booked` for a step.
-pub data Period { starts_at: Moment, capacity: PerStep<Size>, booked: Step? = none }
+pub data Period { span: Span, capacity: PerStep<Size>, booked: Step? = none }
 
 // `arrived` has, for each period, the envelopes that will have been delivered by its start.
 type Search { forecast: read Forecast, periods: [Period], arrived: List<Int>, expected: Int }
@@ -17,7 +18,7 @@ data Candidate { steps: List<Step?>, done: Progress }
 
 // Returns each period's step, or none for a slot that isn't needed. They have to be in time order.
 pub fn choose_steps(forecast: Forecast, periods: [Period]) -> List<Step?> {
-  arrived = periods.map(period => forecast.arriving_by(period.starts_at))
+  arrived = periods.map(period => forecast.arriving_by(period.span.starts_at))
   search = Search { forecast, periods, arrived, expected: forecast.still_expected() }
   search.without_spare_sessions(search.fill_every_period())
 }

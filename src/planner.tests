@@ -1,5 +1,5 @@
 import ./projection { Arrival }
-import ./samples { march, piles }
+import ./samples { march, on_march, piles }
 import ./steps { per_step }
 import ./trays { Envelopes }
 
@@ -12,7 +12,7 @@ fn plan_days(days: [Day]) -> List<Step?> {
   for at, day in days {
     arrivals.push(Arrival { due_at: march(at, 8), envelopes: day.arriving })
     capacity = per_step<Size>(step => day.table_hours * speeds.at(step).per_table_hour)
-    periods.push(Period { starts_at: march(at, 9), capacity, booked: day.booked })
+    periods.push(Period { span: on_march(at, 9, 10), capacity, booked: day.booked })
   }
 
   choose_steps(Forecast { trays: piles(0, 0, 0), arrivals, speeds }, periods)

@@ -2,7 +2,7 @@
 import ./election { Election }
 import ./pairing { Pair, Worker, pair_up }
 import ./spans { Hours, Span }
-import ./steps { Step }
+import ./steps { PerStep, per_step, Step }
 
 pub data Offer { worker: Worker, hours: Hours }
 
@@ -21,8 +21,9 @@ pub fn Room.most_tables(self, span: Span) -> Size {
   pair_up(@candidates(span, []), @election.tables).size
 }
 
-pub fn Room.capacity(self, step: Step, span: Span) -> Size {
-  @most_tables(span) * table_capacity(@election, step, span)
+pub fn Room.capacities(self, span: Span) -> PerStep<Size> {
+  tables = @most_tables(span)
+  per_step<Size>(step => tables * table_capacity(@election, step, span))
 }
 
 // Books the fewest tables that can process the envelopes, and prefers those who are `seated`.

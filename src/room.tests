@@ -15,10 +15,10 @@ fn seating(tables: [Pair]) -> Text {
 }
 
 test "capacity is limited by pairs, by hours and by the room's tables" {
-  expect room_with(["r1", "r2", "r3", "b1"]).capacity(:opening, on_march(3, 9, 12)) == 600
-  expect room_with(["r1", "b1"]).capacity(:opening, on_march(3, 9, 13)) == 0
+  expect room_with(["r1", "r2", "r3", "b1"]).capacities(on_march(3, 9, 12)).opening == 600
+  expect room_with(["r1", "b1"]).capacities(on_march(3, 9, 13)).opening == 0
   crowded = room_with(["r1", "r2", "r3", "r4", "b1", "b2", "b3", "b4"])
-  expect crowded.capacity(:checking, on_march(3, 9, 10)) == 300
+  expect crowded.capacities(on_march(3, 9, 10)).checking == 300
 }
 
 test "a table is added for the first envelope that the others can't take" {

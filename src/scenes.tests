@@ -122,3 +122,9 @@ pub fn accredit(manager: TestClient, name: Str) -> TestClient {
   let_in(manager, observer)
   observer
 }
+
+// Makes 09:00 to 12:00 on these days in March the room's slots.
+pub fn open_mornings(manager: TestClient, days: [Int]) {
+  slots = days.map(day => samples.on_march(day, 9, 12))
+  expect manager.put("/slots", json.object().put("slots", slots).finish()).status() == 200
+}

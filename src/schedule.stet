@@ -46,7 +46,7 @@ pub fn turn_of(room: Room, session: Session) -> Turn {
   capacity = if session.status is :running {
     session.envelopes
   } else {
-    room.capacity(session.step, session.span)
+    room.capacities(session.span).at(session.step)
   }
 
   Turn { step: session.step, starts_at: session.span.starts_at, capacity }

@@ -6,7 +6,7 @@ import ./election { Election }
 import ./person { Person }
 import ./schedule
 import ./session { Session }
-import ./spans { Hours }
+import ./spans { Hours, Span }
 import ./trays { Envelopes, Ledger }
 
 pub const manager_role = 1
@@ -37,7 +37,8 @@ pub type State {
   pub ledger: Ledger = Ledger(),
   pub deliveries: store.Table<Text, Delivery> = store.Table(),
   pub people: store.Table<Text, Person, store.InMemory, PersonIndexes> = store.Table(),
-  pub hours: store.Table<Text, Hours> = store.Table(),  // by worker
+  pub hours: store.Table<Text, Hours> = store.Table(),   // by worker
+  pub slots: store.Table<Moment, Span> = store.Table(),  // by start
   pub sessions: store.Table<Text, Session, store.InMemory, SessionIndexes> = store.Table(),
 }
 

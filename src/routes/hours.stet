@@ -11,6 +11,8 @@ const max_workers = 1_000
 
 pub fn add_routes(edit router: http.Router<Text>) {
   router.read("GET /me/hours", show)
+
+  // allow(mass-assignment): the sender chooses both ends of a Span.
   router.write("PUT /me/hours", offer)
 }
 

@@ -1,0 +1,71 @@
+import tasks
+import server/scenarios { anonymous }
+import ../samples { march, on_march }
+import ../scenes {
+  finish_session, open_mornings, receive, set_clock, sizes, start_session, with_election,
+  with_staff,
+}
+
+with scenarios
+
+test "the plan books what's needed, and adds sessions when a count falls short" {
+  with_staff(manager => {
+    _ = receive(manager, 500)
+    open_mornings(manager, [2, 3, 4, 5, 6, 7, 8, 9])
+    expect manager.get("/plan").int_at("sessions.size") == 3 and sizes() == ""
+
+    // The morning of the 2nd is inside the notice period.
+    first = manager.post("/plan", "")
+    expect first.text_at("sessions.0.starts_at") == "{march(3, 9)}"
+    expect sizes() == "planned 500/2, planned 500/1, planned 500/1"
+    expect manager.post("/plan", "").body == `{"sessions":[],"still_needed":[]}`
+
+    set_clock(march(3, 9))
+    expect start_session(manager, first.text_at("sessions.0.id")).status() == 200
+    expect finish_session(manager, first.text_at("sessions.0.id"), 380, 20).status() == 200
+    expect manager.get("/projection").int_at("sessions_needed.0.envelopes") == 100
+
+    expect manager.post("/plan", "").json_at("still_needed") == "[]"
+    expect sizes()
+      == "finished 500/2, planned 380/1, planned 380/1, planned 100/1, planned 100/1, planned 100/1"
+  })
+}
+
+test "the plan says what won't fit before the count" {
+  with_staff(manager => {
+    _ = receive(manager, 500)
+    open_mornings(manager, [8, 9, 10])
+    expect manager.post("/plan", "").json_at("still_needed")
+      == `[{"step":"flattening","envelopes":500}]`
+  })
+}
+
+test "nothing is planned without workers" {
+  with_election(manager => {
+    _ = receive(manager, 500)
+    open_mornings(manager, [3, 4, 5])
+    expect manager.post("/plan", "").int_at("still_needed.size") == 3 and sizes() == ""
+  })
+}
+
+test "two plans at once book each session once" {
+  with_staff(manager => {
+    _ = receive(manager, 500)
+    open_mornings(manager, [3, 4, 5, 6, 7, 8])
+    counts = simulate(only: [], () => tasks.map_index(2, _ => {
+      manager.post("/plan", "").int_at("sessions.size")
+    }))
+
+    expect counts.sorted() == [0, 3]
+  })
+}
+
+test "new slots replace the old ones, unless they overlap" {
+  with_election(manager => {
+    open_mornings(manager, [3, 4])
+    open_mornings(manager, [5])
+    overlapping = SlotList { slots: [on_march(3, 11, 13), on_march(4, 9, 10), on_march(3, 9, 12)] }
+    expect manager.put("/slots", json.encode(overlapping)).status() == 400
+    expect anonymous().get("/slots").body == json.encode(SlotList { slots: [on_march(5, 9, 12)] })
+  })
+}
