@@ -1,4 +1,8 @@
+import server/saved_state
+import ./audit
 import ./samples { march, office, on_march }
+import ./session { Outcome }
+import ./spans { Hours }
 import ./state { Delivery }
 
 // Books 09:00 to 12:00 on that day, under the day as its id.
@@ -45,4 +49,59 @@ test "later sessions stop counting on one that was missed" {
   book_morning(edit state, 4, :opening)
   revise(edit state, march(3, 12))
   expect state.sessions.get("3")?.status == :missed and sizes(state) == "0/0"
+}
+
+type Few = Int where 0 <= it <= 4
+type Batch = Int where 0 <= it <= 700
+
+type Event =
+  | booking(step: Step, days_later: Few)
+  | post_expected(days_later: Few, envelopes: Batch)
+  | post_counted(Batch)
+  | worker_leaves(worker: Few, days_later: Few)
+  | more_set_aside(Step, Batch)
+  | session_ends(passed: Batch, set_aside: Few)
+  | next_day(starts_session: Bool)
+
+// Applies an event at 09:00 on a day, or fails if a route would refuse it.
+fn apply(edit state: State, event: Event, id: Str, day: Int) {
+  match event {
+    :booking(step, days_later) =>
+      _ = book(edit state, id, step, on_march(day + days_later, 9, 12), march(day, 9))
+    :post_expected(days_later, expected) =>
+      state.deliveries.put("post", Delivery { due_at: march(day + days_later, 8), expected })
+    :post_counted(envelopes) => {
+      state.deliveries.remove("post")
+      state.ledger.receive(envelopes, earlier: 0)
+    }
+    :worker_leaves(worker, days_later) => if ["r1", "r2", "b1", "b2"].get(worker) is some(leaver) {
+      state.hours.put(leaver, Hours([on_march(day, 0, 10 + 24 * days_later)]))
+    }
+    :more_set_aside(step, share) => if edit state.election is some(election) {
+      election.speeds.at(step).set_aside_per_thousand = share
+    }
+    :session_ends(passed, set_aside) => if upcoming(state).first() is some((first, session)) {
+      _ = state.sessions.update(first, ended => ended.finish(Outcome { passed, set_aside }))
+      state.ledger.process(session.step, passed, set_aside)
+    }
+    :next_day(starts_session) => if starts_session
+        and upcoming(state).first() is some((first, session)) {
+      state.sessions.put(first, started(state, session, march(day, 9)))
+    }
+  }
+}
+
+test "no run of events leaves a schedule that fails the audit" (events: List<Event>) {
+  var state = office(received: 900), day = 1
+  for at, step in Step.all { book_morning(edit state, 2 + at, step) }
+  for at, event in events {
+    if event is :next_day(_) { day += 1 }
+    revise(edit state, march(day, 9))
+    var after = copy state, tx = saved_state.fake_tx("meg", march(day, 9))
+    apply(edit after, event, "event {at}", day) catch _ { continue }
+    revise(edit after, tx.now)
+    audit.guard_schedule(state, after, edit tx)
+    expect tx.broken_rule is none
+    state = after
+  }
 }
