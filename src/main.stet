@@ -56,7 +56,12 @@ pub fn main() {
   system.private_file_modes()  // so that this machine's other users can't read what it saves
   host = settings.host("HOST") else "127.0.0.1"
   port = settings.port("PORT") else 8080
-  http_config = http.Config { max_body: 65_536, logged_params: ["id"], staff_role: manager_role }
+  http_config = http.Config {
+    max_body: 131_072,
+    logged_params: ["id"],
+    staff_role: manager_role,
+    cpu: 5s,  // Any write revises the schedule, which takes about 0.5 s with every quota used up.
+  }
 
   // Check the settings first, since opening the data may upgrade it, and that can't be undone.
   http_config.validate(host)

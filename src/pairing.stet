@@ -42,7 +42,12 @@ pub fn pair_up(workers: [Worker], wanted: Size) -> List<Pair> {
     }
 
     if pairs.size == wanted { break }
-    if left_over.first() is some(longest_waiting) and add_table(edit pairs, longest_waiting, next) {
+
+    // If two are left over, they've already found that no pair can be split for them.
+    is_hopeless = left_over.size >= 2 and left_over[0].affiliation == next.affiliation
+    if not is_hopeless
+        and left_over.first() is some(longest_waiting)
+        and add_table(edit pairs, longest_waiting, next) {
       _ = left_over.remove(0)
     } else {
       left_over.push(next)

@@ -18,7 +18,15 @@ pub fn table_capacity(election: Election, step: Step, span: Span) -> Size {
 pub fn Room.most_tables(self, span: Span) -> Size {
   claim result <= @election.tables
 
-  pair_up(@candidates(span, []), @election.tables).size
+  var free_by_affiliation = Map<Text, Int>()
+  for Offer { worker, hours } in @offers {
+    if hours.cover(span) { free_by_affiliation.increment(worker.affiliation) }
+  }
+
+  // Each table takes two workers, and one of them is from outside the largest group.
+  groups = free_by_affiliation.values()
+  largest = groups.max() else return 0
+  min(@election.tables, min(groups.sum() / 2, groups.sum() - largest))
 }
 
 pub fn Room.capacities(self, span: Span) -> PerStep<Size> {
@@ -59,5 +67,7 @@ fn Room.candidates(self, span: Span, seated: [Pair]) -> List<Worker> {
     if left.size == 2 { together.append(left) } else { alone.append(left) }
   }
 
-  together + alone + newcomers
+  together.append(alone)
+  together.append(newcomers)
+  together
 }

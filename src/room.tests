@@ -34,3 +34,11 @@ test "those who are seated keep their places when a partner drops out" {
   room = room_with(["g1", "g2", "b1", "r2", "b2"])
   expect seating(room.book_tables(:checking, morning, 600, seated)) == "r2+b2 b1+g1"
 }
+
+type Party = red | blue | green
+
+test "the room can staff all the capacity that it reports" (parties: List<Party>) {
+  names = List.filled_by(parties.size, i => "{parties[i]} {i}")
+  (room, morning) = (room_with(names.map(name => name[..])), on_march(3, 9, 12))
+  expect room.most_tables(morning) == room.book_tables(:checking, morning, 900, []).size
+}

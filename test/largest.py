@@ -1,0 +1,115 @@
+#!/usr/bin/env python3
+"""Fills the built server to its limits, plans an election, and checks that it survives a kill."""
+import json
+import os
+import subprocess
+import time
+import urllib.error
+import urllib.request
+from concurrent.futures import ThreadPoolExecutor
+from datetime import datetime, timedelta, timezone
+
+WORKERS, OFFERS, TABLES, SLOTS, DELIVERIES = 1000, 200, 100, 500, 1000
+PASSWORD = "a long password"
+AFFILIATIONS = [name.rjust(100, "x") for name in ("Red", "Blue")]
+FIRST_SLOT = datetime.now(timezone.utc).replace(microsecond=0) + timedelta(days=2)
+
+slowest = {}
+
+
+def call(token, method, route, body=None, id=""):
+    headers = {"content-type": "application/json"}
+    if token:
+        headers["authorization"] = f"Bearer {token}"
+    data = None if body is None else json.dumps(body).encode()
+    url = os.environ["URL"].rstrip("/") + route.replace(":id", id)
+    began = time.monotonic()
+    try:
+        with urllib.request.urlopen(urllib.request.Request(url, data, headers, method=method)) as reply:
+            text = reply.read()
+    except urllib.error.HTTPError as refusal:
+        raise AssertionError(f"{method} {route}: {refusal.code} {refusal.read()}") from None
+    slowest[method, route] = max(slowest.get((method, route), 0), time.monotonic() - began)
+    return json.loads(text) if text else None
+
+
+def start():
+    settings = {**os.environ, "MANAGER_NAME": "meg", "MANAGER_PASSWORD": PASSWORD}
+    server = subprocess.Popen([os.environ["PROGRAM"]], env=settings, stdout=subprocess.PIPE)
+    assert server.stdout.readline(), "the server didn't start"
+    return server
+
+
+def restart(server):
+    server.kill()
+    server.wait()
+    return start()
+
+
+def hour(n):
+    return (FIRST_SLOT + timedelta(hours=n)).isoformat()
+
+
+def span(first, last):
+    return {"starts_at": hour(first), "ends_at": hour(last)}
+
+
+def election(per_table_hour):
+    speed = {"per_table_hour": per_table_hour, "set_aside_per_thousand": 7}
+    return {
+        "counting_starts_at": hour(SLOTS),
+        "notice_hours": 24,
+        "tables": TABLES,
+        "observer_places": 200,
+        "affiliations": AFFILIATIONS,
+        "speeds": {"checking": speed, "opening": speed, "flattening": speed},
+    }
+
+
+def hire(manager, number):
+    # The second affiliation comes last, so pairing has to read the whole list.
+    affiliation = AFFILIATIONS[number >= WORKERS - TABLES]
+    login = {"name": str(number).rjust(64, "w"), "password": PASSWORD}
+    worker = call(None, "POST", "/join", {**login, "role": "worker", "affiliation": affiliation})
+    call(manager, "POST", "/people/:id/approve", id=worker["id"])
+    hours = [span(-2 * n, 1 - 2 * n) for n in range(1, OFFERS)] + [span(0, SLOTS)]
+    call(worker["token"], "PUT", "/me/hours", {"hours": hours})
+    return worker
+
+
+server = start()
+try:
+    manager = call(None, "POST", "/login", {"name": "meg", "password": PASSWORD})["token"]
+    call(manager, "PUT", "/election", election(100))
+
+    # One address may sign up 600 people at once, and a restart resets that.
+    workers = []
+    for numbers in (range(WORKERS // 2), range(WORKERS // 2, WORKERS)):
+        with ThreadPoolExecutor(4) as pool:
+            workers += pool.map(lambda number: hire(manager, number), numbers)
+        server = restart(server)
+
+    for n in range(DELIVERIES):
+        delivery = call(manager, "POST", "/deliveries", {"due_at": hour(n // 3), "expected": 5000})
+    call(manager, "PUT", "/slots", {"slots": [span(n, n + 1) for n in range(SLOTS)]})
+    assert len(call(manager, "GET", "/plan")["sessions"]) == SLOTS
+    assert len(call(manager, "POST", "/plan")["sessions"]) == SLOTS
+
+    # The first of these changes no session, and the others change every one.
+    call(manager, "PUT", "/deliveries/:id/count", {"received": 4000}, id=delivery["id"])
+    call(manager, "PUT", "/election", election(90))
+    call(manager, "DELETE", "/people/:id", id=workers[0]["id"])
+    call(None, "POST", "/join", {"name": "olga", "password": PASSWORD, "role": "observer"})
+    assert call(workers[1]["token"], "GET", "/me/shifts")["shifts"]
+    assert call(None, "GET", "/sessions")["sessions"][0]["tables"] == TABLES
+    assert len(call(manager, "GET", "/deliveries")["deliveries"]) == DELIVERIES
+
+    projection = call(manager, "GET", "/projection")
+    server = restart(server)
+    assert call(manager, "GET", "/projection") == projection
+    server.terminate()
+    assert server.wait(30) == 0
+finally:
+    server.kill()
+    for (method, route), seconds in slowest.items():
+        print(f"{seconds:6.2f} s  {method} {route}")
