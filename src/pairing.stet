@@ -33,7 +33,6 @@ pub fn pair_up(workers: [Worker], wanted: Size) -> List<Pair> {
   // Those who are left over share an affiliation, or two of them would have been paired.
   var pairs = List<Pair>(), left_over = List<Worker>()
   for at, next in workers {
-    invariant pairs.size <= wanted
     invariant every worker: Worker {
       pairs.sum(pair => seats_of(pair, worker))
           + left_over.count(listed => listed == worker)

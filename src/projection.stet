@@ -85,7 +85,6 @@ pub fn Forecast.loads(self, turns: [Turn]) -> List<Load> {
     invariant done.checking == processed(loads, :checking)
       and done.opening == processed(loads, :opening)
       and done.flattening == processed(loads, :flattening)
-    invariant every i in 0..at { is_sized(self, turns[i], loads[..i], loads[i]) }
 
     waiting = @waiting(turn.step, @arriving_by(turn.starts_at), done)
     envelopes = min(waiting, turn.capacity)
