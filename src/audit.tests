@@ -1,24 +1,52 @@
 // These tests break each rule on purpose. The routes never do, so nothing else would notice if a
-// rule were weakened.
+// rule were weakened. state.tests checks that every change is audited.
 import ./samples { march, office, on_march }
 import ./schedule
 import ./spans { Hours, Span }
+import ./state { Delivery }
+import ./steps { Step }
 
-// Returns the rule that an edit breaks, in an office that plans to check 400 envelopes on the 3rd.
-fn broken_by(make_edit: fn(edit State)) -> Text? {
-  var before = office(received: 400)
-  _ = schedule.book(edit before, "s", :checking, on_march(3, 9, 12), march(1, 9))
-  var after = copy before, tx = saved_state.fake_tx("r1", march(2, 9))
+const notice_rule = "no session starts before its notice period ends"
+const supply_rule = "no session outruns the envelopes that reach it"
+const tables_rule = "tables match the work"
+const seating_rule = "workers sit once, in hours that they offered"
+const room_rule = "the room isn't overbooked"
+
+// Returns the rule that an edit breaks if no revision follows it.
+fn broken_in(before: State, now: Moment, make_edit: fn(edit State)) -> Text? {
+  var after = copy before, tx = saved_state.fake_tx("meg", now)
   make_edit(edit after)
   guard_schedule(before, after, edit tx)
   tx.broken_rule.map(rule => "{rule.text()}")
 }
 
+// An office that plans to check its 400 envelopes on the morning of the 3rd, in the session "s".
+fn planned_office() -> State {
+  var state = office(received: 400)
+  state.book_morning("s", :checking, 3)
+  state
+}
+
+fn broken_by(make_edit: fn(edit State)) -> Text? {
+  broken_in(planned_office(), march(2, 9), make_edit)
+}
+
+fn State.book_morning(edit self, id: Str, step: Step, day: Int) {
+  _ = schedule.book(edit self, id, step, on_march(day, 9, 12), march(1, 9)) catch _ {
+    panic("it can be booked")
+  }
+}
+
+fn State.change(edit self, id: Str, make_edit: fn(edit Session) fails session.Refusal) {
+  _ = @sessions.update(id, make_edit) catch _ { panic("the session allows it") }
+}
+
+fn State.add_envelope(edit self, id: Str) {
+  @change(id, session => session.resize(session.envelopes + 1, session.tables))
+}
+
 fn State.reseat(edit self, envelopes: Size, tables: [Size]) {
-  _ = @sessions.update(
-    "s",
-    session => session.resize(envelopes, tables.map(at => session.tables[at])),
-  )
+  @change("s", session => session.resize(envelopes, tables.map(at => session.tables[at])))
 }
 
 fn State.add_session(edit self, span: Span, announced_at: Moment) {
@@ -33,40 +61,106 @@ expect broken_by(state => state.reseat(400, [1, 0])) is none
 expect broken_by(state => state.add_session(on_march(3, 12, 13), march(2, 9))) is none
 
 test "a session can't be planned beyond its envelopes" {
-  rule = "no session outruns the envelopes that reach it"
-  expect broken_by(state => state.reseat(401, [0, 1])) == rule
+  expect broken_by(state => state.reseat(401, [0, 1])) == supply_rule
   expect broken_by(state => {
     state.add_session(on_march(4, 9, 12), march(2, 9))
-    _ = state.sessions.update("new", session => session.resize(401, []))
-  }) == rule
+    state.change("new", session => session.resize(401, []))
+  }) == supply_rule
+}
+
+test "a session can count on a delivery only if it's due by the start, and hasn't been counted" {
+  var before = office(received: 0)
+  post = Delivery { due_at: march(3, 8), expected: 400 }
+  before.deliveries.put("post", post)
+  before.book_morning("s", :checking, 3)
+
+  (changed, rule) = each<(Delivery, Str?)>(
+    (Delivery { ..post, due_at: march(3, 9) }, none),
+    (Delivery { ..post, due_at: march(3, 9) + 1us }, supply_rule),
+    (Delivery { ..post, expected: 399 }, supply_rule),
+    (Delivery { ..post, received: 0 }, supply_rule),
+  )
+  expect broken_in(before, march(2, 9), state => state.deliveries.put("post", changed)) == rule
+}
+
+test "two sessions can't count on the same envelopes" {
+  var before = office(received: 700)
+  before.book_morning("first", :checking, 3)
+  before.book_morning("second", :checking, 4)
+  expect broken_in(before, march(2, 9), state => state.add_envelope("second")) == supply_rule
+}
+
+test "a session can't count on envelopes that will be set aside, or on part of one" {
+  var before = office(received: 401), election = samples.election()
+  election.speeds.checking.set_aside_per_thousand = 100
+  election.speeds.opening.set_aside_per_thousand = 250
+  before.election = election
+  for at, step in Step.all { before.book_morning(step.name, step, 3 + at) }
+  expect before.sessions.get("opening")?.envelopes == 360
+  expect before.sessions.get("flattening")?.envelopes == 270
+
+  expect broken_in(before, march(2, 9), _ => {}) is none
+  id = each("checking", "opening", "flattening")
+  expect broken_in(before, march(2, 9), state => state.add_envelope(id)) == supply_rule
+}
+
+test "a session can't count on one that comes after it, or that's canceled" {
+  var before = planned_office()
+  before.add_session(on_march(3, 8, 9), march(1, 9))
+  before.book_morning("next", :opening, 4)
+  expect broken_in(before, march(2, 9), state => state.add_envelope("new")) == supply_rule
+  expect broken_in(before, march(2, 9), state => state.change("s", session => session.cancel()))
+    == supply_rule
 }
 
 test "a session can't have too many tables or too few" {
-  expect broken_by(state => state.reseat(300, [0, 1])) == "tables match the work"
-  expect broken_by(state => state.reseat(301, [0])) == "tables match the work"
+  expect broken_by(state => state.reseat(300, [0, 1])) == tables_rule
+  expect broken_by(state => state.reseat(301, [0])) == tables_rule
+  expect broken_by(state => state.reseat(0, [0])) == tables_rule
+  expect broken_by(state => state.reseat(1, [])) == tables_rule
 }
 
-test "a worker can't sit twice, outside their hours or under another affiliation" {
-  rule = "workers sit once, in hours that they offered"
-  expect broken_by(state => state.reseat(400, [0, 0])) == rule
-  expect broken_by(state => state.hours.put("r1", Hours([on_march(3, 9, 11)]))) == rule
+test "a worker can't sit twice, outside their hours, unapproved or under another affiliation" {
+  expect broken_by(state => state.reseat(400, [0, 0])) == seating_rule
+  expect broken_by(state => state.hours.put("r1", Hours([on_march(3, 9, 12)]))) is none
+  expect broken_by(state => state.hours.put("r1", Hours([on_march(3, 9, 11)]))) == seating_rule
+  expect broken_by(state => state.hours.put("r1", Hours([on_march(3, 10, 12)]))) == seating_rule
+  expect broken_by(state => state.hours.remove("r1")) == seating_rule
+  expect broken_by(state => state.remove_person("b2")) == seating_rule
+  expect broken_by(state => {
+    _ = state.people.update("r1", person => person.is_approved = false)
+  }) == seating_rule
+
   expect broken_by(state => {
     _ = state.people.update("r1", person => person.role = :worker("Blue"))
-  }) == rule
+  }) == seating_rule
 }
 
 test "a notice or a start can't be given a false time" {
-  rule = "no session starts before its notice period ends"
-  expect broken_by(state => state.add_session(on_march(3, 8, 9), march(1, 9))) == rule
-  expect broken_by(state => {
-    _ = state.sessions.update("s", session => session.start(march(3, 9))) catch _ {
-      panic("it's in time")
-    }
-  }) == rule
+  expect broken_by(state => state.add_session(on_march(3, 8, 9), march(1, 9))) == notice_rule
+  expect broken_by(state => state.change("s", session => session.start(march(3, 9)))) == notice_rule
 }
 
-test "the room can't be overbooked" {
-  rule = "the room isn't overbooked"
-  expect broken_by(state => state.add_session(on_march(3, 11, 13), march(2, 9))) == rule
-  expect broken_by(state => state.election = Election { ..samples.election(), tables: 1 }) == rule
+test "the room can't be overbooked with sessions or tables" {
+  expect broken_by(state => state.add_session(on_march(3, 11, 13), march(2, 9))) == room_rule
+  expect broken_by(state => state.election = Election { ..samples.election(), tables: 2 }) is none
+  expect broken_by(state => state.election = Election { ..samples.election(), tables: 1 })
+    == room_rule
+}
+
+test "a session can't have more observers than the room has places" {
+  (observers, rule) = each<(Int, Str?)>((2, none), (3, room_rule))
+  expect broken_by(state => state.change("s", session => {
+    for number in 0..observers { session.reserve("o{number}", places: 9) }
+  })) == rule
+}
+
+test "a session can't start while another is running" {
+  var before = office(received: 700)
+  before.book_morning("first", :checking, 3)
+  before.book_morning("second", :checking, 4)
+  before.change("first", session => session.start(march(3, 9)))
+  expect broken_in(before, march(4, 9), state => {
+    state.change("second", session => session.start(march(4, 9)))
+  }) == room_rule
 }

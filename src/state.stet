@@ -68,6 +68,8 @@ pub State is saved_state.Stored {
   }
 
   fn rules(before: State, after: State, edit tx: Tx) {
+    claim audit.guard_schedule called
+
     by_manager = tx.role >= manager_role
     is_untouched = after.election == before.election and after.ledger == before.ledger
     tx.guard_rule("only the manager changes the election or the counts", by_manager or is_untouched)

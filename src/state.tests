@@ -1,21 +1,52 @@
-import ./samples { march, office }
+import ./samples { march, office, on_march }
 
-// Whether the rules let the worker r1 make an edit.
-fn is_allowed(make_edit: fn(edit State)) -> Bool {
-  before = office(received: 0)
-  var after = copy before, tx = saved_state.fake_tx("r1", march(1, 9))
+// Returns the rule that an edit breaks, once the schedule has been revised as it is in any change.
+fn broken_by(who: Str, role: Int, before: State, make_edit: fn(edit State)) -> Text? {
+  var after = copy before, tx = saved_state.fake_tx(who, march(1, 9), role)
   make_edit(edit after)
   saved_state.run_rules(before, after, edit tx)
-  tx.broken_rule is none
+  tx.broken_rule.map(rule => "{rule.text()}")
 }
 
-test "a delivery's count can't skip the ledger" {
+fn broken_by_worker(make_edit: fn(edit State)) -> Text? {
+  broken_by("r1", 0, office(received: 0), make_edit)
+}
+
+fn broken_by_manager(make_edit: fn(edit State)) -> Text? {
+  broken_by("meg", manager_role, office(received: 400), make_edit)
+}
+
+test "a delivery's count and the ledger can't change without each other" {
+  rule = "the deliveries' counts add up to the envelopes received"
   counted = Delivery { due_at: march(1, 8), expected: 5, received: 5 }
-  expect not is_allowed(state => state.deliveries.put("d", counted))
+  expect broken_by_manager(state => state.deliveries.put("d", counted)) == rule
+  expect broken_by_manager(state => state.ledger = Ledger()) == rule
 }
 
-test "a worker can change their own hours, but not another's or the election" {
-  expect is_allowed(state => state.hours.remove("r1"))
-  expect not is_allowed(state => state.hours.remove("b1"))
-  expect not is_allowed(state => state.election = none)
+test "a worker can change their own hours, but not another's, the election or the counts" {
+  expect broken_by_worker(state => state.hours.remove("r1")) is none
+  expect broken_by_worker(state => state.hours.remove("b1"))
+    == "only a worker changes their own hours"
+
+  rule = "only the manager changes the election or the counts"
+  expect broken_by_worker(state => state.election = none) == rule
+  expect broken_by_worker(state => state.ledger = office(received: 1).ledger) == rule
+}
+
+// Stores a session without asking whether the room is free.
+fn State.squeeze_in(edit self, id: Str, span: Span, announced_at: Moment) {
+  session = Session.announce(:checking, span, samples.election(), announced_at) catch _ {
+    panic("it's in time")
+  }
+
+  @sessions.insert(id, session)
+}
+
+test "every change is audited" {
+  expect broken_by_manager(state => state.squeeze_in("s", on_march(3, 9, 12), march(1, 9))) is none
+  expect broken_by_manager(state => state.squeeze_in("s", on_march(2, 8, 12), march(1, 8)))
+    == "no session starts before its notice period ends"
+  expect broken_by_manager(state => {
+    for id in ["s", "t"] { state.squeeze_in(id, on_march(3, 9, 12), march(1, 9)) }
+  }) == "the room isn't overbooked"
 }
