@@ -21,30 +21,68 @@ pub fn guard_schedule(before: State, after: State, edit tx: Tx) {
     "no session outruns the envelopes that reach it",
     is_supplied(after, election, sessions),
   )
+
+  // A session is staffed for the last time as it starts. From then on it keeps its tables, even if
+  // its workers withdraw or the speeds are changed.
+  tx.guard_rule(
+    "a session that has started keeps its size and its workers",
+    after.sessions.all_changes(before.sessions, (_, earlier, later) => keeps_start(earlier, later)),
+  )
   tx.guard_rule(
     "tables match the work",
-    sessions.all(session => tables_match_work(session, election)),
+    all_staffed(before, after, sessions, session => tables_match_work(session, election)),
   )
   tx.guard_rule(
     "workers sit once, in hours that they offered",
-    has_willing_workers(after, sessions),
+    all_staffed(before, after, sessions, session => has_willing_workers(after, session)),
   )
   tx.guard_rule("the room isn't overbooked", fits_room(sessions, election))
 }
 
+// Tests each session that's planned, and any that starts in this change.
+fn all_staffed(
+  before: State,
+  after: State,
+  sessions: [Session],
+  is_right: fn(Session) -> Bool,
+) -> Bool {
+  sessions.all(session => session.status is not :planned or is_right(session))
+    and after.sessions.all_changes(before.sessions, (_, earlier, later) => {
+      session = later else return true
+      session.started_at == earlier?.started_at or is_right(session)
+    })
+}
+
+// Observers go by the notice, so it can't be altered, and a session that's over can't come back.
 fn keeps_notice(earlier: Session?, session: Session, election: Election, now: Moment) -> Bool {
   was = earlier
     else return session.status is :planned
       and session.span.starts_at - now >= 1h * election.notice_hours
 
-  session.span == was.span
-    and (session.started_at == was.started_at or now >= session.span.starts_at)
+  session.step == was.step
+    and session.span == was.span
+    and session.announced_at == was.announced_at
+    and session.notice_ends_at == was.notice_ends_at
+    and (was.status is :planned | :running or session.status == was.status)
+    and (session.started_at == was.started_at or session.started_at == now)
+}
+
+fn keeps_start(earlier: Session?, later: Session?) -> Bool {
+  was = earlier else return true
+  was.started_at is none
+    or (later is some(session)
+      and session.started_at == was.started_at
+      and session.envelopes == was.envelopes
+      and session.tables == was.tables)
 }
 
 fn is_supplied(state: State, election: Election, sessions: [Session]) -> Bool {
   to_come = state.deliveries.all().values().filter(delivery => delivery.received is none)
   var planned = PerStep<Int> { checking: 0, opening: 0, flattening: 0 }
   for session in sessions {
+    in_tray = state.ledger.trays.waiting.at(session.step)
+    if session.status is :running and session.envelopes > in_tray { return false }
+
     thousandths_to_come = match session.step {
       :checking => to_come.sum(delivery => if delivery.due_at > session.span.starts_at {
         0
@@ -56,41 +94,34 @@ fn is_supplied(state: State, election: Election, sessions: [Session]) -> Bool {
     }
 
     planned.at(session.step) += session.envelopes
-    needed = planned.at(session.step) - state.ledger.trays.waiting.at(session.step)
-    if needed * 1_000 > thousandths_to_come { return false }
+    if (planned.at(session.step) - in_tray) * 1_000 > thousandths_to_come { return false }
   }
 
   true
 }
 
-// The tables can do the work, and one fewer couldn't. A running session keeps its tables even if
-// the speeds are changed.
+// The tables can do the work, and one fewer couldn't.
 fn tables_match_work(session: Session, election: Election) -> Bool {
-  if session.status is :running { return true }
-  if session.tables.is_empty() { return session.envelopes == 0 }
+  if session.tables.is_empty() { return session.envelopes == 0 and session.status is :planned }
 
   seconds = (session.span.ends_at - session.span.starts_at).seconds()
   per_table = seconds * election.speeds.at(session.step).per_table_hour / 3_600
   (session.tables.size - 1) * per_table < session.envelopes <= session.tables.size * per_table
 }
 
-// A running session keeps its workers even if they then withdraw.
-fn has_willing_workers(state: State, sessions: [Session]) -> Bool {
-  for session in sessions {
-    if session.status is :running { continue }
-    var seated = Set<Text>()
-    for worker in session.tables.flat_map(pair => pair.workers()) {
-      is_as_declared = state.people.read(
-        worker.id,
-        person => person.is_approved and person.affiliation() == worker.affiliation,
-      )
-      is_free = state.hours.read(worker.id, hours => hours.spans.any(offer => {
-        offer.starts_at <= session.span.starts_at and session.span.ends_at <= offer.ends_at
-      }))
+fn has_willing_workers(state: State, session: Session) -> Bool {
+  var seated = Set<Text>()
+  for worker in session.tables.flat_map(pair => pair.workers()) {
+    is_as_declared = state.people.read(
+      worker.id,
+      person => person.is_approved and person.affiliation() == worker.affiliation,
+    )
+    is_free = state.hours.read(worker.id, hours => hours.spans.any(offer => {
+      offer.starts_at <= session.span.starts_at and session.span.ends_at <= offer.ends_at
+    }))
 
-      if is_as_declared != true or is_free != true or seated.has(worker.id) { return false }
-      seated.add(worker.id)
-    }
+    if is_as_declared != true or is_free != true or seated.has(worker.id) { return false }
+    seated.add(worker.id)
   }
 
   true

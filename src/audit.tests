@@ -164,3 +164,60 @@ test "a session can't start while another is running" {
     state.change("second", session => session.start(march(4, 9)))
   }) == room_rule
 }
+
+// Returns the rule that's broken if "s" starts on time, in a change that also makes this edit.
+fn broken_at_start(make_edit: fn(edit State)) -> Text? {
+  broken_in(planned_office(), march(3, 9), state => {
+    state.change("s", session => session.start(march(3, 9)))
+    make_edit(edit state)
+  })
+}
+
+test "the seating that a session starts with is audited" {
+  expect broken_at_start(_ => {}) is none
+  expect broken_at_start(state => state.reseat(300, [1])) is none
+  expect broken_at_start(state => state.reseat(300, [0, 1])) == tables_rule
+  expect broken_at_start(state => state.reseat(301, [0])) == tables_rule
+  expect broken_at_start(state => state.reseat(0, [])) == tables_rule
+  expect broken_at_start(state => state.reseat(400, [0, 0])) == seating_rule
+  expect broken_at_start(state => state.hours.put("r1", Hours([on_march(3, 8, 11)])))
+    == seating_rule
+}
+
+test "a running session can't count on a delivery that's only expected" {
+  expect broken_at_start(state => {
+    state.deliveries.put("post", Delivery { due_at: march(3, 8), expected: 1 })
+    state.add_envelope("s")
+  }) == supply_rule
+}
+
+test "a running session keeps its size and its workers, whatever else changes" {
+  var before = planned_office()
+  before.change("s", session => session.start(march(3, 9)))
+  now = march(3, 10)
+  expect broken_in(before, now, state => state.remove_person("r1")) is none
+  expect broken_in(before, now, state => state.change("s", session => session.reserve("o", 2)))
+    is none
+
+  rule = "a session that has started keeps its size and its workers"
+  expect broken_in(before, now, state => state.reseat(399, [0, 1])) == rule
+  expect broken_in(before, now, state => state.reseat(400, [1, 0])) == rule
+}
+
+test "a notice can't be altered, withdrawn or brought back" {
+  (step, span, announced_at) = each(
+    (Step.opening, on_march(3, 9, 12), march(1, 9)),
+    (Step.checking, on_march(3, 8, 12), march(1, 8)),
+    (Step.checking, on_march(3, 9, 13), march(1, 9)),
+    (Step.checking, on_march(3, 9, 12), march(1, 8)),
+  )
+  altered = Session.announce(step, span, samples.election(), announced_at)
+  expect broken_by(state => state.sessions.put("s", altered)) == notice_rule
+  expect broken_by(state => state.sessions.remove("s")) == notice_rule
+
+  var canceled = planned_office()
+  canceled.change("s", session => session.cancel())
+  expect broken_in(canceled, march(3, 8), state => {
+    if planned_office().sessions.get("s") is some(planned) { state.sessions.put("s", planned) }
+  }) == notice_rule
+}
