@@ -74,6 +74,10 @@ pub State is saved_state.Stored {
     is_untouched = after.election == before.election and after.ledger == before.ledger
     tx.guard_rule("only the manager changes the election or the counts", by_manager or is_untouched)
 
+    // With no election, nothing would be revised or audited.
+    stays_set_up = before.election is none or after.election is not none
+    tx.guard_rule("the election stays set up", stays_set_up)
+
     counted = after.deliveries.total_change(before.deliveries, delivery => delivery.received else 0)
     adds_up = counted == after.ledger.received - before.ledger.received
     tx.guard_rule("the deliveries' counts add up to the envelopes received", adds_up)
@@ -83,6 +87,32 @@ pub State is saved_state.Stored {
     })
 
     tx.guard_rule("only a worker changes their own hours", own_hours)
+    guard_affiliations(before, after, edit tx)
     audit.guard_schedule(before, after, edit tx)
   }
+}
+
+// A pair is mixed if its affiliations are spelled differently. That means something only while each
+// is the one that the manager approved, and is on a list that has no two spellings of one name.
+fn guard_affiliations(before: State, after: State, edit tx: Tx) {
+  as_declared = after.people.all_changes(before.people, (_, earlier, later) => {
+    person = later else return true
+    is_new_approval = person.is_approved and earlier?.is_approved != true
+    (earlier is none or earlier?.role == person.role)
+      and (tx.role >= manager_role or not is_new_approval)
+  })
+
+  tx.guard_rule("a role never changes, and only the manager approves it", as_declared)
+
+  are_listed = after.people.all_changes(before.people, (_, _, later) => {
+    person = later else return true
+    not person.is_approved or person.role is not :worker(affiliation) or after.lists(affiliation)
+  })
+
+  stay_listed = before.election is not some(was) or was.affiliations.all(affiliation => {
+    after.lists(affiliation)
+      or after.people.count_by(it => it.approved_affiliation, affiliation) == 0
+  })
+
+  tx.guard_rule("an approved worker's affiliation is listed", are_listed and stay_listed)
 }

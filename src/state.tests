@@ -1,3 +1,4 @@
+import ./election { Affiliation, Affiliations }
 import ./samples { march, office, on_march }
 
 // Returns the rule that an edit breaks, once the schedule has been revised as it is in any change.
@@ -49,4 +50,31 @@ test "every change is audited" {
   expect broken_by_manager(state => {
     for id in ["s", "t"] { state.squeeze_in(id, on_march(3, 9, 12), march(1, 9)) }
   }) == "the room isn't overbooked"
+}
+
+expect broken_by_manager(state => state.election = none) == "the election stays set up"
+
+fn State.add_worker(edit self, affiliation: Affiliation, is_approved: Bool) {
+  @people.insert("new", Person { name: "new", role: :worker(affiliation), is_approved })
+}
+
+test "nobody can change a declared affiliation, and only the manager can approve one" {
+  rule = "a role never changes, and only the manager approves it"
+  expect broken_by_worker(state => state.add_worker("Red", is_approved: false)) is none
+  expect broken_by_worker(state => state.add_worker("Red", is_approved: true)) == rule
+  expect broken_by_manager(state => state.add_worker("Red", is_approved: true)) is none
+  expect broken_by_manager(state => {
+    _ = state.people.update("r1", person => person.role = :worker("Blue"))
+  }) == rule
+}
+
+test "two spellings of one affiliation can't both have approved workers" {
+  rule = "an approved worker's affiliation is listed"
+  expect broken_by_manager(state => state.add_worker("red", is_approved: true)) == rule
+
+  (affiliations, broken) =
+    each<(Affiliations, Str?)>((["Red", "Blue", "green"], none), (["red", "Blue", "Green"], rule))
+  expect broken_by_manager(state => {
+    state.election = Election { ..samples.election(), affiliations }
+  }) == broken
 }
