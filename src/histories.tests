@@ -1,0 +1,322 @@
+// Sends generated histories through the routes. After each action, the server has to have answered
+// as the model does, and show exactly the model's trays, sizes and places.
+import json
+import server/scenarios { Reply, TestClient, anonymous, kill, start, wait }
+import ./election { Election, Speed }
+import ./model { Booking, Helper, Office, Post, Refused, time }
+import ./samples { on_march, piles }
+import ./scenes {
+  accredit, finish_session, hire, id_of, offer_hours, refusal, request_session, set_clock,
+  start_session, with_election,
+}
+import ./steps { Step }
+
+with scenarios
+
+// With so few values, actions often meet at one hour, one session or one delivery.
+type Pick = Int where 0 <= it <= 5
+type Hours = Int where 0 <= it <= 9
+type Few = Int where 1 <= it <= 3
+type Batch = Int where 0 <= it <= 700
+type Share = Int where 0 <= it <= 1_000
+
+type Action =
+  | book(Step, hours_away: Hours, length: Few)
+  | plan
+  | cancel(session: Pick)
+  | start(session: Pick)
+  | start_next_on_time
+  | finish(passed: Batch, set_aside: Pick)
+  | finish_as_planned(set_aside: Pick)
+  | expect_post(hours_away: Hours, Batch)
+  | change_post(post: Pick, hours_away: Hours, Batch)
+  | remove_post(post: Pick)
+  | count_post(post: Pick, Batch)
+  | recount(from: Pick, to: Pick, Batch)
+  | offer_all_but(worker: Pick, hours_away: Hours, length: Hours)
+  | dismiss(worker: Pick)
+  | reserve(observer: Pick, session: Pick)
+  | release(observer: Pick, session: Pick)
+  | set_speed(Step, per_table_hour: Batch, set_aside: Share)
+  | set_room(tables: Few, places: Few, notice: Few)
+  | pass_time(hours: Few)
+  | crash
+
+const last_hour = 36
+const observer_names = ["olga", "otto", "owen"]
+
+fn every_hour() -> List<Int> { List.filled_by(96, hour => Int(hour)) }
+
+type History {
+  manager: TestClient,
+  clients: Map<Text, TestClient> = Map(),
+  office: Office,
+  seating: Map<Text, List<Text>> = Map(),  // each session's workers, as last seen
+}
+
+// Makes the change in the model, which has to accept or refuse it as the server did.
+fn History.follow(edit self, reply: Reply, change: fn(edit Office) fails Refused) {
+  var office = copy @office
+  change(edit office) catch code {
+    expect refusal(reply) == "409 {code}"
+    return
+  }
+
+  expect 200 <= reply.status() <= 204
+  office.revise()
+  @office = office
+}
+
+fn History.go_to(edit self, hour: Int) {
+  if hour <= @office.now { return }
+  set_clock(time(hour) + 1m)
+  wait(3s)  // for the job that notices missed sessions
+  @office.now = hour
+  @office.revise()
+}
+
+// Counts from the first session to come, and goes round to those that are over.
+fn History.session_at(self, pick: Pick) -> Int {
+  first = @office.bookings.find_where(it => it.is_to_come()) else 0
+  (first + pick) % @office.bookings.size
+}
+
+fn History.book(edit self, step: Step, from: Int, to: Int) {
+  reply = request_session(@manager, step, on_march(1, from, to))
+  id = if reply.status() == 201 { reply.text_at("id") } else { "" }
+  @follow(reply, office => office.book(Booking { id, step, from, to, booked_at: office.now }))
+}
+
+// The planner chooses the sessions. Each has to be one that could be booked, with the work it says.
+fn History.plan(edit self) {
+  reply = @manager.post("/plan", "")
+  added = List.filled_by(reply.int_at("sessions.size"), i => {
+    from = every_hour()
+        .first_where(hour => "{time(hour)}" == reply.text_at("sessions.{i}.starts_at"))
+      else panic("it's in a slot")
+    step = Step.from_name(reply.text_at("sessions.{i}.step")) else panic("it has a step")
+    Booking {
+      id: reply.text_at("sessions.{i}.id"),
+      step,
+      from,
+      to: from + 2,
+      booked_at: @office.now,
+    }
+  })
+
+  @follow(reply, office => for booking in added { _ = office.announce(booking) })
+  for i, booking in added {
+    size = @office.bookings.first_where(it => it.id == booking.id)?.envelopes
+    expect size == reply.int_at("sessions.{i}.envelopes") and size != 0
+  }
+}
+
+fn History.start(edit self, at: Int) {
+  @follow(start_session(@manager, @office.bookings[at].id), office => office.start(at))
+}
+
+fn History.finish(edit self, passed: Int, set_aside: Int) {
+  at = @session_at(0)
+  reply = finish_session(@manager, @office.bookings[at].id, passed, set_aside)
+  @follow(reply, office => office.finish(at, passed, set_aside))
+}
+
+fn expectation(due: Int, expected: Int) -> Text {
+  json.object().put("due_at", "{time(due)}").put("expected", expected).finish()
+}
+
+fn History.expect_post(edit self, due: Int, expected: Int) {
+  reply = @manager.post("/deliveries", expectation(due, expected))
+  @follow(reply, office => office.posts.push(Post { id: reply.text_at("id"), due, expected }))
+}
+
+fn History.count_post(edit self, at: Int, received: Int) {
+  body = json.object().put("received", received).finish()
+  reply = @manager.put("/deliveries/{@office.posts[at].id}/count", body)
+  @follow(reply, office => office.count_post(at, received))
+}
+
+fn trays_json(trays: [Int; 5]) -> Text {
+  json.encode(piles(trays[0], trays[1], trays[2], set_aside: trays[4], finished: trays[3]))
+}
+
+fn History.set_place(edit self, observer: Pick, session: Pick, is_wanted: Bool) {
+  (name, at) = (observer_names[observer % 3], @session_at(session / 2))
+  (client, path) = (@clients[name], "/sessions/{@office.bookings[at].id}/place")
+  reply = if is_wanted { client.put(path, "") } else { client.delete(path) }
+  @follow(reply, office => office.set_place(at, name, is_wanted))
+}
+
+fn History.change_settings(edit self, change: fn(edit Election)) {
+  var settings = copy @office.settings
+  change(edit settings)
+  @follow(@manager.put("/election", json.encode(settings)), it => it.change_settings(settings))
+}
+
+fn History.act(edit self, action: Action) {
+  (now, posts, helpers) = (@office.now, copy @office.posts, copy @office.helpers)
+  match action {
+    :book(step, hours_away, length) => @book(step, now + hours_away, now + hours_away + length)
+    :plan => @plan()
+    :cancel(session) => {
+      at = @session_at(session)
+      reply = @manager.post("/sessions/{@office.bookings[at].id}/cancel", "")
+      @follow(reply, office => office.cancel(at))
+    }
+    :start(session) => @start(@session_at(session))
+    :start_next_on_time => if @office.bookings.find_where(it => it.status is :planned) is some(at) {
+      @go_to(@office.bookings[at].from)
+      @start(at)
+    }
+    :finish(passed, set_aside) => @finish(passed, set_aside)
+    :finish_as_planned(set_aside) =>
+      @finish(max(@office.bookings[@session_at(0)].envelopes - set_aside, 0), set_aside)
+    :expect_post(hours_away, expected) => @expect_post(now + hours_away, expected)
+    :change_post(post, hours_away, expected) => {
+      (at, due) = (post % posts.size, now + hours_away)
+      reply = @manager.put("/deliveries/{posts[at].id}", expectation(due, expected))
+      @follow(reply, office => office.posts[at] = Post { ..posts[at], due, expected })
+    }
+    :remove_post(post) => {
+      at = post % posts.size
+      @follow(@manager.delete("/deliveries/{posts[at].id}"), office => office.remove_post(at))
+    }
+    :count_post(post, received) => @count_post(post % posts.size, received)
+    :recount(from, to, envelopes) => {
+      // There's no sixth tray, so envelopes that come from it or go to it don't add up.
+      var trays = copy @office.trays
+      moved = min(envelopes, trays.get(from) else envelopes)
+      if from < 5 { trays[from] -= moved }
+      if to < 5 { trays[to] += moved }
+      @follow(@manager.put("/trays", trays_json(trays)), office => office.recount(trays))
+    }
+    :offer_all_but(worker, hours_away, length) => if helpers.get(worker) is some(helper) {
+      busy_from = now + hours_away
+      free = every_hour().filter(hour => not (busy_from <= hour < busy_from + length))
+      reply = offer_hours(@clients[helper.name], free.map(hour => on_march(1, hour, hour + 1)))
+      @follow(reply, office => office.helpers[worker].free_hours = free)
+    }
+    :dismiss(worker) => if helpers.get(worker) is some(helper) {
+      reply = @manager.delete("/people/{id_of(@clients[helper.name])}")
+      @follow(reply, office => { _ = office.helpers.remove(worker) })
+    }
+    :reserve(observer, session) => @set_place(observer, session, is_wanted: true)
+    :release(observer, session) => @set_place(observer, session, is_wanted: false)
+    :set_speed(step, rate, share) => @change_settings(settings => {
+      settings.speeds.at(step) = Speed { per_table_hour: rate + 1, set_aside_per_thousand: share }
+    })
+    :set_room(tables, observer_places, notice_hours) => @change_settings(settings => {
+      settings = Election { ..settings, tables, observer_places, notice_hours }
+    })
+    :pass_time(hours) => @go_to(now + hours)
+    :crash => {
+      kill()
+      start([])
+    }
+  }
+}
+
+fn History.compare(edit self) {
+  ledger = @manager.get("/trays")
+  expect ledger.json_at("trays") == trays_json(@office.trays)
+  expect ledger.int_at("received") == @office.received()
+
+  listed = anonymous().get("/sessions")
+  expect listed.int_at("sessions.size") == @office.bookings.size
+  for i, booking in copy @office.bookings {
+    shown = ["id", "status", "envelopes", "tables", "free_places"].map(field => {
+      listed.text_at("sessions.{i}.{field}")
+    })
+
+    places = if booking.is_to_come() {
+      @office.settings.observer_places - booking.observers.size
+    } else {
+      0
+    }
+
+    expect shown.join(" ")
+      == "{booking.id} {booking.status} {booking.envelopes} {booking.tables} {places}"
+    if booking.is_to_come() and booking.tables > 0 { @check_seating(booking) }
+  }
+}
+
+// The server chooses who sits where, so this tests the rules that its choice has to keep.
+fn History.check_seating(edit self, booking: Booking) {
+  detail = @manager.get("/sessions/{booking.id}")
+  names = List.filled_by(2 * booking.tables, i => detail.text_at("pairs.{i / 2}.{i % 2}.name"))
+  earlier = @seating.put(booking.id, names)
+
+  // It's run by those who were last told to come.
+  if booking.status is :running {
+    expect earlier is some(booked) and booked.first_items(names.size) == names
+    return
+  }
+
+  seated = names.filter_map(name => @office.helpers.first_where(helper => helper.name == name))
+  expect Set.of(names).size == names.size and seated.size == names.size
+  expect seated.all(helper => helper.is_free(booking))
+  expect seated.chunks(2).all(pair => pair[0].party != pair[1].party)
+}
+
+// Begins with a delivery that has come, one that's due, and a session for each step.
+fn opening_history(manager: TestClient) -> History {
+  var history = History { manager, office: Office { now: 9, settings: samples.election() } }
+  history.change_settings(settings => {
+    settings = Election { ..settings, notice_hours: 1, counting_starts_at: time(last_hour) }
+  })
+
+  for (name, party) in [
+    ("rita", "Red"),
+    ("rob", "Red"),
+    ("bea", "Blue"),
+    ("rex", "Red"),
+    ("gil", "Green"),
+    ("ben", "Blue"),
+  ] {
+    history.clients[name] = hire(manager, name, party)
+    history.office.helpers.push(Helper { name, party, free_hours: every_hour() })
+  }
+
+  for name in observer_names { history.clients[name] = accredit(manager, name) }
+  slots = List.filled_by(8, i => on_march(1, 12 + 3 * i, 14 + 3 * i))
+  expect manager.put("/slots", json.object().put("slots", slots).finish()).status() == 200
+
+  history.expect_post(8, 400)
+  history.count_post(0, 350)
+  history.expect_post(11, 150)
+  for at, step in Step.all { history.book(step, 11 + 3 * at, 13 + 3 * at) }
+  history.compare()
+  history
+}
+
+fn History.play(edit self, actions: [Action]) {
+  for action in actions {
+    @act(action)
+    @compare()
+  }
+}
+
+test "the server agrees with a plain office, whatever happens" (actions: [Action; 60]) {
+  set_time_limit(5m)
+  with_election(manager => {
+    var history = opening_history(manager)
+    history.play(actions)
+  })
+}
+
+test "an election with a cancellation, a recount and a corrected count is worked to its end" {
+  with_election(manager => {
+    var history = opening_history(manager)
+    history.play([:count_post(1, 200), :count_post(0, 340), :reserve(0, 0), :cancel(1), :plan])
+    history.play([
+      :start_next_on_time,
+      :dismiss(0),
+      :finish(500, 5),
+      :recount(4, 1, 2),
+      :crash,
+      :plan,
+    ])
+    for _ in 0..8 { history.play([:start_next_on_time, :finish_as_planned(0)]) }
+    expect manager.get("/trays").json_at("trays") == trays_json([0, 0, 0, 537, 3])
+  })
+}
