@@ -26,7 +26,7 @@ SPEC.md is a brief, so these were decided here. The owner may want other answers
 - A session has to end by the time that counting starts. One that's booked by hand needn't be in a slot, and changing the slots moves no session.
 - A planned session that loses all its work or its workers stays announced with no tables, and gets them back if that changes. One that hasn't started by its end is `missed`.
 - A session can start only within its announced hours, and after the one before it has been finished. It's then cut down to what's in its tray, but not for a late start.
-- A running session keeps its size and its workers. Until it's finished, the trays can't be recounted, and no correction can take its envelopes away.
+- A running session keeps its size and its workers. Until it's finished, no session can be booked ahead of it (as one could be if the clock were set back), the trays can't be recounted, and no correction can take its envelopes away.
 - A session's count may be over its plan, but not over what's in its tray. A recount corrects a wrong count, or returns set-aside envelopes to a pile, and replaces the earlier figures.
 - New settings are refused if a planned session would then have too little notice or end after counting starts, or if reserved places or running tables wouldn't fit. A session goes on showing the notice period that it was announced with.
 - The quotas are 500 sessions (including canceled ones), 500 slots, 1,000 deliveries, a billion envelopes, 1,000 workers with hours, 200 spans of hours each, 100 affiliations, 100 tables and 200 observer places. Notice is from an hour to a year, and a speed from 1 to 100,000 an hour.

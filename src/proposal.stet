@@ -38,14 +38,15 @@ pub fn propose(state: State, election: Election, now: Moment) -> Proposal {
 
 // The sessions to come, and the slots that could still be booked, in order of time.
 fn periods_of(state: State, room: Room, now: Moment) -> List<Period> {
-  var periods = schedule.upcoming(state).map(((_, session)) => {
+  sessions = schedule.upcoming(state)
+  var periods = sessions.map(((_, session)) => {
     capacity = schedule.turn_of(room, session).capacity
     Period { span: session.span, capacity: per_step<Size>(_ => capacity), booked: session.step }
   })
 
   for span in state.slots.all().values() {
     if timing_refusal(span, room.election, now) is not none { continue }
-    if periods.any(period => period.span.overlaps(span)) { continue }
+    if sessions.any(((_, session)) => session.is_in_the_way(span)) { continue }
     periods.push(Period { span, capacity: room.capacities(span) })
   }
 

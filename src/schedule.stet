@@ -79,8 +79,7 @@ pub fn announce(edit state: State, id: Str, step: Step, span: Span, now: Moment)
   election = state.election else fail Refusal.no_election
   session = Session.announce(step, span, election, now)
   for row in state.sessions.all() {
-    other = row.value()
-    if other.holds_room() and other.span.overlaps(span) { fail Refusal.room_taken }
+    if row.value().is_in_the_way(span) { fail Refusal.room_taken }
   }
 
   state.sessions.insert(id, session)

@@ -68,6 +68,16 @@ pub fn timing_refusal(span: Span, election: Election, announced_at: Moment) -> R
 
 pub fn Session.holds_room(self) -> Bool { @status is :planned | :running }
 
+// Whether a new session can't have that span. A running session has the room until it's finished,
+// so none can go ahead of it, which one could otherwise do if the clock were set back.
+pub fn Session.is_in_the_way(self, span: Span) -> Bool {
+  match @status {
+    :planned => @span.overlaps(span)
+    :running => span.starts_at < @span.ends_at
+    :finished | :canceled | :missed => false
+  }
+}
+
 pub fn Session.resize(edit self, envelopes: Size, take tables: List<Pair>) {
   require @holds_room()
 

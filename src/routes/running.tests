@@ -2,10 +2,10 @@
 import json
 import tasks
 import server/scenarios
-import ../samples { march, piles }
+import ../samples { march, on_march, piles }
 import ../scenes {
-  book_morning, count_delivery, expect_delivery, finish_session, receive, refusal, set_clock, sizes,
-  start_session, with_staff,
+  book_morning, count_delivery, expect_delivery, finish_session, open_mornings, receive, refusal,
+  request_session, set_clock, sizes, start_session, with_staff,
 }
 
 with scenarios
@@ -69,5 +69,20 @@ test "a count that's sent twice at once moves the envelopes once" {
 
     expect statuses.sorted() == [200, 409]
     expect manager.get("/trays").json_at("trays") == json.encode(piles(300, 100, 0))
+  })
+}
+
+test "if the clock is set back, nothing can be booked ahead of the running session" {
+  with_staff(manager => {
+    _ = receive(manager, 400)
+    session = book_morning(manager, 5, :checking)
+    open_mornings(manager, [3, 4, 6])
+    set_clock(march(5, 9))
+    expect start_session(manager, session).status() == 200
+
+    set_clock(march(1, 12))
+    expect refusal(request_session(manager, :checking, on_march(3, 9, 12))) == "409 room_taken"
+    expect manager.post("/plan", "").text_at("sessions.0.starts_at") == "{march(6, 9)}"
+    expect sizes() == "running 400/2, planned 400/1"
   })
 }
