@@ -72,21 +72,28 @@ pub State is saved_state.Stored {
 
     by_manager = tx.role >= manager_role
     is_untouched = after.election == before.election and after.ledger == before.ledger
-    tx.guard_rule("only the manager changes the election or the counts", by_manager or is_untouched)
+    kept_by_manager = tx.keeps_rule(
+      "only the manager changes the election or the counts",
+      by_manager or is_untouched,
+    )
+    proved require kept_by_manager
 
     // With no election, nothing would be revised or audited.
     stays_set_up = before.election is none or after.election is not none
-    tx.guard_rule("the election stays set up", stays_set_up)
+    kept_stays_set_up = tx.keeps_rule("the election stays set up", stays_set_up)
+    proved require kept_stays_set_up
 
     counted = after.deliveries.total_change(before.deliveries, delivery => delivery.received else 0)
     adds_up = counted == after.ledger.received - before.ledger.received
-    tx.guard_rule("the deliveries' counts add up to the envelopes received", adds_up)
+    kept_adds_up = tx.keeps_rule("the deliveries' counts add up to the envelopes received", adds_up)
+    proved require kept_adds_up
 
     own_hours = after.hours.all_changes(before.hours, (worker, _, _) => {
       worker == tx.user_id or not after.people.has(worker)
     })
 
-    tx.guard_rule("only a worker changes their own hours", own_hours)
+    kept_own_hours = tx.keeps_rule("only a worker changes their own hours", own_hours)
+    proved require kept_own_hours
     guard_affiliations(before, after, edit tx)
     audit.guard_schedule(before, after, edit tx)
   }
@@ -102,7 +109,9 @@ fn guard_affiliations(before: State, after: State, edit tx: Tx) {
       and (tx.role >= manager_role or not is_new_approval)
   })
 
-  tx.guard_rule("a role never changes, and only the manager approves it", as_declared)
+  kept_as_declared =
+    tx.keeps_rule("a role never changes, and only the manager approves it", as_declared)
+  proved require kept_as_declared
 
   are_listed = after.people.all_changes(before.people, (_, _, later) => {
     person = later else return true
@@ -114,5 +123,7 @@ fn guard_affiliations(before: State, after: State, edit tx: Tx) {
       or after.people.count_by(it => it.approved_affiliation, affiliation) == 0
   })
 
-  tx.guard_rule("an approved worker's affiliation is listed", are_listed and stay_listed)
+  kept_listed =
+    tx.keeps_rule("an approved worker's affiliation is listed", are_listed and stay_listed)
+  proved require kept_listed
 }
