@@ -1,6 +1,7 @@
 // Books sessions, and keeps their sizes and tables in step with everything else that's stored.
 import ./election { Election }
 import ./pairing { Worker }
+import ./promises
 import ./projection { Arrival, Forecast, Turn }
 import ./room { Offer, Room }
 import ./session { Refusal, Session }
@@ -10,13 +11,43 @@ import ./steps { Step }
 
 // The sessions that are planned or running, with their ids, in order of time.
 pub fn upcoming(state: State) -> List<(Text, Session)> {
+  claim every (id, session) in result {
+    identical(state.sessions.row(id), some(session)) and session.holds_room()
+  }
+
+  claim every id: Text {
+    if state.sessions.row(id) is some(session) and session.holds_room() {
+      result.has((id, session))
+    }
+  }
+
+  claim every j in 0..result.size {
+    every i in 0..j {
+      result[i].0 != result[j].0 and result[i].1.span.starts_at <= result[j].1.span.starts_at
+    }
+  }
+
   var sessions = state.sessions.all().to_list()
+  prove every id: Text {
+    if state.sessions.row(id) is some(session) { sessions.has((id, session)) }
+  }
+
   sessions.retain(((_, session)) => session.holds_room())
+  prove every id: Text {
+    if state.sessions.row(id) is some(session) and session.holds_room() {
+      sessions.has((id, session))
+    }
+  }
+
   sessions.sort_by(((_, session)) => session.span.starts_at)
   sessions
 }
 
 pub fn running(state: State) -> Session? {
+  claim if result is none {
+    every id: Text { state.sessions.row(id)?.status != :running }
+  }
+
   for row in state.sessions.all() {
     if row.value().status is :running { return row.value() }
   }
@@ -55,16 +86,72 @@ pub fn turn_of(room: Room, session: Session) -> Turn {
 // Sizes and staffs every planned session afresh. One that's left with no work loses its tables but
 // stays announced, so it needs no new notice period if the work comes back.
 pub fn revise(edit state: State, now: Moment) {
+  claim every id: Text {
+    if state.election is not none {
+      is_revision((old state).sessions.row(id), state.sessions.row(id), now)
+    }
+  }
+
+  claim if state.election is none { identical(state, old state) }
+
   election = state.election else return
-  for (id, session) in upcoming(state) {
+  mark_missed(edit state, now)
+  resize_planned(edit state, election)
+}
+
+spec fn is_revision(earlier: Session?, later: Session?, now: Moment) -> Bool {
+  was = earlier else return later is none
+  if was.status is not :planned { return identical(later, earlier) }
+  later is some(session)
+    and session.has_booking_of(was)
+    and session.status == (if was.span.ends_at <= now { :missed } else { :planned })
+}
+
+fn mark_missed(edit state: State, now: Moment) {
+  claim every id: Text {
+    is_marked((old state).sessions.row(id), state.sessions.row(id), now)
+  }
+
+  sessions = upcoming(state)
+  for at, (id, session) in sessions {
+    invariant every key: Text {
+      if sessions[..at].any(done => done.0 == key) {
+        is_marked((old state).sessions.row(key), state.sessions.row(key), now)
+      } else {
+        identical(state.sessions.row(key), (old state).sessions.row(key))
+      }
+    }
+
     if session.span.ends_at <= now {
       _ = state.sessions.update(id, over => over.lapse_if_over(now))
     }
+  }
+}
+
+spec fn is_marked(earlier: Session?, later: Session?, now: Moment) -> Bool {
+  if earlier is some(was) and was.status is :planned and was.span.ends_at <= now {
+    later is some(session) and session.has_booking_of(was) and session.status is :missed
+  } else {
+    identical(later, earlier)
+  }
+}
+
+fn resize_planned(edit state: State, election: Election) {
+  claim every id: Text {
+    is_resized((old state).sessions.row(id), state.sessions.row(id))
   }
 
   (room, sessions) = (room_of(state, election), upcoming(state))
   loads = forecast_of(state, election).loads(sessions.map(((_, session)) => turn_of(room, session)))
   for at, (id, session) in sessions {
+    invariant every key: Text {
+      if sessions[..at].any(done => done.0 == key) {
+        is_resized((old state).sessions.row(key), state.sessions.row(key))
+      } else {
+        identical(state.sessions.row(key), (old state).sessions.row(key))
+      }
+    }
+
     if session.status is not :planned { continue }
     envelopes = loads[at].envelopes
     tables = room.book_tables(session.step, session.span, envelopes, session.tables)
@@ -74,8 +161,18 @@ pub fn revise(edit state: State, now: Moment) {
   }
 }
 
+spec fn is_resized(earlier: Session?, later: Session?) -> Bool {
+  if earlier is some(was) and was.status is :planned {
+    later is some(session) and session.has_booking_of(was) and session.status is :planned
+  } else {
+    identical(later, earlier)
+  }
+}
+
 // Announces a session, which gets its size and tables at the next revision.
 pub fn announce(edit state: State, id: Str, step: Step, span: Span, now: Moment) {
+  claim only_announces(old state, state)
+
   election = state.election else fail Refusal.no_election
   session = Session.announce(step, span, election, now)
   for row in state.sessions.all() {
@@ -83,6 +180,19 @@ pub fn announce(edit state: State, id: Str, step: Step, span: Span, now: Moment)
   }
 
   state.sessions.insert(id, session)
+}
+
+// Whether `after` differs only by new, empty sessions that take their turn in the room.
+pub spec fn only_announces(before: State, after: State) -> Bool {
+  (not promises.sessions_take_turns(before) or promises.sessions_take_turns(after))
+    and every id: Text {
+      identical(after.sessions.row(id), before.sessions.row(id))
+        or (before.sessions.row(id) is none
+          and after.election is not none
+          and after.sessions.row(id) is some(new)
+          and new.status is :planned
+          and new.observers.is_empty())
+    }
 }
 
 // Announces a session and books its tables. If it fails, the caller has to discard the state.

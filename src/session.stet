@@ -66,6 +66,16 @@ pub fn timing_refusal(span: Span, election: Election, announced_at: Moment) -> R
   none
 }
 
+// Whether they differ only in their status, size, tables or count.
+pub spec fn Session.has_booking_of(self, other: Session) -> Bool {
+  @step == other.step
+    and @span == other.span
+    and @announced_at == other.announced_at
+    and @notice_ends_at == other.notice_ends_at
+    and @observers == other.observers
+    and @started_at == other.started_at
+}
+
 pub fn Session.holds_room(self) -> Bool { @status is :planned | :running }
 
 // Whether a new session can't have that span. A running session has the room until it's finished,

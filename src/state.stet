@@ -4,6 +4,7 @@ import server/store
 import ./audit
 import ./election { Election }
 import ./person { Person }
+import ./promises
 import ./schedule
 import ./session { Session }
 import ./spans { Hours, Span }
@@ -96,6 +97,10 @@ pub State is saved_state.Stored {
     proved require kept_own_hours
     guard_affiliations(before, after, edit tx)
     audit.guard_schedule(before, after, edit tx)
+    if not tx.skips_proof {
+      proved require if promises.hold(before) { promises.sessions_take_turns(after) }
+      proved require if promises.hold(before) { promises.observers_fit(after) }
+    }
   }
 }
 

@@ -73,7 +73,10 @@ fn book(manager: Staff<Text>, request: Request) -> Response {
     plan = proposal_for(state, tx.now)
     sessions.check_quota(state, adding: plan.additions.size)
     var booked = view(plan)
+    spec revised = state
     for at, addition in plan.additions {
+      invariant schedule.only_announces(revised, state)
+
       id = tx.new_id()
       schedule.announce(edit state, id, addition.step, addition.span, tx.now) catch _ {
         panic("a proposal uses only slots that can be booked")
