@@ -95,13 +95,13 @@ pub fn Forecast.loads(self, turns: [Turn]) -> List<Load> {
   loads
 }
 
-spec fn is_sized(forecast: Forecast, turn: Turn, earlier: [Load], load: Load) -> Bool {
+pub spec fn is_sized(forecast: Forecast, turn: Turn, earlier: [Load], load: Load) -> Bool {
   left = reached(forecast, turn.step, turn.starts_at, earlier) - processed(earlier, turn.step)
   load.step == turn.step and load.envelopes == min(left, turn.capacity)
 }
 
 // The envelopes that are at a step now, or will have come to it by `time`, after these loads.
-spec fn reached(forecast: Forecast, step: Step, time: Moment, earlier: [Load]) -> Int {
+pub spec fn reached(forecast: Forecast, step: Step, time: Moment, earlier: [Load]) -> Int {
   Forecast { trays, arrivals, speeds } = forecast
   match step {
     :checking => trays.waiting.checking + due_by(arrivals, time)
@@ -111,14 +111,14 @@ spec fn reached(forecast: Forecast, step: Step, time: Moment, earlier: [Load]) -
   }
 }
 
-spec fn processed(loads: [Load], step: Step) -> Int {
+pub spec fn processed(loads: [Load], step: Step) -> Int {
   loads.sum(load => if load.step == step { load.envelopes } else { 0 })
 }
 
-spec fn due_by(arrivals: [Arrival], time: Moment) -> Int {
+pub spec fn due_by(arrivals: [Arrival], time: Moment) -> Int {
   arrivals.sum(arrival => if arrival.due_at <= time { arrival.envelopes } else { 0 })
 }
 
-spec fn survivors(speed: Speed, envelopes: Int) -> Int {
+pub spec fn survivors(speed: Speed, envelopes: Int) -> Int {
   envelopes * (1_000 - speed.set_aside_per_thousand) / 1_000
 }

@@ -1,13 +1,72 @@
 // What's true of the stored data after every change. `State.rules` has these proved for each route
 // and job. They're written from NOTES.md, and call none of the scheduler's code.
+import ./election { Election, Speed }
 import ./session { Session }
 import ./state { State }
+import ./steps { Step }
 
-pub spec fn hold(state: State) -> Bool { sessions_take_turns(state) and observers_fit(state) }
+pub spec fn hold(state: State) -> Bool {
+  sessions_take_turns(state)
+    and observers_fit(state)
+    and running_has_its_envelopes(state)
+    and none_outruns_its_envelopes(state)
+}
 
 pub proof fn hold_at_first() { claim hold(State {}) }
 
 pub spec fn is_to_come(session: Session) -> Bool { session.status is :planned | :running }
+
+// Rule 1: with the earlier sessions at its step, none is planned to process more envelopes than
+// will have reached that step when it starts.
+pub spec fn none_outruns_its_envelopes(state: State) -> Bool {
+  every id: Text {
+    if state.sessions.row(id) is some(session) and is_to_come(session) {
+      state.election is some(election)
+        and session.envelopes <= pile_at(state, election, session.step, session.span.starts_at)
+    }
+  }
+}
+
+// The envelopes that will be waiting at a step at that time, if all goes as planned.
+pub spec fn pile_at(state: State, election: Election, step: Step, time: Moment) -> Int {
+  (waiting, speeds) = (state.ledger.trays.waiting, election.speeds)
+  reached = match step {
+    :checking => waiting.checking + post_due_by(state, time)
+    :opening => waiting.opening + passing(speeds.checking, done_by(state, :checking, time))
+    :flattening => waiting.flattening + passing(speeds.opening, done_by(state, :opening, time))
+  }
+
+  reached - done_by(state, step, time)
+}
+
+pub spec fn post_due_by(state: State, time: Moment) -> Int {
+  state.deliveries.entries().sum(((_, post)) => {
+    if post.received is none and post.due_at <= time { post.expected } else { 0 }
+  })
+}
+
+pub spec fn done_by(state: State, step: Step, time: Moment) -> Int {
+  state.sessions.entries().sum(((_, session)) => work_by(session, step, time))
+}
+
+// A session's work counts only once it has ended.
+pub spec fn work_by(session: Session, step: Step, time: Moment) -> Int {
+  is_done = is_to_come(session) and session.step == step and session.span.ends_at <= time
+  if is_done { session.envelopes } else { 0 }
+}
+
+pub spec fn passing(speed: Speed, envelopes: Int) -> Int {
+  envelopes * (1_000 - speed.set_aside_per_thousand) / 1_000
+}
+
+// Rule 1, for a session that has started: its envelopes aren't just expected, but in its tray.
+pub spec fn running_has_its_envelopes(state: State) -> Bool {
+  every id: Text {
+    if state.sessions.row(id) is some(session) and session.status is :running {
+      session.envelopes <= state.ledger.trays.waiting.at(session.step)
+    }
+  }
+}
 
 // Rule 7: the room has one session at a time, and one that's running is ahead of all the others.
 pub spec fn sessions_take_turns(state: State) -> Bool {

@@ -3,6 +3,7 @@ import ./election { Election }
 import ./pairing { Worker }
 import ./promises
 import ./projection { Arrival, Forecast, Turn }
+import ./proofs/supply
 import ./room { Offer, Room }
 import ./session { Refusal, Session }
 import ./spans { Span }
@@ -11,21 +12,7 @@ import ./steps { Step }
 
 // The sessions that are planned or running, with their ids, in order of time.
 pub fn upcoming(state: State) -> List<(Text, Session)> {
-  claim every (id, session) in result {
-    identical(state.sessions.row(id), some(session)) and session.holds_room()
-  }
-
-  claim every id: Text {
-    if state.sessions.row(id) is some(session) and session.holds_room() {
-      result.has((id, session))
-    }
-  }
-
-  claim every j in 0..result.size {
-    every i in 0..j {
-      result[i].0 != result[j].0 and result[i].1.span.starts_at <= result[j].1.span.starts_at
-    }
-  }
+  claim lists_upcoming(state, result)
 
   var sessions = state.sessions.all().to_list()
   prove every id: Text {
@@ -43,9 +30,31 @@ pub fn upcoming(state: State) -> List<(Text, Session)> {
   sessions
 }
 
+pub spec fn lists_upcoming(state: State, listed: [(Text, Session)]) -> Bool {
+  are_stored = every (id, session) in listed {
+    identical(state.sessions.row(id), some(session)) and session.holds_room()
+  }
+
+  none_is_missing = every id: Text {
+    if state.sessions.row(id) is some(session) and session.holds_room() {
+      listed.has((id, session))
+    }
+  }
+
+  are_in_order = every j in 0..listed.size {
+    every i in 0..j {
+      listed[i].0 != listed[j].0 and listed[i].1.span.starts_at <= listed[j].1.span.starts_at
+    }
+  }
+
+  are_stored and none_is_missing and are_in_order
+}
+
 pub fn running(state: State) -> Session? {
-  claim if result is none {
-    every id: Text { state.sessions.row(id)?.status != :running }
+  claim match result {
+    some(session) => session.status is :running
+      and any id: Text { identical(state.sessions.row(id), result) }
+    none => every id: Text { state.sessions.row(id)?.status != :running }
   }
 
   for row in state.sessions.all() {
@@ -56,10 +65,20 @@ pub fn running(state: State) -> Session? {
 }
 
 pub fn forecast_of(state: State, election: Election) -> Forecast {
+  claim is_forecast_of(state, election, result)
+
   uncounted = state.deliveries.all().values().filter(delivery => delivery.received is none)
   arrivals =
     uncounted.map(delivery => Arrival { due_at: delivery.due_at, envelopes: delivery.expected })
   Forecast { trays: state.ledger.trays, arrivals, speeds: election.speeds }
+}
+
+pub spec fn is_forecast_of(state: State, election: Election, forecast: Forecast) -> Bool {
+  forecast.trays == state.ledger.trays
+    and forecast.speeds == election.speeds
+    and every time: Moment {
+      projection.due_by(forecast.arrivals, time) == promises.post_due_by(state, time)
+    }
 }
 
 pub fn room_of(state: State, election: Election) -> Room {
@@ -93,6 +112,11 @@ pub fn revise(edit state: State, now: Moment) {
   }
 
   claim if state.election is none { identical(state, old state) }
+  claim if state.election is not none
+      and promises.sessions_take_turns(state)
+      and promises.running_has_its_envelopes(state) {
+    promises.none_outruns_its_envelopes(state)
+  }
 
   election = state.election else return
   mark_missed(edit state, now)
@@ -141,9 +165,19 @@ fn resize_planned(edit state: State, election: Election) {
     is_resized((old state).sessions.row(id), state.sessions.row(id))
   }
 
+  claim if is_orderly(state, election) { promises.none_outruns_its_envelopes(state) }
+
   (room, sessions) = (room_of(state, election), upcoming(state))
-  loads = forecast_of(state, election).loads(sessions.map(((_, session)) => turn_of(room, session)))
+  forecast = forecast_of(state, election)
+  turns = sessions.map(((_, session)) => turn_of(room, session))
+  loads = forecast.loads(turns)
   for at, (id, session) in sessions {
+    invariant every i in 0..at {
+      if sessions[i].1.status is :planned {
+        state.sessions.row(sessions[i].0)?.envelopes == loads[i].envelopes
+      }
+    }
+
     invariant every key: Text {
       if sessions[..at].any(done => done.0 == key) {
         is_resized((old state).sessions.row(key), state.sessions.row(key))
@@ -159,6 +193,24 @@ fn resize_planned(edit state: State, election: Election) {
       _ = state.sessions.update(id, stale => stale.resize(envelopes, tables))
     }
   }
+
+  spec resized = sessions.map(((id, session)) => (id, state.sessions.row(id) else session))
+  prove every i in 0..sessions.size {
+    is_resized(sessions[i].1, resized[i].1)
+      and identical(state.sessions.row(sessions[i].0), some(resized[i].1))
+  }
+
+  prove lists_upcoming(state, resized)
+  prove every i in 0..sessions.size { supply.takes_load(resized[i].1, turns[i], loads[i]) }
+  prove if is_orderly(state, election) { promises.none_outruns_its_envelopes(state) } by {
+    supply.loads_are_supplied(state, election, resized, forecast, turns, loads)
+  }
+}
+
+spec fn is_orderly(state: State, election: Election) -> Bool {
+  state.election == election
+    and promises.sessions_take_turns(state)
+    and promises.running_has_its_envelopes(state)
 }
 
 spec fn is_resized(earlier: Session?, later: Session?) -> Bool {

@@ -100,6 +100,8 @@ pub State is saved_state.Stored {
     if not tx.skips_proof {
       proved require if promises.hold(before) { promises.sessions_take_turns(after) }
       proved require if promises.hold(before) { promises.observers_fit(after) }
+      proved require if promises.hold(before) { promises.running_has_its_envelopes(after) }
+      proved require if promises.hold(before) { promises.none_outruns_its_envelopes(after) }
     }
   }
 }
