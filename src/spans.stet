@@ -16,15 +16,32 @@ pub fn Span.overlaps(self, other: Span) -> Bool {
   @starts_at < other.ends_at and other.starts_at < @ends_at
 }
 
-// The hours that a worker offers. The spans are in order, with a gap between each and the next.
+spec fn is_within(spans: [Span], time: Moment) -> Bool {
+  any span in spans { span.starts_at <= time < span.ends_at }
+}
+
+// The hours that a worker offers.
 pub type Hours { pub readonly spans: List<Span> }
+  // The spans are in order, with a gap between each and the next.
+  claim every i in 1..@spans.size { @spans[i - 1].ends_at < @spans[i].starts_at }
+
 pub Hours is store.Row
 pub Hours is Equal
 
 // Joins offers that touch or overlap, since a session may run across them.
 pub fn Hours.new(offers: [Span]) -> Hours {
+  claim every time: Moment { is_within(result.spans, time) == is_within(offers, time) }
+
   var spans = List<Span>()
-  for offer in offers.sorted_by(span => span.starts_at) {
+  in_order = offers.sorted_by(span => span.starts_at)
+  for at, offer in in_order {
+    invariant every i in 1..spans.size { spans[i - 1].ends_at < spans[i].starts_at }
+    invariant if spans.last() is some(last) {
+      every i in at..in_order.size { last.starts_at <= in_order[i].starts_at }
+    }
+
+    invariant every time: Moment { is_within(spans, time) == is_within(in_order[..at], time) }
+
     if spans.last() is some(last) and offer.starts_at <= last.ends_at {
       spans[spans.size - 1] = Span { ..last, ends_at: max(last.ends_at, offer.ends_at) }
     } else {
@@ -35,7 +52,19 @@ pub fn Hours.new(offers: [Span]) -> Hours {
   Hours { spans }
 }
 
+pub spec fn Hours.include(self, wanted: Span) -> Bool {
+  any span in @spans {
+    span.starts_at <= wanted.starts_at and wanted.ends_at <= span.ends_at
+  }
+}
+
 pub fn Hours.cover(self, wanted: Span) -> Bool {
+  claim result == @include(wanted)
+
+  prove every j in 0..@spans.size {
+    every i in 0..j { @spans[i].ends_at < @spans[j].starts_at }
+  }
+
   started = @spans.partition_point(span => span.starts_at <= wanted.starts_at)
   started > 0 and wanted.ends_at <= @spans[started - 1].ends_at
 }
