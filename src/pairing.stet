@@ -20,6 +20,10 @@ spec fn seats_of(pair: Pair, worker: Worker) -> Int {
   (if pair.first == worker { 1 } else { 0 }) + (if pair.second == worker { 1 } else { 0 })
 }
 
+pub spec fn seats(pairs: [Pair], worker: Worker) -> Int {
+  pairs.sum(pair => seats_of(pair, worker))
+}
+
 // Makes `wanted` pairs, or else as many as the workers allow. It goes no further down the list than
 // it has to, so pairs that are listed first stay together unless splitting one fills another table.
 pub fn pair_up(workers: [Worker], wanted: Size) -> List<Pair> {
@@ -27,14 +31,14 @@ pub fn pair_up(workers: [Worker], wanted: Size) -> List<Pair> {
 
   // Only these workers are seated, and one who is listed once gets at most one seat.
   claim every worker: Worker {
-    result.sum(pair => seats_of(pair, worker)) <= workers.count(listed => listed == worker)
+    seats(result, worker) <= workers.count(listed => listed == worker)
   }
 
   // Those who are left over share an affiliation, or two of them would have been paired.
   var pairs = List<Pair>(), left_over = List<Worker>()
   for at, next in workers {
     invariant every worker: Worker {
-      pairs.sum(pair => seats_of(pair, worker))
+      seats(pairs, worker)
           + left_over.count(listed => listed == worker)
           + workers[at..].count(listed => listed == worker)
         == workers.count(listed => listed == worker)
@@ -62,8 +66,8 @@ fn add_table(edit pairs: List<Pair>, one: Worker, other: Worker) -> Bool {
   claim if result { pairs.size == (old pairs).size + 1 } else { pairs == old pairs }
   claim if result {
     every worker: Worker {
-      pairs.sum(pair => seats_of(pair, worker))
-        == (old pairs).sum(pair => seats_of(pair, worker))
+      seats(pairs, worker)
+        == seats(old pairs, worker)
           + (if one == worker { 1 } else { 0 })
           + (if other == worker { 1 } else { 0 })
     }

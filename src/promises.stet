@@ -1,7 +1,9 @@
 // What's true of the stored data after every change. `State.rules` has these proved for each route
 // and job. They're written from NOTES.md, and call none of the scheduler's code.
 import ./election { Election, Speed }
+import ./pairing { Pair, seats, Worker }
 import ./session { Session }
+import ./spans { Span }
 import ./state { State }
 import ./steps { Step }
 
@@ -10,6 +12,8 @@ pub spec fn hold(state: State) -> Bool {
     and observers_fit(state)
     and running_has_its_envelopes(state)
     and none_outruns_its_envelopes(state)
+    and only_workers_offer_hours(state)
+    and planned_are_staffed(state)
 }
 
 pub proof fn hold_at_first() { claim hold(State {}) }
@@ -64,6 +68,51 @@ pub spec fn running_has_its_envelopes(state: State) -> Bool {
   every id: Text {
     if state.sessions.row(id) is some(session) and session.status is :running {
       session.envelopes <= state.ledger.trays.waiting.at(session.step)
+    }
+  }
+}
+
+// Rules 3 and 6, for the sessions that haven't started.
+pub spec fn planned_are_staffed(state: State) -> Bool {
+  every id: Text {
+    if state.sessions.row(id) is some(session) and session.status is :planned {
+      are_willing(state, session.tables, session.span)
+    }
+  }
+}
+
+// Rules 3 and 6, for a session as it starts.
+pub spec fn starts_are_staffed(before: State, after: State) -> Bool {
+  every id: Text {
+    if after.sessions.row(id) is some(session) and session.status is :running {
+      before.sessions.row(id)?.status == :running
+        or are_willing(after, session.tables, session.span)
+    }
+  }
+}
+
+// Nobody has two seats, or one that they can't fill. A Pair's own claim says that it's mixed.
+pub spec fn are_willing(state: State, tables: [Pair], span: Span) -> Bool {
+  every worker: Worker {
+    seats(tables, worker) <= (if is_willing(state, worker, span) { 1 } else { 0 })
+  }
+}
+
+// They're approved, under this name and affiliation, and have offered the whole span.
+pub spec fn is_willing(state: State, worker: Worker, span: Span) -> Bool {
+  state.people.row(worker.id) is some(person)
+    and person.is_approved
+    and person.name == worker.name
+    and person.role is :worker(affiliation)
+    and affiliation == worker.affiliation
+    and state.hours.row(worker.id) is some(hours)
+    and hours.include(span)
+}
+
+pub spec fn only_workers_offer_hours(state: State) -> Bool {
+  every id: Text {
+    if state.hours.row(id) is not none {
+      state.people.row(id) is some(person) and person.is_approved and person.role is :worker(_)
     }
   }
 }

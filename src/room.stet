@@ -1,6 +1,6 @@
 // How much the room can get through at a given time, and who would sit at its tables.
 import ./election { Election }
-import ./pairing { Pair, Worker, pair_up }
+import ./pairing { Pair, Worker, pair_up, seats }
 import ./spans { Hours, Span }
 import ./steps { PerStep, per_step, Step }
 
@@ -45,6 +45,9 @@ pub fn Room.book_tables(
   // There's work left for the last table when the others have all that they can do.
   claim result.is_empty() or (result.size - 1) * table_capacity(@election, step, span) < envelopes
 
+  // Whoever was seated before, it seats only those who are free, and once each.
+  claim every worker: Worker { seats(result, worker) <= @offers_by(worker, span) }
+
   if envelopes == 0 { return [] }
   pair_up(@candidates(span, seated), envelopes.ceil_div(table_capacity(@election, step, span)))
 }
@@ -52,22 +55,51 @@ pub fn Room.book_tables(
 // The workers who are free for the whole span. Whole pairs that are seated come first, and then
 // those who have lost their partner, so that a revision moves few people.
 fn Room.candidates(self, span: Span, seated: [Pair]) -> List<Worker> {
+  claim every worker: Worker {
+    result.count(listed => listed == worker) <= @offers_by(worker, span)
+  }
+
   var seated_ids = Set<Text>()
   for pair in seated { seated_ids.extend([pair.first.id, pair.second.id]) }
 
-  var staying = Set<Text>(), newcomers = List<Worker>()
-  for Offer { worker, hours } in @offers {
+  var staying = Map<Text, Worker>(), newcomers = List<Worker>()
+  for at, Offer { worker, hours } in @offers {
+    invariant every one: Worker {
+      newcomers.count(listed => listed == one) + (if staying.get(one.id) == one { 1 } else { 0 })
+        <= @offers[..at].count(offer => offer.worker == one and offer.hours.include(span))
+    }
+
+    invariant every id, one in staying { one.id == id }
+
     if not hours.cover(span) { continue }
-    if seated_ids.has(worker.id) { staying.add(worker.id) } else { newcomers.push(worker) }
+    if seated_ids.has(worker.id) { staying[worker.id] = worker } else { newcomers.push(worker) }
   }
 
   var together = List<Worker>(), alone = List<Worker>()
   for pair in seated {
-    left = [pair.first, pair.second].filter(worker => staying.has(worker.id))
-    if left.size == 2 { together.append(left) } else { alone.append(left) }
+    invariant every one: Worker {
+      together.count(listed => listed == one)
+          + alone.count(listed => listed == one)
+          + newcomers.count(listed => listed == one)
+          + (if staying.get(one.id) == one { 1 } else { 0 })
+        <= @offers_by(one, span)
+    }
+
+    invariant every id, one in staying { one.id == id }
+
+    match (staying.swap_remove(pair.first.id), staying.swap_remove(pair.second.id)) {
+      (some(first), some(second)) => together.append([first, second])
+      (some(left), none) | (none, some(left)) => alone.push(left)
+      (none, none) => {}
+    }
   }
 
   together.append(alone)
   together.append(newcomers)
   together
+}
+
+// How many of the offers are this worker's, and have the whole span.
+pub spec fn Room.offers_by(self, worker: Worker, span: Span) -> Int {
+  @offers.count(offer => offer.worker == worker and offer.hours.include(span))
 }

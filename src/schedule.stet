@@ -1,6 +1,6 @@
 // Books sessions, and keeps their sizes and tables in step with everything else that's stored.
 import ./election { Election }
-import ./pairing { Worker }
+import ./pairing { seats, Worker }
 import ./promises
 import ./projection { Arrival, Forecast, Turn }
 import ./proofs/supply
@@ -82,11 +82,32 @@ pub spec fn is_forecast_of(state: State, election: Election, forecast: Forecast)
 }
 
 pub fn room_of(state: State, election: Election) -> Room {
+  claim result.election == election
+  claim if promises.only_workers_offer_hours(state) {
+    every worker: Worker, span: Span {
+      result.offers_by(worker, span)
+        <= (if promises.is_willing(state, worker, span) { 1 } else { 0 })
+    }
+  }
+
   offers = state.hours.all().to_list().map(((id, hours)) => {
     person = state.people.get(id) else panic("hours are removed with their worker")
     affiliation = person.affiliation() else panic("only workers offer hours")
     Offer { worker: Worker { id, name: person.name, affiliation }, hours }
   })
+
+  prove every j in 0..offers.size {
+    every i in 0..j { offers[i].worker.id != offers[j].worker.id }
+  }
+
+  prove every worker: Worker { offers.count(offer => offer.worker == worker) <= 1 }
+  prove if promises.only_workers_offer_hours(state) {
+    every span: Span {
+      every offer in offers {
+        offer.hours.include(span) == promises.is_willing(state, offer.worker, span)
+      }
+    }
+  }
 
   Room { election, offers }
 }
@@ -116,6 +137,10 @@ pub fn revise(edit state: State, now: Moment) {
       and promises.sessions_take_turns(state)
       and promises.running_has_its_envelopes(state) {
     promises.none_outruns_its_envelopes(state)
+  }
+
+  claim if state.election is not none and promises.only_workers_offer_hours(state) {
+    promises.planned_are_staffed(state)
   }
 
   election = state.election else return
@@ -166,6 +191,7 @@ fn resize_planned(edit state: State, election: Election) {
   }
 
   claim if is_orderly(state, election) { promises.none_outruns_its_envelopes(state) }
+  claim if promises.only_workers_offer_hours(state) { promises.planned_are_staffed(state) }
 
   (room, sessions) = (room_of(state, election), upcoming(state))
   forecast = forecast_of(state, election)
@@ -174,7 +200,11 @@ fn resize_planned(edit state: State, election: Election) {
   for at, (id, session) in sessions {
     invariant every i in 0..at {
       if sessions[i].1.status is :planned {
-        state.sessions.row(sessions[i].0)?.envelopes == loads[i].envelopes
+        state.sessions.row(sessions[i].0) is some(resized)
+          and resized.envelopes == loads[i].envelopes
+          and every worker: Worker {
+            seats(resized.tables, worker) <= room.offers_by(worker, resized.span)
+          }
       }
     }
 
@@ -264,6 +294,10 @@ pub fn book(edit state: State, id: Str, step: Step, span: Span, now: Moment) -> 
 pub fn started(state: State, take session: Session, now: Moment) -> Session {
   claim if succeeds {
     0 < result.envelopes <= state.ledger.trays.waiting.at(result.step)
+  }
+
+  claim if succeeds and promises.only_workers_offer_hours(state) {
+    promises.are_willing(state, result.tables, result.span)
   }
 
   room = room_of(state, state.election else fail Refusal.no_election)

@@ -98,10 +98,8 @@ pub State is saved_state.Stored {
     guard_affiliations(before, after, edit tx)
     audit.guard_schedule(before, after, edit tx)
     if not tx.skips_proof {
-      proved require if promises.hold(before) { promises.sessions_take_turns(after) }
-      proved require if promises.hold(before) { promises.observers_fit(after) }
-      proved require if promises.hold(before) { promises.running_has_its_envelopes(after) }
-      proved require if promises.hold(before) { promises.none_outruns_its_envelopes(after) }
+      proved require if promises.hold(before) { promises.hold(after) }
+      proved require if promises.hold(before) { promises.starts_are_staffed(before, after) }
     }
   }
 }
