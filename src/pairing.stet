@@ -24,10 +24,56 @@ pub spec fn seats(pairs: [Pair], worker: Worker) -> Int {
   pairs.sum(pair => seats_of(pair, worker))
 }
 
+// Each table takes two workers, and no affiliation can supply both.
+pub spec fn can_fill(workers: [Worker], tables: Int) -> Bool {
+  2 * tables <= workers.size and every party: Text { tables <= outsiders(workers, party) }
+}
+
+pub spec fn outsiders(workers: [Worker], party: Text) -> Int {
+  workers.count(worker => worker.affiliation != party)
+}
+
+spec fn seated_outsiders(pairs: [Pair], party: Text) -> Int {
+  pairs.sum(pair => {
+    (if pair.first.affiliation != party { 1 } else { 0 })
+      + (if pair.second.affiliation != party { 1 } else { 0 })
+  })
+}
+
+// No way of seating these workers has more tables than `can_fill` allows.
+pub proof fn any_seating_can_fill(pairs: [Pair], workers: [Worker]) {
+  require every worker: Worker {
+    seats(pairs, worker) <= workers.count(listed => listed == worker)
+  }
+
+  claim can_fill(workers, pairs.size)
+  decreases pairs.size
+
+  last = pairs.last() else return
+  earlier = pairs[..pairs.size - 1]
+  prove every worker: Worker {
+    seats(pairs, worker) == seats(earlier, worker) + seats_of(last, worker)
+      and seats(earlier, worker) >= 0
+  }
+
+  prove workers.count(listed => listed == last.first) > 0
+  first = workers.find_where(listed => listed == last.first) else return
+  rest = workers.without(first)
+  prove rest.count(listed => listed == last.second) > 0
+  second = rest.find_where(listed => listed == last.second) else return
+  any_seating_can_fill(earlier, rest.without(second))
+  prove every party: Text {
+    outsiders(workers, party) >= outsiders(rest.without(second), party) + 1
+  }
+}
+
 // Makes `wanted` pairs, or else as many as the workers allow. It goes no further down the list than
 // it has to, so pairs that are listed first stay together unless splitting one fills another table.
 pub fn pair_up(workers: [Worker], wanted: Size) -> List<Pair> {
   claim result.size <= wanted
+  claim every tables in 0..=wanted {
+    if can_fill(workers, tables) { tables <= result.size }
+  }
 
   // Only these workers are seated, and one who is listed once gets at most one seat.
   claim every worker: Worker {
@@ -44,7 +90,18 @@ pub fn pair_up(workers: [Worker], wanted: Size) -> List<Pair> {
         == workers.count(listed => listed == worker)
     }
 
-    if pairs.size == wanted { break }
+    invariant 2 * pairs.size + left_over.size == at
+    invariant every party: Text {
+      seated_outsiders(pairs, party) + outsiders(left_over, party)
+        == outsiders(workers[..at], party)
+    }
+
+    invariant every worker in left_over { worker.affiliation == left_over[0].affiliation }
+    invariant if left_over.size >= 2 {
+      every pair in pairs { includes(pair, left_over[0].affiliation) }
+    }
+
+    if pairs.size == wanted { return pairs }
 
     // If two are left over, they've already found that no pair can be split for them.
     is_hopeless = left_over.size >= 2 and left_over[0].affiliation == next.affiliation
@@ -57,7 +114,16 @@ pub fn pair_up(workers: [Worker], wanted: Size) -> List<Pair> {
     }
   }
 
+  prove if left_over.size >= 2 { outsiders(workers, left_over[0].affiliation) <= pairs.size } by {
+    prove seated_outsiders(pairs, left_over[0].affiliation) <= pairs.size
+    prove outsiders(left_over, left_over[0].affiliation) == 0
+  }
+
   pairs
+}
+
+spec fn includes(pair: Pair, party: Text) -> Bool {
+  pair.first.affiliation == party or pair.second.affiliation == party
 }
 
 // Seats two more workers. If they share an affiliation, each takes a partner from a pair that
@@ -71,6 +137,20 @@ fn add_table(edit pairs: List<Pair>, one: Worker, other: Worker) -> Bool {
           + (if one == worker { 1 } else { 0 })
           + (if other == worker { 1 } else { 0 })
     }
+  }
+
+  claim if result {
+    every party: Text {
+      seated_outsiders(pairs, party)
+        == seated_outsiders(old pairs, party) + outsiders([one, other], party)
+    }
+  }
+
+  claim result
+    == (one.affiliation != other.affiliation
+      or any pair in old pairs { not includes(pair, one.affiliation) })
+  claim if one.affiliation != other.affiliation {
+    every pair in pairs { (old pairs).has(pair) or includes(pair, one.affiliation) }
   }
 
   if one.affiliation != other.affiliation {

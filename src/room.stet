@@ -1,6 +1,6 @@
 // How much the room can get through at a given time, and who would sit at its tables.
 import ./election { Election }
-import ./pairing { Pair, Worker, pair_up, seats }
+import ./pairing { can_fill, outsiders, Pair, Worker, pair_up, seats }
 import ./spans { Hours, Span }
 import ./steps { PerStep, per_step, Step }
 
@@ -16,16 +16,33 @@ pub fn table_capacity(election: Election, step: Step, span: Span) -> Size {
 
 // How many tables could have a mixed pair for the whole span.
 pub fn Room.most_tables(self, span: Span) -> Size {
-  claim result <= @election.tables
+  claim result <= @election.tables and can_fill(@free_workers(span), result)
+  claim every tables in 0..=@election.tables {
+    if can_fill(@free_workers(span), tables) { tables <= result }
+  }
 
   var free_by_affiliation = Map<Text, Int>()
-  for Offer { worker, hours } in @offers {
+  for at, Offer { worker, hours } in @offers {
+    invariant free_by_affiliation.values().sum() == free_among(@offers[..at], span).size
+    invariant every party: Text {
+      (free_by_affiliation.get(party) else 0) + outsiders(free_among(@offers[..at], span), party)
+        == free_among(@offers[..at], span).size
+    }
+
     if hours.cover(span) { free_by_affiliation.increment(worker.affiliation) }
   }
 
   // Each table takes two workers, and one of them is from outside the largest group.
   groups = free_by_affiliation.values()
   largest = groups.max() else return 0
+  prove every party: Text {
+    groups.sum() - largest <= outsiders(@free_workers(span), party)
+  }
+
+  prove any party, size in free_by_affiliation {
+    size == largest and groups.sum() - largest == outsiders(@free_workers(span), party)
+  }
+
   min(@election.tables, min(groups.sum() / 2, groups.sum() - largest))
 }
 
@@ -102,4 +119,10 @@ fn Room.candidates(self, span: Span, seated: [Pair]) -> List<Worker> {
 // How many of the offers are this worker's, and have the whole span.
 pub spec fn Room.offers_by(self, worker: Worker, span: Span) -> Int {
   @offers.count(offer => offer.worker == worker and offer.hours.include(span))
+}
+
+pub spec fn Room.free_workers(self, span: Span) -> [Worker] { free_among(@offers, span) }
+
+spec fn free_among(offers: [Offer], span: Span) -> [Worker] {
+  offers.filter(offer => offer.hours.include(span)).map(offer => offer.worker)
 }
