@@ -59,14 +59,36 @@ pub fn Room.book_tables(
   envelopes: Size,
   seated: [Pair],
 ) -> List<Pair> {
+  spec per_table = table_capacity(@election, step, span)
+
   // There's work left for the last table when the others have all that they can do.
-  claim result.is_empty() or (result.size - 1) * table_capacity(@election, step, span) < envelopes
+  claim result.is_empty() or (result.size - 1) * per_table < envelopes
+
+  // If some number of tables could be staffed and do the work, these can, and are no more.
+  claim every tables: Size {
+    if @can_staff(tables, span) and envelopes <= tables * per_table {
+      envelopes <= result.size * per_table and result.size <= tables
+    }
+  }
 
   // Whoever was seated before, it seats only those who are free, and once each.
   claim every worker: Worker { seats(result, worker) <= @offers_by(worker, span) }
 
   if envelopes == 0 { return [] }
-  pair_up(@candidates(span, seated), envelopes.ceil_div(table_capacity(@election, step, span)))
+  workers = @candidates(span, seated)
+  wanted = envelopes.ceil_div(table_capacity(@election, step, span))
+  prove every tables: Size {
+    if @can_staff(tables, span) and envelopes <= tables * per_table {
+      can_fill(workers, wanted) and wanted <= tables
+    }
+  } by {
+    prove wanted <= tables
+    prove every party: Text {
+      outsiders(workers, party) == outsiders(@free_workers(span), party)
+    }
+  }
+
+  pair_up(workers, wanted)
 }
 
 // The workers who are free for the whole span. Whole pairs that are seated come first, and then
@@ -76,8 +98,16 @@ fn Room.candidates(self, span: Span, seated: [Pair]) -> List<Worker> {
     result.count(listed => listed == worker) <= @offers_by(worker, span)
   }
 
+  claim if @lists_each_once() { is_permutation(result, @free_workers(span)) }
+
   var seated_ids = Set<Text>()
-  for pair in seated { seated_ids.extend([pair.first.id, pair.second.id]) }
+  for at, pair in seated {
+    invariant every id in seated_ids {
+      any i in 0..at { seated[i].first.id == id or seated[i].second.id == id }
+    }
+
+    seated_ids.extend([pair.first.id, pair.second.id])
+  }
 
   var staying = Map<Text, Worker>(), newcomers = List<Worker>()
   for at, Offer { worker, hours } in @offers {
@@ -86,14 +116,37 @@ fn Room.candidates(self, span: Span, seated: [Pair]) -> List<Worker> {
         <= @offers[..at].count(offer => offer.worker == one and offer.hours.include(span))
     }
 
-    invariant every id, one in staying { one.id == id }
+    invariant if @lists_each_once() {
+      every one: Worker {
+        newcomers.count(listed => listed == one) + (if staying.get(one.id) == one { 1 } else { 0 })
+          == @offers[..at].count(offer => offer.worker == one and offer.hours.include(span))
+      }
+    }
+
+    invariant every id, one in staying {
+      one.id == id and seated_ids.has(id) and any i in 0..at { @offers[i].worker.id == id }
+    }
 
     if not hours.cover(span) { continue }
     if seated_ids.has(worker.id) { staying[worker.id] = worker } else { newcomers.push(worker) }
   }
 
   var together = List<Worker>(), alone = List<Worker>()
-  for pair in seated {
+  for at, pair in seated {
+    invariant if @lists_each_once() {
+      every one: Worker {
+        together.count(listed => listed == one)
+            + alone.count(listed => listed == one)
+            + newcomers.count(listed => listed == one)
+            + (if staying.get(one.id) == one { 1 } else { 0 })
+          == @offers_by(one, span)
+      }
+    }
+
+    invariant every id, _ in staying {
+      any i in at..seated.size { seated[i].first.id == id or seated[i].second.id == id }
+    }
+
     invariant every one: Worker {
       together.count(listed => listed == one)
           + alone.count(listed => listed == one)
@@ -113,6 +166,15 @@ fn Room.candidates(self, span: Span, seated: [Pair]) -> List<Worker> {
 
   together.append(alone)
   together.append(newcomers)
+  prove every one: Worker { staying.get(one.id) is none }
+  prove every one: Worker {
+    @free_workers(span).count(listed => listed == one) == @offers_by(one, span)
+  }
+
+  prove if @lists_each_once() {
+    every one: Worker { together.count_of(one) == @free_workers(span).count_of(one) }
+  }
+
   together
 }
 
@@ -125,4 +187,10 @@ pub spec fn Room.free_workers(self, span: Span) -> [Worker] { free_among(@offers
 
 spec fn free_among(offers: [Offer], span: Span) -> [Worker] {
   offers.filter(offer => offer.hours.include(span)).map(offer => offer.worker)
+}
+
+pub spec fn Room.lists_each_once(self) -> Bool { @offers.all_distinct(offer => offer.worker.id) }
+
+pub spec fn Room.can_staff(self, tables: Int, span: Span) -> Bool {
+  @lists_each_once() and can_fill(@free_workers(span), tables)
 }
