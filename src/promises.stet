@@ -8,12 +8,18 @@ import ./state { State }
 import ./steps { Step }
 
 pub spec fn hold(state: State) -> Bool {
-  sessions_take_turns(state)
-    and observers_fit(state)
-    and running_has_its_envelopes(state)
+  is_orderly(state)
     and none_outruns_its_envelopes(state)
-    and only_workers_offer_hours(state)
     and planned_are_staffed(state)
+    and planned_tables_match_work(state)
+}
+
+// The part that's up to each route. The revision that follows it brings about the rest.
+pub spec fn is_orderly(state: State) -> Bool {
+  sessions_take_turns(state)
+    and all_fit_the_room(state)
+    and running_has_its_envelopes(state)
+    and only_workers_offer_hours(state)
 }
 
 pub proof fn hold_at_first() { claim hold(State {}) }
@@ -23,6 +29,7 @@ pub spec fn is_to_come(session: Session) -> Bool { session.status is :planned | 
 // Rule 1: with the earlier sessions at its step, none is planned to process more envelopes than
 // will have reached that step when it starts.
 pub spec fn none_outruns_its_envelopes(state: State) -> Bool {
+  opaque
   every id: Text {
     if state.sessions.row(id) is some(session) and is_to_come(session) {
       state.election is some(election)
@@ -72,8 +79,28 @@ pub spec fn running_has_its_envelopes(state: State) -> Bool {
   }
 }
 
+// Rule 5, for the sessions that haven't started.
+pub spec fn planned_tables_match_work(state: State) -> Bool {
+  opaque
+  every id: Text {
+    if state.sessions.row(id) is some(session) and session.status is :planned {
+      state.election is some(election) and tables_match_work(session, election)
+    }
+  }
+}
+
+// The tables can do the work, and one fewer couldn't.
+pub spec fn tables_match_work(session: Session, election: Election) -> Bool {
+  opaque
+  seconds = (session.span.ends_at - session.span.starts_at).seconds()
+  per_table = election.speeds.at(session.step).per_table_hour * seconds / 3_600
+  session.envelopes <= session.tables.size * per_table
+    and (session.tables.is_empty() or (session.tables.size - 1) * per_table < session.envelopes)
+}
+
 // Rules 3 and 6, for the sessions that haven't started.
 pub spec fn planned_are_staffed(state: State) -> Bool {
+  opaque
   every id: Text {
     if state.sessions.row(id) is some(session) and session.status is :planned {
       are_willing(state, session.tables, session.span)
@@ -81,12 +108,15 @@ pub spec fn planned_are_staffed(state: State) -> Bool {
   }
 }
 
-// Rules 3 and 6, for a session as it starts.
+// Rules 3, 5 and 6, for a session as it starts.
 pub spec fn starts_are_staffed(before: State, after: State) -> Bool {
   every id: Text {
-    if after.sessions.row(id) is some(session) and session.status is :running {
-      before.sessions.row(id)?.status == :running
-        or are_willing(after, session.tables, session.span)
+    if after.sessions.row(id) is some(session)
+        and session.status is :running
+        and before.sessions.row(id)?.status != :running {
+      are_willing(after, session.tables, session.span)
+        and after.election is some(election)
+        and tables_match_work(session, election)
     }
   }
 }
@@ -131,11 +161,13 @@ pub spec fn sessions_take_turns(state: State) -> Bool {
   }
 }
 
-// Rule 7: no session has more observers than the room has places.
-pub spec fn observers_fit(state: State) -> Bool {
+// Rule 7: no session has more tables or observers than the room does.
+pub spec fn all_fit_the_room(state: State) -> Bool {
   every id: Text {
     if state.sessions.row(id) is some(session) and is_to_come(session) {
-      state.election is some(election) and session.observers.size <= election.observer_places
+      state.election is some(election)
+        and session.tables.size <= election.tables
+        and session.observers.size <= election.observer_places
     }
   }
 }

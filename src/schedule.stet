@@ -1,10 +1,10 @@
 // Books sessions, and keeps their sizes and tables in step with everything else that's stored.
 import ./election { Election }
-import ./pairing { seats, Worker }
+import ./pairing { can_fill, seats, Worker }
 import ./promises
 import ./projection { Arrival, Forecast, Turn }
 import ./proofs/supply
-import ./room { Offer, Room }
+import ./room { Offer, Room, table_capacity }
 import ./session { Refusal, Session }
 import ./spans { Span }
 import ./state { State }
@@ -82,11 +82,11 @@ pub spec fn is_forecast_of(state: State, election: Election, forecast: Forecast)
 }
 
 pub fn room_of(state: State, election: Election) -> Room {
-  claim result.election == election
+  claim result.election == election and result.lists_each_once()
   claim if promises.only_workers_offer_hours(state) {
     every worker: Worker, span: Span {
       result.offers_by(worker, span)
-        <= (if promises.is_willing(state, worker, span) { 1 } else { 0 })
+        == (if promises.is_willing(state, worker, span) { 1 } else { 0 })
     }
   }
 
@@ -114,6 +114,16 @@ pub fn room_of(state: State, election: Election) -> Room {
 
 // A planned session can grow as far as the room allows, but a running one can't.
 pub fn turn_of(room: Room, session: Session) -> Turn {
+  claim result.step == session.step and result.starts_at == session.span.starts_at
+  claim if session.status is :running {
+    result.capacity == session.envelopes
+  } else {
+    any tables in 0..=room.election.tables {
+      can_fill(room.free_workers(session.span), tables)
+        and result.capacity == tables * table_capacity(room.election, session.step, session.span)
+    }
+  }
+
   capacity = if session.status is :running {
     session.envelopes
   } else {
@@ -126,21 +136,13 @@ pub fn turn_of(room: Room, session: Session) -> Turn {
 // Sizes and staffs every planned session afresh. One that's left with no work loses its tables but
 // stays announced, so it needs no new notice period if the work comes back.
 pub fn revise(edit state: State, now: Moment) {
-  claim every id: Text {
-    if state.election is not none {
-      is_revision((old state).sessions.row(id), state.sessions.row(id), now)
-    }
-  }
-
+  claim if promises.is_orderly(state) { promises.hold(state) }
+  claim if promises.is_orderly(old state) { promises.is_orderly(state) }
   claim if state.election is none { identical(state, old state) }
-  claim if state.election is not none
-      and promises.sessions_take_turns(state)
-      and promises.running_has_its_envelopes(state) {
-    promises.none_outruns_its_envelopes(state)
-  }
-
-  claim if state.election is not none and promises.only_workers_offer_hours(state) {
-    promises.planned_are_staffed(state)
+  claim if state.election is some(election) {
+    every id: Text {
+      is_revision((old state).sessions.row(id), state.sessions.row(id), election, now)
+    }
   }
 
   election = state.election else return
@@ -148,12 +150,14 @@ pub fn revise(edit state: State, now: Moment) {
   resize_planned(edit state, election)
 }
 
-spec fn is_revision(earlier: Session?, later: Session?, now: Moment) -> Bool {
+spec fn is_revision(earlier: Session?, later: Session?, election: Election, now: Moment) -> Bool {
   was = earlier else return later is none
   if was.status is not :planned { return identical(later, earlier) }
   later is some(session)
     and session.has_booking_of(was)
+    and session.observers == was.observers
     and session.status == (if was.span.ends_at <= now { :missed } else { :planned })
+    and (session.status is :missed or session.tables.size <= election.tables)
 }
 
 fn mark_missed(edit state: State, now: Moment) {
@@ -179,7 +183,10 @@ fn mark_missed(edit state: State, now: Moment) {
 
 spec fn is_marked(earlier: Session?, later: Session?, now: Moment) -> Bool {
   if earlier is some(was) and was.status is :planned and was.span.ends_at <= now {
-    later is some(session) and session.has_booking_of(was) and session.status is :missed
+    later is some(session)
+      and session.has_booking_of(was)
+      and session.observers == was.observers
+      and session.status is :missed
   } else {
     identical(later, earlier)
   }
@@ -187,10 +194,13 @@ spec fn is_marked(earlier: Session?, later: Session?, now: Moment) -> Bool {
 
 fn resize_planned(edit state: State, election: Election) {
   claim every id: Text {
-    is_resized((old state).sessions.row(id), state.sessions.row(id))
+    is_resized((old state).sessions.row(id), state.sessions.row(id), election)
   }
 
-  claim if is_orderly(state, election) { promises.none_outruns_its_envelopes(state) }
+  claim if state.election == election and promises.is_orderly(state) {
+    promises.none_outruns_its_envelopes(state)
+  }
+
   claim if promises.only_workers_offer_hours(state) { promises.planned_are_staffed(state) }
 
   (room, sessions) = (room_of(state, election), upcoming(state))
@@ -210,7 +220,7 @@ fn resize_planned(edit state: State, election: Election) {
 
     invariant every key: Text {
       if sessions[..at].any(done => done.0 == key) {
-        is_resized((old state).sessions.row(key), state.sessions.row(key))
+        is_resized((old state).sessions.row(key), state.sessions.row(key), election)
       } else {
         identical(state.sessions.row(key), (old state).sessions.row(key))
       }
@@ -226,26 +236,27 @@ fn resize_planned(edit state: State, election: Election) {
 
   spec resized = sessions.map(((id, session)) => (id, state.sessions.row(id) else session))
   prove every i in 0..sessions.size {
-    is_resized(sessions[i].1, resized[i].1)
+    is_resized(sessions[i].1, resized[i].1, election)
       and identical(state.sessions.row(sessions[i].0), some(resized[i].1))
   }
 
   prove lists_upcoming(state, resized)
   prove every i in 0..sessions.size { supply.takes_load(resized[i].1, turns[i], loads[i]) }
-  prove if is_orderly(state, election) { promises.none_outruns_its_envelopes(state) } by {
+  prove if state.election == election and promises.is_orderly(state) {
+    promises.none_outruns_its_envelopes(state)
+  } by {
     supply.loads_are_supplied(state, election, resized, forecast, turns, loads)
   }
 }
 
-spec fn is_orderly(state: State, election: Election) -> Bool {
-  state.election == election
-    and promises.sessions_take_turns(state)
-    and promises.running_has_its_envelopes(state)
-}
-
-spec fn is_resized(earlier: Session?, later: Session?) -> Bool {
+spec fn is_resized(earlier: Session?, later: Session?, election: Election) -> Bool {
   if earlier is some(was) and was.status is :planned {
-    later is some(session) and session.has_booking_of(was) and session.status is :planned
+    later is some(session)
+      and session.has_booking_of(was)
+      and session.observers == was.observers
+      and session.status is :planned
+      and session.tables.size <= election.tables
+      and promises.tables_match_work(session, election)
   } else {
     identical(later, earlier)
   }
@@ -264,17 +275,14 @@ pub fn announce(edit state: State, id: Str, step: Step, span: Span, now: Moment)
   state.sessions.insert(id, session)
 }
 
-// Whether `after` differs only by new, empty sessions that take their turn in the room.
+// Whether `after` differs only by planned sessions that are new, and is still orderly.
 pub spec fn only_announces(before: State, after: State) -> Bool {
-  (not promises.sessions_take_turns(before) or promises.sessions_take_turns(after))
-    and every id: Text {
-      identical(after.sessions.row(id), before.sessions.row(id))
-        or (before.sessions.row(id) is none
-          and after.election is not none
-          and after.sessions.row(id) is some(new)
-          and new.status is :planned
-          and new.observers.is_empty())
-    }
+  (not promises.is_orderly(before) or promises.is_orderly(after)) and every id: Text {
+    identical(after.sessions.row(id), before.sessions.row(id))
+      or (before.sessions.row(id) is none
+        and after.sessions.row(id) is some(new)
+        and new.status is :planned)
+  }
 }
 
 // Announces a session and books its tables. If it fails, the caller has to discard the state.
@@ -300,7 +308,28 @@ pub fn started(state: State, take session: Session, now: Moment) -> Session {
     promises.are_willing(state, result.tables, result.span)
   }
 
+  // If it was planned with the right tables, it starts with the right ones, and with no more.
+  claim if succeeds
+      and promises.only_workers_offer_hours(state)
+      and state.election is some(election)
+      and promises.are_willing(state, (old session).tables, (old session).span)
+      and promises.tables_match_work(old session, election) {
+    promises.tables_match_work(result, election) and result.tables.size <= (old session).tables.size
+  }
+
   room = room_of(state, state.election else fail Refusal.no_election)
+  prove if promises.only_workers_offer_hours(state)
+      and promises.are_willing(state, session.tables, session.span) {
+    room.can_staff(session.tables.size, session.span)
+  } by {
+    prove every one: Worker {
+      room.free_workers(session.span).count(listed => listed == one)
+        == room.offers_by(one, session.span)
+    }
+
+    pairing.any_seating_can_fill(session.tables, room.free_workers(session.span))
+  }
+
   session.start(now)
   if running(state) is not none { fail Refusal.room_taken }
   if room.most_tables(session.span) == 0 { fail Refusal.no_pair }

@@ -66,13 +66,12 @@ pub fn timing_refusal(span: Span, election: Election, announced_at: Moment) -> R
   none
 }
 
-// Whether they differ only in their status, size, tables or count.
+// Whether they were announced alike, and started at the same time if at all.
 pub spec fn Session.has_booking_of(self, other: Session) -> Bool {
   @step == other.step
     and @span == other.span
     and @announced_at == other.announced_at
     and @notice_ends_at == other.notice_ends_at
-    and @observers == other.observers
     and @started_at == other.started_at
 }
 

@@ -53,11 +53,31 @@ pub fn State.lists(self, affiliation: Str) -> Bool {
 
 // Sessions that are over go on recording who was at them.
 pub fn State.remove_person(edit self, id: Str) {
+  claim @people.row(id) is none and @people.differs_only_at(old @people, id)
+  claim @hours.row(id) is none and @hours.differs_only_at(old @hours, id)
+  claim every key: Text {
+    only_loses_observers((old @sessions).row(key), @sessions.row(key))
+  }
+
   @people.remove(id)
   @hours.remove(id)
   for (session_id, session) in schedule.upcoming(self) {
+    invariant every key: Text {
+      only_loses_observers((old @sessions).row(key), @sessions.row(key))
+    }
+
     if session.observers.has(id) { _ = @sessions.update(session_id, held => held.release(id)) }
   }
+}
+
+spec fn only_loses_observers(earlier: Session?, later: Session?) -> Bool {
+  was = earlier else return later is none
+  later is some(session)
+    and session.has_booking_of(was)
+    and session.status == was.status
+    and session.envelopes == was.envelopes
+    and session.tables == was.tables
+    and session.observers.size <= was.observers.size
 }
 
 pub State is saved_state.Stored {

@@ -23,8 +23,7 @@ pub proof fn loads_are_supplied(
   turns: [Turn],
   loads: [Load],
 ) {
-  require state.election == election
-  require promises.sessions_take_turns(state), promises.running_has_its_envelopes(state)
+  require state.election == election, promises.is_orderly(state)
   require schedule.lists_upcoming(state, listed), schedule.is_forecast_of(state, election, forecast)
   require turns.size == listed.size, loads.size == listed.size
   require every i in 0..listed.size { takes_load(listed[i].1, turns[i], loads[i]) }

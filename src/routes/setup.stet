@@ -27,6 +27,22 @@ fn set_up(manager: Staff<Text>, request: Request, wanted: Election) -> Response 
 
 // Refuses new settings that would undo what has been arranged under the current ones.
 fn check_change(state: State, current: Election, wanted: Election) {
+  claim if succeeds {
+    every affiliation in current.affiliations {
+      wanted.affiliations.has(affiliation)
+        or state.people.count_by(it => it.approved_affiliation, affiliation) == 0
+    }
+  }
+
+  claim if succeeds {
+    every id: Text {
+      if state.sessions.row(id) is some(session) and session.holds_room() {
+        session.observers.size <= wanted.observer_places
+          and (session.status is :planned or session.tables.size <= wanted.tables)
+      }
+    }
+  }
+
   // Otherwise workers under its old name and its new one would pass for a mixed pair.
   for affiliation in current.affiliations {
     is_in_use = state.people.count_by(it => it.approved_affiliation, affiliation) > 0
