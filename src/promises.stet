@@ -20,6 +20,7 @@ pub spec fn is_orderly(state: State) -> Bool {
     and all_fit_the_room(state)
     and running_has_its_envelopes(state)
     and only_workers_offer_hours(state)
+    and planned_have_notice(state)
 }
 
 pub proof fn hold_at_first() { claim hold(State {}) }
@@ -77,6 +78,55 @@ pub spec fn running_has_its_envelopes(state: State) -> Bool {
       session.envelopes <= state.ledger.trays.waiting.at(session.step)
     }
   }
+}
+
+// Rule 4, under today's settings, which may be newer than the session.
+pub spec fn planned_have_notice(state: State) -> Bool {
+  every id: Text {
+    if state.sessions.row(id) is some(session) and session.status is :planned {
+      state.election is some(election)
+        and session.announced_at + 1h * election.notice_hours <= session.span.starts_at
+        and session.span.ends_at <= election.counting_starts_at
+    }
+  }
+}
+
+// Rule 4: a session's announcement and its start are dated by the server's clock, and stay on
+// record. A Session's own claims put its start after its notice period.
+pub spec fn keep_records(before: State, after: State, now: Moment) -> Bool {
+  every id: Text {
+    match (before.sessions.row(id), after.sessions.row(id)) {
+      (none, none) => true
+      (none, some(new)) => is_announced(after, new, now)
+      (some(was), some(session)) => keeps_record(was, session, now)
+      (some(_), none) => false
+    }
+  }
+}
+
+pub spec fn is_announced(state: State, session: Session, now: Moment) -> Bool {
+  state.election is some(election)
+    and session.announced_at == now
+    and session.notice_ends_at == now + 1h * election.notice_hours
+    and session.status is :planned
+    and session.started_at is none
+}
+
+// A session that has started also keeps its size and its workers, and one that's over stays so.
+spec fn keeps_record(was: Session, session: Session, now: Moment) -> Bool {
+  session.has_notice_of(was) and match was.status {
+    :planned => session.started_at
+        == (if session.status is :running { some(now) } else { was.started_at })
+      and session.status is not :finished
+    :running => session.status is :running | :finished and has_same_work(was, session)
+    :finished | :canceled | :missed => session.status == was.status and has_same_work(was, session)
+  }
+}
+
+spec fn has_same_work(one: Session, other: Session) -> Bool {
+  one.started_at == other.started_at
+    and one.envelopes == other.envelopes
+    and one.tables == other.tables
 }
 
 // Rule 5, for the sessions that haven't started.

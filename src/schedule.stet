@@ -264,7 +264,7 @@ spec fn is_resized(earlier: Session?, later: Session?, election: Election) -> Bo
 
 // Announces a session, which gets its size and tables at the next revision.
 pub fn announce(edit state: State, id: Str, step: Step, span: Span, now: Moment) {
-  claim only_announces(old state, state)
+  claim only_announces(old state, state, now)
 
   election = state.election else fail Refusal.no_election
   session = Session.announce(step, span, election, now)
@@ -276,12 +276,13 @@ pub fn announce(edit state: State, id: Str, step: Step, span: Span, now: Moment)
 }
 
 // Whether `after` differs only by planned sessions that are new, and is still orderly.
-pub spec fn only_announces(before: State, after: State) -> Bool {
+pub spec fn only_announces(before: State, after: State, now: Moment) -> Bool {
   (not promises.is_orderly(before) or promises.is_orderly(after)) and every id: Text {
     identical(after.sessions.row(id), before.sessions.row(id))
       or (before.sessions.row(id) is none
         and after.sessions.row(id) is some(new)
-        and new.status is :planned)
+        and promises.is_announced(after, new, now)
+        and now < new.span.ends_at)
   }
 }
 

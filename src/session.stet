@@ -66,13 +66,16 @@ pub fn timing_refusal(span: Span, election: Election, announced_at: Moment) -> R
   none
 }
 
-// Whether they were announced alike, and started at the same time if at all.
-pub spec fn Session.has_booking_of(self, other: Session) -> Bool {
+pub spec fn Session.has_notice_of(self, other: Session) -> Bool {
   @step == other.step
     and @span == other.span
     and @announced_at == other.announced_at
     and @notice_ends_at == other.notice_ends_at
-    and @started_at == other.started_at
+}
+
+// Whether they were announced alike, and started at the same time if at all.
+pub spec fn Session.has_booking_of(self, other: Session) -> Bool {
+  @has_notice_of(other) and @started_at == other.started_at
 }
 
 pub fn Session.holds_room(self) -> Bool { @status is :planned | :running }

@@ -120,6 +120,7 @@ pub State is saved_state.Stored {
     if not tx.skips_proof {
       proved require if promises.hold(before) { promises.hold(after) }
       proved require if promises.hold(before) { promises.starts_are_staffed(before, after) }
+      proved require promises.keep_records(before, after, tx.now)
     }
   }
 }

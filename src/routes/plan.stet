@@ -75,7 +75,7 @@ fn book(manager: Staff<Text>, request: Request) -> Response {
     var booked = view(plan)
     spec revised = state
     for at, addition in plan.additions {
-      invariant schedule.only_announces(revised, state)
+      invariant schedule.only_announces(revised, state, tx.now)
 
       id = tx.new_id()
       schedule.announce(edit state, id, addition.step, addition.span, tx.now) catch _ {

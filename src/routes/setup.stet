@@ -38,7 +38,12 @@ fn check_change(state: State, current: Election, wanted: Election) {
     every id: Text {
       if state.sessions.row(id) is some(session) and session.holds_room() {
         session.observers.size <= wanted.observer_places
-          and (session.status is :planned or session.tables.size <= wanted.tables)
+          and if session.status is :running {
+            session.tables.size <= wanted.tables
+          } else {
+            session.announced_at + 1h * wanted.notice_hours <= session.span.starts_at
+              and session.span.ends_at <= wanted.counting_starts_at
+          }
       }
     }
   }
