@@ -10,6 +10,7 @@ import ./steps { Step }
 pub spec fn hold(state: State) -> Bool {
   is_orderly(state)
     and none_outruns_its_envelopes(state)
+    and none_leaves_work(state)
     and planned_are_staffed(state)
     and planned_tables_match_work(state)
 }
@@ -35,6 +36,22 @@ pub spec fn none_outruns_its_envelopes(state: State) -> Bool {
     if state.sessions.row(id) is some(session) and is_to_come(session) {
       state.election is some(election)
         and session.envelopes <= pile_at(state, election, session.step, session.span.starts_at)
+    }
+  }
+}
+
+// Empty sessions would keep every rule. So a planned one takes its whole pile, or else as much as
+// any seating of willing workers could.
+pub spec fn none_leaves_work(state: State) -> Bool {
+  opaque
+  every id: Text, tables: List<Pair> {
+    if state.sessions.row(id) is some(session)
+        and session.status is :planned
+        and state.election is some(election)
+        and tables.size <= election.tables
+        and are_willing(state, tables, session.span) {
+      session.envelopes == pile_at(state, election, session.step, session.span.starts_at)
+        or session.envelopes >= tables.size * table_work(session, election)
     }
   }
 }
@@ -142,10 +159,14 @@ pub spec fn planned_tables_match_work(state: State) -> Bool {
 // The tables can do the work, and one fewer couldn't.
 pub spec fn tables_match_work(session: Session, election: Election) -> Bool {
   opaque
-  seconds = (session.span.ends_at - session.span.starts_at).seconds()
-  per_table = election.speeds.at(session.step).per_table_hour * seconds / 3_600
+  per_table = table_work(session, election)
   session.envelopes <= session.tables.size * per_table
     and (session.tables.is_empty() or (session.tables.size - 1) * per_table < session.envelopes)
+}
+
+pub spec fn table_work(session: Session, election: Election) -> Int {
+  seconds = (session.span.ends_at - session.span.starts_at).seconds()
+  election.speeds.at(session.step).per_table_hour * seconds / 3_600
 }
 
 // Rules 3 and 6, for the sessions that haven't started.

@@ -1,8 +1,9 @@
 // Books sessions, and keeps their sizes and tables in step with everything else that's stored.
 import ./election { Election }
-import ./pairing { can_fill, seats, Worker }
+import ./pairing { can_fill, Pair, seats, Worker }
 import ./promises
 import ./projection { Arrival, Forecast, Turn }
+import ./proofs/staffing
 import ./proofs/supply
 import ./room { Offer, Room, table_capacity }
 import ./session { Refusal, Session }
@@ -82,13 +83,7 @@ pub spec fn is_forecast_of(state: State, election: Election, forecast: Forecast)
 }
 
 pub fn room_of(state: State, election: Election) -> Room {
-  claim result.election == election and result.lists_each_once()
-  claim if promises.only_workers_offer_hours(state) {
-    every worker: Worker, span: Span {
-      result.offers_by(worker, span)
-        == (if promises.is_willing(state, worker, span) { 1 } else { 0 })
-    }
-  }
+  claim is_room_of(state, election, result)
 
   offers = state.hours.all().to_list().map(((id, hours)) => {
     person = state.people.get(id) else panic("hours are removed with their worker")
@@ -112,6 +107,16 @@ pub fn room_of(state: State, election: Election) -> Room {
   Room { election, offers }
 }
 
+pub spec fn is_room_of(state: State, election: Election, room: Room) -> Bool {
+  has_the_willing = every worker: Worker, span: Span {
+    room.offers_by(worker, span) == (if promises.is_willing(state, worker, span) { 1 } else { 0 })
+  }
+
+  room.election == election
+    and room.lists_each_once()
+    and (has_the_willing or not promises.only_workers_offer_hours(state))
+}
+
 // A planned session can grow as far as the room allows, but a running one can't.
 pub fn turn_of(room: Room, session: Session) -> Turn {
   claim result.step == session.step and result.starts_at == session.span.starts_at
@@ -121,6 +126,12 @@ pub fn turn_of(room: Room, session: Session) -> Turn {
     any tables in 0..=room.election.tables {
       can_fill(room.free_workers(session.span), tables)
         and result.capacity == tables * table_capacity(room.election, session.step, session.span)
+    }
+  }
+
+  claim every tables in 0..=room.election.tables {
+    if session.status is :planned and room.can_staff(tables, session.span) {
+      tables * promises.table_work(session, room.election) <= result.capacity
     }
   }
 
@@ -197,11 +208,7 @@ fn resize_planned(edit state: State, election: Election) {
     is_resized((old state).sessions.row(id), state.sessions.row(id), election)
   }
 
-  claim if state.election == election and promises.is_orderly(state) {
-    promises.none_outruns_its_envelopes(state)
-  }
-
-  claim if promises.only_workers_offer_hours(state) { promises.planned_are_staffed(state) }
+  claim if state.election == election and promises.is_orderly(state) { promises.hold(state) }
 
   (room, sessions) = (room_of(state, election), upcoming(state))
   forecast = forecast_of(state, election)
@@ -242,10 +249,19 @@ fn resize_planned(edit state: State, election: Election) {
 
   prove lists_upcoming(state, resized)
   prove every i in 0..sessions.size { supply.takes_load(resized[i].1, turns[i], loads[i]) }
-  prove if state.election == election and promises.is_orderly(state) {
-    promises.none_outruns_its_envelopes(state)
-  } by {
+  proof if state.election == election and promises.is_orderly(state) {
     supply.loads_are_supplied(state, election, resized, forecast, turns, loads)
+    prove every i, (_, session) in resized {
+      every tables: List<Pair> {
+        if session.status is :planned
+            and tables.size <= election.tables
+            and promises.are_willing(state, tables, session.span) {
+          tables.size * promises.table_work(session, election) <= turns[i].capacity
+        }
+      }
+    } by {
+      staffing.willing_can_staff(state, election, room, tables, session.span)
+    }
   }
 }
 
@@ -323,12 +339,7 @@ pub fn started(state: State, take session: Session, now: Moment) -> Session {
       and promises.are_willing(state, session.tables, session.span) {
     room.can_staff(session.tables.size, session.span)
   } by {
-    prove every one: Worker {
-      room.free_workers(session.span).count(listed => listed == one)
-        == room.offers_by(one, session.span)
-    }
-
-    pairing.any_seating_can_fill(session.tables, room.free_workers(session.span))
+    staffing.willing_can_staff(state, room.election, room, session.tables, session.span)
   }
 
   session.start(now)

@@ -29,6 +29,10 @@ pub proof fn loads_are_supplied(
   require every i in 0..listed.size { takes_load(listed[i].1, turns[i], loads[i]) }
   require every i in 0..listed.size { is_sized(forecast, turns[i], loads[..i], loads[i]) }
   claim promises.none_outruns_its_envelopes(state)
+  claim every i, (_, session) in listed {
+    session.envelopes
+      == min(pile_at(state, election, session.step, session.span.starts_at), turns[i].capacity)
+  }
 
   prove every j in 0..listed.size {
     every i in 0..j {
@@ -42,7 +46,10 @@ pub proof fn loads_are_supplied(
   }
 
   prove every i in 0..listed.size {
-    listed[i].1.envelopes <= pile_at(state, election, listed[i].1.step, listed[i].1.span.starts_at)
+    listed[i].1.envelopes == min(
+      pile_at(state, election, listed[i].1.step, listed[i].1.span.starts_at),
+      turns[i].capacity,
+    )
   } by {
     done_is_processed(state, listed, loads, i, :checking)
     done_is_processed(state, listed, loads, i, :opening)
