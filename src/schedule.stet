@@ -282,6 +282,15 @@ spec fn is_resized(earlier: Session?, later: Session?, election: Election) -> Bo
 pub fn announce(edit state: State, id: Str, step: Step, span: Span, now: Moment) {
   claim only_announces(old state, state, now)
 
+  // It's refused only for its times, or because the room is taken.
+  claim succeeds
+    == (state.election is some(election)
+      and now + 1h * election.notice_hours <= span.starts_at
+      and span.ends_at <= election.counting_starts_at
+      and every other: Text {
+        (old state).sessions.row(other) is not some(held) or leaves_free(held, span)
+      })
+
   election = state.election else fail Refusal.no_election
   session = Session.announce(step, span, election, now)
   for row in state.sessions.all() {
@@ -289,6 +298,12 @@ pub fn announce(edit state: State, id: Str, step: Step, span: Span, now: Moment)
   }
 
   state.sessions.insert(id, session)
+}
+
+spec fn leaves_free(session: Session, span: Span) -> Bool {
+  not promises.is_to_come(session)
+    or session.span.ends_at <= span.starts_at
+    or (session.status is :planned and span.ends_at <= session.span.starts_at)
 }
 
 // Whether `after` differs only by planned sessions that are new, and is still orderly.
@@ -317,8 +332,22 @@ pub fn book(edit state: State, id: Str, step: Step, span: Span, now: Moment) -> 
 // Returns the session as it would start now. A delivery that it was planned on may be late, so it's
 // cut down to the envelopes that are really in its tray.
 pub fn started(state: State, take session: Session, now: Moment) -> Session {
+  spec planned = old session
   claim if succeeds {
     0 < result.envelopes <= state.ledger.trays.waiting.at(result.step)
+  }
+
+  // A planned session that has work and workers can start in its hours, if the room is free.
+  claim if promises.only_workers_offer_hours(state)
+      and state.election is not none
+      and planned.status is :planned
+      and planned.span.starts_at <= now < planned.span.ends_at
+      and planned.envelopes > 0
+      and state.ledger.trays.waiting.at(planned.step) > 0
+      and not planned.tables.is_empty()
+      and promises.are_willing(state, planned.tables, planned.span)
+      and every id: Text { state.sessions.row(id)?.status != :running } {
+    succeeds
   }
 
   claim if succeeds and promises.only_workers_offer_hours(state) {
@@ -329,9 +358,9 @@ pub fn started(state: State, take session: Session, now: Moment) -> Session {
   claim if succeeds
       and promises.only_workers_offer_hours(state)
       and state.election is some(election)
-      and promises.are_willing(state, (old session).tables, (old session).span)
-      and promises.tables_match_work(old session, election) {
-    promises.tables_match_work(result, election) and result.tables.size <= (old session).tables.size
+      and promises.are_willing(state, planned.tables, planned.span)
+      and promises.tables_match_work(planned, election) {
+    promises.tables_match_work(result, election) and result.tables.size <= planned.tables.size
   }
 
   room = room_of(state, state.election else fail Refusal.no_election)

@@ -128,7 +128,10 @@ pub fn Session.lapse_if_over(edit self, now: Moment) {
 
 // Asking again changes nothing, so an observer never holds two places.
 pub fn Session.reserve(edit self, observer: Str, places: Size) {
+  claim succeeds
+    == (@holds_room() and ((old @observers).has(observer) or (old @observers).size < places))
   claim if succeeds { @observers.has(observer) }
+  claim (old @observers).is_prefix_of(@observers)
   claim @observers.size <= max(places, (old @observers).size)
 
   if not @holds_room() { fail Refusal.session_over }
