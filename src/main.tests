@@ -3,6 +3,7 @@ import json
 import server/access_test { Customer }
 import server/request_search
 import server/scenarios { anonymous, checkpoint, kill, start }
+import server/two_worlds
 import ./samples { march, piles }
 import ./scenes {
   accredit, book_morning, count_delivery, expect_delivery, finish_session, hire, id_of, log_in,
@@ -143,4 +144,42 @@ test "a span of one microsecond is still a span after a restart" {
     start([])
     expect ann.get("/me/hours").body == offered.body
   })
+}
+
+test "outsiders can't tell which observer has a place" {
+  set_time_limit(5m)
+  two_worlds.run(
+    scene => with_staff(_ => scene()),
+    worlds => {
+      manager = log_in("meg")
+      _ = receive(manager, 100)
+      place = "/sessions/{book_morning(manager, 3, :checking)}/place"
+      (olga, otto) = (accredit(manager, "olga"), accredit(manager, "otto"))
+      _ = worlds.secretly_either(
+        owner: olga,
+        outsiders: [accredit(manager, "owen"), log_in("rita"), anonymous()],
+        () => olga.put(place, ""),
+        () => otto.put(place, ""),
+      )
+    },
+  )
+}
+
+// Bea sits with whichever of them stays, so she and the other workers aren't outsiders.
+test "outsiders can't tell which worker has withdrawn, or which is seated" {
+  set_time_limit(5m)
+  two_worlds.run(
+    scene => with_staff(_ => scene()),
+    worlds => {
+      (manager, rita, rob) = (log_in("meg"), log_in("rita"), log_in("rob"))
+      _ = receive(manager, 100)
+      _ = book_morning(manager, 3, :checking)
+      _ = worlds.secretly_either(
+        owner: rita,
+        outsiders: [accredit(manager, "olga"), anonymous()],
+        () => offer_hours(rita, []),
+        () => offer_hours(rob, []),
+      )
+    },
+  )
 }

@@ -56,6 +56,22 @@ pub fn notice(state: State, id: Str, session: Session) -> Notice {
   }
 }
 
+// A notice doesn't depend on who works at the session or observes it, or on anyone's record.
+pub proof fn notice_names_nobody(
+  state: State,
+  other_state: State,
+  id: Str,
+  session: Session,
+  other: Session,
+) {
+  require state.election is not none and state.election == other_state.election
+  require session.has_notice_of(other),
+    session.status == other.status,
+    session.envelopes == other.envelopes
+  require session.tables.size == other.tables.size, session.observers.size == other.observers.size
+  claim notice(state, id, session) == notice(other_state, id, other)
+}
+
 // The notices of the sessions that are wanted, in order of time.
 pub fn notices(state: State, is_wanted: fn(Session) -> Bool) -> NoticeList {
   var found = List<Notice>()
