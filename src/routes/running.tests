@@ -4,8 +4,8 @@ import tasks
 import server/scenarios
 import ../samples { march, on_march, piles }
 import ../scenes {
-  book_morning, count_delivery, expect_delivery, finish_session, open_mornings, receive, refusal,
-  request_session, set_clock, sizes, start_session, with_staff,
+  book_morning, count_delivery, expect_delivery, finish_session, log_in, offer_hours, open_mornings,
+  receive, refusal, request_session, set_clock, sizes, start_session, with_staff,
 }
 
 with scenarios
@@ -84,5 +84,30 @@ test "if the clock is set back, nothing can be booked ahead of the running sessi
     expect refusal(request_session(manager, :checking, on_march(3, 9, 12))) == "409 room_taken"
     expect manager.post("/plan", "").text_at("sessions.0.starts_at") == "{march(6, 9)}"
     expect sizes() == "running 400/2, planned 400/1"
+  })
+}
+
+test "a start that races a withdrawal and a corrected count has workers and envelopes" {
+  with_staff(manager => {
+    delivery = receive(manager, 400)
+    session = book_morning(manager, 3, :checking)
+    bea = log_in("bea")
+    set_clock(march(3, 9))
+    statuses = simulate(only: [], () => tasks.map_index(3, i => match i {
+      0 => start_session(manager, session).status()
+      1 => offer_hours(bea, []).status()
+      else => manager.put("/deliveries/{delivery}/count", `{"received":350}`).status()
+    }))
+
+    // The start keeps whatever it found, and the count is refused only if it's then too low.
+    has_bea = manager.get("/sessions/{session}").contains(`"name":"bea"`)
+    waiting = manager.get("/trays").int_at("trays.waiting.checking")
+    expect [
+      ([200, 200, 409], "running 400/2", true, 400),
+      ([200, 200, 200], "running 350/2", true, 350),
+      ([200, 200, 200], "running 300/1", false, 350),
+    ].any(((codes, size, is_seated, pile)) => {
+      statuses == codes and sizes() == size and has_bea == is_seated and waiting == pile
+    })
   })
 }
