@@ -49,17 +49,11 @@ pub proof fn any_seating_can_fill(pairs: [Pair], workers: [Worker]) {
   claim can_fill(workers, pairs.size)
   decreases pairs.size
 
+  // Take away the last pair, and its two workers.
   last = pairs.last() else return
   earlier = pairs[..pairs.size - 1]
-  prove every worker: Worker {
-    seats(pairs, worker) == seats(earlier, worker) + seats_of(last, worker)
-      and seats(earlier, worker) >= 0
-  }
-
-  prove workers.count(listed => listed == last.first) > 0
   first = workers.find_where(listed => listed == last.first) else return
   rest = workers.without(first)
-  prove rest.count(listed => listed == last.second) > 0
   second = rest.find_where(listed => listed == last.second) else return
   any_seating_can_fill(earlier, rest.without(second))
   prove every party: Text {
@@ -116,7 +110,6 @@ pub fn pair_up(workers: [Worker], wanted: Size) -> List<Pair> {
 
   prove if left_over.size >= 2 { outsiders(workers, left_over[0].affiliation) <= pairs.size } by {
     prove seated_outsiders(pairs, left_over[0].affiliation) <= pairs.size
-    prove outsiders(left_over, left_over[0].affiliation) == 0
   }
 
   pairs

@@ -80,8 +80,7 @@ pub fn Forecast.loads(self, turns: [Turn]) -> List<Load> {
   }
 
   var loads = List<Load>(), done = no_progress
-  for at, turn in turns {
-    invariant loads.size == at
+  for turn in turns {
     invariant done.checking == processed(loads, :checking)
       and done.opening == processed(loads, :opening)
       and done.flattening == processed(loads, :flattening)

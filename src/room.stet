@@ -81,11 +81,6 @@ pub fn Room.book_tables(
     if @can_staff(tables, span) and envelopes <= tables * per_table {
       can_fill(workers, wanted) and wanted <= tables
     }
-  } by {
-    prove wanted <= tables
-    prove every party: Text {
-      outsiders(workers, party) == outsiders(@free_workers(span), party)
-    }
   }
 
   pair_up(workers, wanted)

@@ -21,12 +21,6 @@ pub fn upcoming(state: State) -> List<(Text, Session)> {
   }
 
   sessions.retain(((_, session)) => session.holds_room())
-  prove every id: Text {
-    if state.sessions.row(id) is some(session) and session.holds_room() {
-      sessions.has((id, session))
-    }
-  }
-
   sessions.sort_by(((_, session)) => session.span.starts_at)
   sessions
 }
@@ -248,7 +242,6 @@ fn resize_planned(edit state: State, election: Election) {
   }
 
   prove lists_upcoming(state, resized)
-  prove every i in 0..sessions.size { supply.takes_load(resized[i].1, turns[i], loads[i]) }
   proof if state.election == election and promises.is_orderly(state) {
     supply.loads_are_supplied(state, election, resized, forecast, turns, loads)
     prove every i, (_, session) in resized {

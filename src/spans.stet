@@ -35,11 +35,6 @@ pub fn Hours.new(offers: [Span]) -> Hours {
   var spans = List<Span>()
   in_order = offers.sorted_by(span => span.starts_at)
   for at, offer in in_order {
-    invariant every i in 1..spans.size { spans[i - 1].ends_at < spans[i].starts_at }
-    invariant if spans.last() is some(last) {
-      every i in at..in_order.size { last.starts_at <= in_order[i].starts_at }
-    }
-
     invariant every time: Moment { is_within(spans, time) == is_within(in_order[..at], time) }
 
     if spans.last() is some(last) and offer.starts_at <= last.ends_at {
@@ -60,10 +55,6 @@ pub spec fn Hours.include(self, wanted: Span) -> Bool {
 
 pub fn Hours.cover(self, wanted: Span) -> Bool {
   claim result == @include(wanted)
-
-  prove every j in 0..@spans.size {
-    every i in 0..j { @spans[i].ends_at < @spans[j].starts_at }
-  }
 
   started = @spans.partition_point(span => span.starts_at <= wanted.starts_at)
   started > 0 and wanted.ends_at <= @spans[started - 1].ends_at

@@ -18,9 +18,5 @@ pub proof fn willing_can_staff(
   require promises.are_willing(state, tables, span)
   claim room.can_staff(tables.size, span)
 
-  prove every one: Worker {
-    room.free_workers(span).count(listed => listed == one) == room.offers_by(one, span)
-  }
-
   pairing.any_seating_can_fill(tables, room.free_workers(span))
 }

@@ -54,7 +54,6 @@ pub proof fn loads_are_supplied(
     done_is_processed(state, listed, loads, i, :checking)
     done_is_processed(state, listed, loads, i, :opening)
     done_is_processed(state, listed, loads, i, :flattening)
-    prove is_sized(forecast, turns[i], loads[..i], loads[i])
   }
 }
 
@@ -75,22 +74,11 @@ proof fn done_is_processed(
   claim done_by(state, step, listed[at].1.span.starts_at) == processed(loads[..at], step)
 
   time = listed[at].1.span.starts_at
-  prove every i in at..listed.size { work_by(listed[i].1, step, time) == 0 }
   same_items_same_sum(
     state.sessions.entries(),
     listed[..at],
     ((_, session)) => work_by(session, step, time),
   )
-  work_is_processed(listed[..at], loads[..at], step, time)
-}
-
-proof fn work_is_processed(listed: [(Text, Session)], loads: [Load], step: Step, time: Moment) {
-  require loads.size == listed.size
-  require every i in 0..listed.size {
-    work_by(listed[i].1, step, time) == (if loads[i].step == step { loads[i].envelopes } else { 0 })
-  }
-
-  claim listed.sum(((_, session)) => work_by(session, step, time)) == processed(loads, step)
 }
 
 // Two lists without repeats have the same sum if they share every item that adds to it.
@@ -104,8 +92,6 @@ proof fn same_items_same_sum<T: Exact>(a: [T], b: [T], amount: fn(T) -> Int) {
   last = a.last() else return
   rest = a[..a.size - 1]
   if b.find_where(item => item == last) is some(at) {
-    distinct_without(b, at, item => item)
-    sum_without(b, at, amount)
     same_items_same_sum(rest, b.without(at), amount)
   } else {
     same_items_same_sum(rest, b, amount)
