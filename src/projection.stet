@@ -100,7 +100,7 @@ pub spec fn is_sized(forecast: Forecast, turn: Turn, earlier: [Load], load: Load
 }
 
 // The envelopes that are at a step now, or will have come to it by `time`, after these loads.
-pub spec fn reached(forecast: Forecast, step: Step, time: Moment, earlier: [Load]) -> Int {
+spec fn reached(forecast: Forecast, step: Step, time: Moment, earlier: [Load]) -> Int {
   Forecast { trays, arrivals, speeds } = forecast
   match step {
     :checking => trays.waiting.checking + due_by(arrivals, time)
@@ -118,6 +118,6 @@ pub spec fn due_by(arrivals: [Arrival], time: Moment) -> Int {
   arrivals.sum(arrival => if arrival.due_at <= time { arrival.envelopes } else { 0 })
 }
 
-pub spec fn survivors(speed: Speed, envelopes: Int) -> Int {
+spec fn survivors(speed: Speed, envelopes: Int) -> Int {
   envelopes * (1_000 - speed.set_aside_per_thousand) / 1_000
 }

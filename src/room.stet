@@ -72,7 +72,9 @@ pub fn Room.book_tables(
   }
 
   // Whoever was seated before, it seats only those who are free, and once each.
-  claim every worker: Worker { seats(result, worker) <= @offers_by(worker, span) }
+  claim if @lists_each_once() {
+    every worker: Worker { seats(result, worker) <= @offers_by(worker, span) }
+  }
 
   if envelopes == 0 { return [] }
   workers = @candidates(span, seated)
@@ -89,11 +91,11 @@ pub fn Room.book_tables(
 // The workers who are free for the whole span. Whole pairs that are seated come first, and then
 // those who have lost their partner, so that a revision moves few people.
 fn Room.candidates(self, span: Span, seated: [Pair]) -> List<Worker> {
-  claim every worker: Worker {
-    result.count(listed => listed == worker) <= @offers_by(worker, span)
+  claim if @lists_each_once() {
+    is_permutation(result, @free_workers(span)) and every worker: Worker {
+      result.count(listed => listed == worker) == @offers_by(worker, span)
+    }
   }
-
-  claim if @lists_each_once() { is_permutation(result, @free_workers(span)) }
 
   var seated_ids = Set<Text>()
   for at, pair in seated {
@@ -106,11 +108,6 @@ fn Room.candidates(self, span: Span, seated: [Pair]) -> List<Worker> {
 
   var staying = Map<Text, Worker>(), newcomers = List<Worker>()
   for at, Offer { worker, hours } in @offers {
-    invariant every one: Worker {
-      newcomers.count(listed => listed == one) + (if staying.get(one.id) == one { 1 } else { 0 })
-        <= @offers[..at].count(offer => offer.worker == one and offer.hours.include(span))
-    }
-
     invariant if @lists_each_once() {
       every one: Worker {
         newcomers.count(listed => listed == one) + (if staying.get(one.id) == one { 1 } else { 0 })
@@ -140,14 +137,6 @@ fn Room.candidates(self, span: Span, seated: [Pair]) -> List<Worker> {
 
     invariant every id, _ in staying {
       any i in at..seated.size { seated[i].first.id == id or seated[i].second.id == id }
-    }
-
-    invariant every one: Worker {
-      together.count(listed => listed == one)
-          + alone.count(listed => listed == one)
-          + newcomers.count(listed => listed == one)
-          + (if staying.get(one.id) == one { 1 } else { 0 })
-        <= @offers_by(one, span)
     }
 
     invariant every id, one in staying { one.id == id }

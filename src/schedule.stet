@@ -25,26 +25,6 @@ pub fn upcoming(state: State) -> List<(Text, Session)> {
   sessions
 }
 
-pub spec fn lists_upcoming(state: State, listed: [(Text, Session)]) -> Bool {
-  are_stored = every (id, session) in listed {
-    identical(state.sessions.row(id), some(session)) and session.holds_room()
-  }
-
-  none_is_missing = every id: Text {
-    if state.sessions.row(id) is some(session) and session.holds_room() {
-      listed.has((id, session))
-    }
-  }
-
-  are_in_order = every j in 0..listed.size {
-    every i in 0..j {
-      listed[i].0 != listed[j].0 and listed[i].1.span.starts_at <= listed[j].1.span.starts_at
-    }
-  }
-
-  are_stored and none_is_missing and are_in_order
-}
-
 pub fn running(state: State) -> Session? {
   claim match result {
     some(session) => session.status is :running
@@ -66,14 +46,6 @@ pub fn forecast_of(state: State, election: Election) -> Forecast {
   arrivals =
     uncounted.map(delivery => Arrival { due_at: delivery.due_at, envelopes: delivery.expected })
   Forecast { trays: state.ledger.trays, arrivals, speeds: election.speeds }
-}
-
-pub spec fn is_forecast_of(state: State, election: Election, forecast: Forecast) -> Bool {
-  forecast.trays == state.ledger.trays
-    and forecast.speeds == election.speeds
-    and every time: Moment {
-      projection.due_by(forecast.arrivals, time) == promises.post_due_by(state, time)
-    }
 }
 
 pub fn room_of(state: State, election: Election) -> Room {
@@ -99,16 +71,6 @@ pub fn room_of(state: State, election: Election) -> Room {
   }
 
   Room { election, offers }
-}
-
-pub spec fn is_room_of(state: State, election: Election, room: Room) -> Bool {
-  has_the_willing = every worker: Worker, span: Span {
-    room.offers_by(worker, span) == (if promises.is_willing(state, worker, span) { 1 } else { 0 })
-  }
-
-  room.election == election
-    and room.lists_each_once()
-    and (has_the_willing or not promises.only_workers_offer_hours(state))
 }
 
 // A planned session can grow as far as the room allows, but a running one can't.
@@ -155,16 +117,6 @@ pub fn revise(edit state: State, now: Moment) {
   resize_planned(edit state, election)
 }
 
-spec fn is_revision(earlier: Session?, later: Session?, election: Election, now: Moment) -> Bool {
-  was = earlier else return later is none
-  if was.status is not :planned { return identical(later, earlier) }
-  later is some(session)
-    and session.has_booking_of(was)
-    and session.observers == was.observers
-    and session.status == (if was.span.ends_at <= now { :missed } else { :planned })
-    and (session.status is :missed or session.tables.size <= election.tables)
-}
-
 fn mark_missed(edit state: State, now: Moment) {
   claim every id: Text {
     is_marked((old state).sessions.row(id), state.sessions.row(id), now)
@@ -183,17 +135,6 @@ fn mark_missed(edit state: State, now: Moment) {
     if session.span.ends_at <= now {
       _ = state.sessions.update(id, over => over.lapse_if_over(now))
     }
-  }
-}
-
-spec fn is_marked(earlier: Session?, later: Session?, now: Moment) -> Bool {
-  if earlier is some(was) and was.status is :planned and was.span.ends_at <= now {
-    later is some(session)
-      and session.has_booking_of(was)
-      and session.observers == was.observers
-      and session.status is :missed
-  } else {
-    identical(later, earlier)
   }
 }
 
@@ -258,19 +199,6 @@ fn resize_planned(edit state: State, election: Election) {
   }
 }
 
-spec fn is_resized(earlier: Session?, later: Session?, election: Election) -> Bool {
-  if earlier is some(was) and was.status is :planned {
-    later is some(session)
-      and session.has_booking_of(was)
-      and session.observers == was.observers
-      and session.status is :planned
-      and session.tables.size <= election.tables
-      and promises.tables_match_work(session, election)
-  } else {
-    identical(later, earlier)
-  }
-}
-
 // Announces a session, which gets its size and tables at the next revision.
 pub fn announce(edit state: State, id: Str, step: Step, span: Span, now: Moment) {
   claim only_announces(old state, state, now)
@@ -291,23 +219,6 @@ pub fn announce(edit state: State, id: Str, step: Step, span: Span, now: Moment)
   }
 
   state.sessions.insert(id, session)
-}
-
-spec fn leaves_free(session: Session, span: Span) -> Bool {
-  not promises.is_to_come(session)
-    or session.span.ends_at <= span.starts_at
-    or (session.status is :planned and span.ends_at <= session.span.starts_at)
-}
-
-// Whether `after` differs only by planned sessions that are new, and is still orderly.
-pub spec fn only_announces(before: State, after: State, now: Moment) -> Bool {
-  (not promises.is_orderly(before) or promises.is_orderly(after)) and every id: Text {
-    identical(after.sessions.row(id), before.sessions.row(id))
-      or (before.sessions.row(id) is none
-        and after.sessions.row(id) is some(new)
-        and promises.is_announced(after, new, now)
-        and now < new.span.ends_at)
-  }
 }
 
 // Announces a session and books its tables. If it fails, the caller has to discard the state.
@@ -372,4 +283,95 @@ pub fn started(state: State, take session: Session, now: Moment) -> Session {
   if envelopes == 0 { fail Refusal.no_work }
   session.resize(envelopes, room.book_tables(session.step, session.span, envelopes, session.tables))
   session
+}
+
+// The rest defines the terms that the claims above use.
+
+pub spec fn lists_upcoming(state: State, listed: [(Text, Session)]) -> Bool {
+  are_stored = every (id, session) in listed {
+    identical(state.sessions.row(id), some(session)) and session.holds_room()
+  }
+
+  none_is_missing = every id: Text {
+    if state.sessions.row(id) is some(session) and session.holds_room() {
+      listed.has((id, session))
+    }
+  }
+
+  are_in_order = every j in 0..listed.size {
+    every i in 0..j {
+      listed[i].0 != listed[j].0 and listed[i].1.span.starts_at <= listed[j].1.span.starts_at
+    }
+  }
+
+  are_stored and none_is_missing and are_in_order
+}
+
+pub spec fn is_forecast_of(state: State, election: Election, forecast: Forecast) -> Bool {
+  forecast.trays == state.ledger.trays
+    and forecast.speeds == election.speeds
+    and every time: Moment {
+      projection.due_by(forecast.arrivals, time) == promises.post_due_by(state, time)
+    }
+}
+
+pub spec fn is_room_of(state: State, election: Election, room: Room) -> Bool {
+  has_the_willing = every worker: Worker, span: Span {
+    room.offers_by(worker, span) == (if promises.is_willing(state, worker, span) { 1 } else { 0 })
+  }
+
+  room.election == election
+    and room.lists_each_once()
+    and (has_the_willing or not promises.only_workers_offer_hours(state))
+}
+
+spec fn is_revision(earlier: Session?, later: Session?, election: Election, now: Moment) -> Bool {
+  was = earlier else return later is none
+  if was.status is not :planned { return identical(later, earlier) }
+  later is some(session)
+    and session.has_booking_of(was)
+    and session.observers == was.observers
+    and session.status == (if was.span.ends_at <= now { :missed } else { :planned })
+    and (session.status is :missed or session.tables.size <= election.tables)
+}
+
+spec fn is_marked(earlier: Session?, later: Session?, now: Moment) -> Bool {
+  if earlier is some(was) and was.status is :planned and was.span.ends_at <= now {
+    later is some(session)
+      and session.has_booking_of(was)
+      and session.observers == was.observers
+      and session.status is :missed
+  } else {
+    identical(later, earlier)
+  }
+}
+
+spec fn is_resized(earlier: Session?, later: Session?, election: Election) -> Bool {
+  if earlier is some(was) and was.status is :planned {
+    later is some(session)
+      and session.has_booking_of(was)
+      and session.observers == was.observers
+      and session.status is :planned
+      and session.tables.size <= election.tables
+      and promises.tables_match_work(session, election)
+  } else {
+    identical(later, earlier)
+  }
+}
+
+spec fn leaves_free(session: Session, span: Span) -> Bool {
+  not promises.is_to_come(session)
+    or session.span.ends_at <= span.starts_at
+    or (session.status is :planned and span.ends_at <= session.span.starts_at)
+}
+
+// Whether `after` differs only by planned sessions that are new, and is still orderly.
+pub spec fn only_announces(before: State, after: State, now: Moment) -> Bool {
+  (not promises.is_orderly(before) or promises.is_orderly(after)) and every id: Text {
+    identical(after.sessions.row(id), before.sessions.row(id))
+      or (before.sessions.row(id) is none
+        and after.sessions.row(id) is some(new)
+        and promises.is_announced(after, new, now)
+        and now < new.span.ends_at)
+  }
 }

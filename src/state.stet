@@ -117,6 +117,8 @@ pub State is saved_state.Stored {
     proved require kept_own_hours
     guard_affiliations(before, after, edit tx)
     audit.guard_schedule(before, after, edit tx)
+
+    // These never run. The audit is what stops a change to data that didn't keep them before.
     if not tx.skips_proof {
       proved require if promises.hold(before) { promises.hold(after) }
       proved require if promises.hold(before) { promises.starts_are_staffed(before, after) }

@@ -1,7 +1,7 @@
 // Carries what `Forecast.loads` proves about a list of turns over to the stored sessions.
 import ../election { Election }
-import ../projection { due_by, Forecast, is_sized, Load, processed, Turn }
-import ../promises { done_by, is_to_come, pile_at, post_due_by, work_by }
+import ../projection { Forecast, is_sized, Load, processed, Turn }
+import ../promises { done_by, pile_at, work_by }
 import ../schedule
 import ../session { Session }
 import ../state { State }
