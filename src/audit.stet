@@ -12,8 +12,17 @@ pub fn guard_schedule(before: State, after: State, edit tx: Tx) {
   sessions.retain(session => session.status is :planned | :running)
   sessions.sort_by(session => session.span.starts_at)
 
-  notice_is_kept = after.sessions.all_changes(before.sessions, (_, earlier, later) => {
-    later is some(session) and keeps_notice(earlier, session, election, tx.now)
+  // One change can resize every session, so the changes are read just once.
+  var notice_is_kept = true, starts_are_kept = true, starting = List<Session>()
+  _ = after.sessions.all_changes(before.sessions, (_, earlier, later) => {
+    notice_is_kept =
+      notice_is_kept and later is some(session) and keeps_notice(earlier, session, election, tx.now)
+    starts_are_kept = starts_are_kept and keeps_start(earlier, later)
+    if later is some(session) and session.started_at != earlier?.started_at {
+      starting.push(session)
+    }
+
+    true
   })
 
   tx.guard_rule("no session starts before its notice period ends", notice_is_kept)
@@ -21,36 +30,23 @@ pub fn guard_schedule(before: State, after: State, edit tx: Tx) {
     "no session outruns the envelopes that reach it",
     is_supplied(after, election, sessions),
   )
-
-  // A session is staffed for the last time as it starts. From then on it keeps its tables, even if
-  // its workers withdraw or the speeds are changed.
-  tx.guard_rule(
-    "a session that has started keeps its size and its workers",
-    after.sessions.all_changes(before.sessions, (_, earlier, later) => keeps_start(earlier, later)),
-  )
+  tx.guard_rule("a session that has started keeps its size and its workers", starts_are_kept)
   tx.guard_rule(
     "tables match the work",
-    all_staffed(before, after, sessions, session => tables_match_work(session, election)),
+    all_staffed(sessions, starting, session => tables_match_work(session, election)),
   )
   tx.guard_rule(
     "workers sit once, in hours that they offered",
-    all_staffed(before, after, sessions, session => has_willing_workers(after, session)),
+    all_staffed(sessions, starting, session => has_willing_workers(after, session)),
   )
   tx.guard_rule("the room isn't overbooked", fits_room(sessions, election))
 }
 
-// Tests each session that's planned, and any that starts in this change.
-fn all_staffed(
-  before: State,
-  after: State,
-  sessions: [Session],
-  is_right: fn(Session) -> Bool,
-) -> Bool {
+// A session is staffed for the last time as it starts. From then on it keeps its tables, even if
+// its workers withdraw or the speeds are changed.
+fn all_staffed(sessions: [Session], starting: [Session], is_right: fn(Session) -> Bool) -> Bool {
   sessions.all(session => session.status is not :planned or is_right(session))
-    and after.sessions.all_changes(before.sessions, (_, earlier, later) => {
-      session = later else return true
-      session.started_at == earlier?.started_at or is_right(session)
-    })
+    and starting.all(is_right)
 }
 
 // Observers go by the notice, so it can't be altered, and a session that's over can't come back.
