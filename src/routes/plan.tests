@@ -1,6 +1,6 @@
 import tasks
 import server/scenarios { anonymous }
-import ../samples { march, on_march }
+import ../samples { march, on_march, piles }
 import ../scenes {
   finish_session, open_mornings, receive, set_clock, sizes, start_session, with_election,
   with_staff,
@@ -37,6 +37,20 @@ test "the plan says what won't fit before the count" {
     open_mornings(manager, [8, 9, 10])
     expect manager.post("/plan", "").json_at("still_needed")
       == `[{"step":"flattening","envelopes":500}]`
+  })
+}
+
+test "the last slot finishes envelopes, though checking would set more of them aside" {
+  with_staff(manager => {
+    var settings = samples.election()
+    settings.speeds.checking.set_aside_per_thousand = 50
+    expect manager.put("/election", json.encode(settings)).status() == 200
+    _ = receive(manager, 625)
+    expect manager.put("/trays", json.encode(piles(600, 0, 25))).status() == 200
+    open_mornings(manager, [9])
+
+    planned = manager.post("/plan", "")
+    expect planned.text_at("sessions.0.step") == "flattening" and sizes() == "planned 25/1"
   })
 }
 
