@@ -1,4 +1,4 @@
-// Chooses a step for each free slot, so as to leave few envelopes waiting on counting day.
+// Chooses a step for each free slot, so as to have many envelopes ready on counting day.
 //
 // It only proposes. What it chooses is sized, staffed and audited like any other booking.
 import ./projection { Forecast, no_progress, Progress }
@@ -41,7 +41,7 @@ fn Search.fill_every_period(self) -> List<Step?> {
     beam = next
   }
 
-  best = beam.min_by(candidate => @work_left(candidate.done)) else panic("a plan is always kept")
+  best = beam.min_by(candidate => @rank(candidate.done)) else panic("a plan is always kept")
   best.steps
 }
 
@@ -60,11 +60,11 @@ fn keeps_up(one: Progress, other: Progress) -> Bool {
 
 // Drops the latest sessions first, which leaves the last slots free for surprises.
 fn Search.without_spare_sessions(self, take steps: List<Step?>) -> List<Step?> {
-  goal = @work_left(@progress(steps))
+  goal = @rank(@progress(steps))
   for at, period in reverse @periods {
     if period.booked is not none { continue }
     step = steps[at].take()
-    if @work_left(@progress(steps)) > goal { steps[at] = step }
+    if @rank(@progress(steps)) > goal { steps[at] = step }
   }
 
   steps
@@ -85,25 +85,29 @@ fn Search.advance(self, take done: Progress, at: Size, step: Step) -> Progress {
   done
 }
 
-// Ranks whole plans, by the envelopes left waiting and then by the steps that those still need.
-fn Search.work_left(self, done: Progress) -> (Int, Int) {
+// Ranks whole plans, lowest first: by the most envelopes flattened, then by the fewest left
+// waiting, and then by the steps that those still need. Setting envelopes aside also leaves fewer
+// waiting, but gets none ready to count.
+fn Search.rank(self, done: Progress) -> (Int, Int, Int) {
   PerStep { checking, opening, flattening } = @forecast.piles(@expected, done)
-  (checking + opening + flattening, 3 * checking + 2 * opening + flattening)
+  (-done.flattening, checking + opening + flattening, 3 * checking + 2 * opening + flattening)
 }
 
 // Ranks partial plans, as if the table-hours to come could be divided freely among the steps: by
-// the envelopes that would still be left, and then by the most hours to spare.
+// the envelopes that only lack of time would keep from the count, and then by the most hours to
+// spare.
 fn Search.prospects(self, done: Progress, table_hours: F64) -> (F64, F64) {
-  var spare_hours = table_hours, hours_to_finish_one = 0.0, left = 0.0
+  var spare_hours = table_hours, hours_to_clear_one = 0.0, share_finished = 1.0, lost = 0.0
   for step in reverse Step.all {
-    hours_to_finish_one += 1.0 / @hourly_rate(step)
-    waiting = F64(@forecast.waiting(step, @expected, done))
-    hours_needed = waiting * hours_to_finish_one
-    left += max(hours_needed - spare_hours, 0.0) / hours_to_finish_one
+    passing = 1.0 - F64(@forecast.speeds.at(step).set_aside_per_thousand) / 1_000.0
+    hours_to_clear_one = 1.0 / @hourly_rate(step) + passing * hours_to_clear_one
+    share_finished *= passing
+    hours_needed = F64(@forecast.waiting(step, @expected, done)) * hours_to_clear_one
+    lost += max(hours_needed - spare_hours, 0.0) / hours_to_clear_one * share_finished
     spare_hours = max(spare_hours - hours_needed, 0.0)
   }
 
-  (left, -spare_hours)
+  (lost, -spare_hours)
 }
 
 fn Search.table_hours(self, period: Period) -> F64 {
