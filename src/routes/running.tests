@@ -45,6 +45,19 @@ test "a session starts only on envelopes that have really come" {
   })
 }
 
+test "a session that starts just as the one before is missed takes over its envelopes" {
+  with_staff(manager => {
+    _ = receive(manager, 700)
+    _ = book_morning(manager, 3, :checking)
+    second = request_session(manager, :checking, on_march(3, 12, 15)).text_at("id")
+    expect sizes() == "planned 600/2, planned 100/1"
+
+    set_clock(march(3, 12))  // The job that notices missed sessions hasn't run yet.
+    expect start_session(manager, second).status() == 200
+    expect sizes() == "missed 0/0, running 600/2"
+  })
+}
+
 test "a running session's envelopes can't be counted away" {
   with_staff(manager => {
     delivery = receive(manager, 400)
