@@ -69,11 +69,18 @@ fn History.follow(edit self, reply: Reply, change: fn(edit Office) fails Refused
 
 fn History.go_to(edit self, hour: Int) {
   if hour <= @office.now { return }
+  @jump_to(hour)
+  wait_for_job()
+}
+
+fn History.jump_to(edit self, hour: Int) {
   set_clock(time(hour) + 1m)
-  wait(3s)  // for the job that notices missed sessions
   @office.now = hour
   @office.revise()
 }
+
+// Gives the job that notices missed sessions time to run.
+fn wait_for_job() { wait(3s) }
 
 // Counts from the first session to come, and goes round to those that are over.
 fn History.session_at(self, pick: Pick) -> Int {
@@ -247,8 +254,8 @@ fn History.check_seating(edit self, booking: Booking) {
   earlier = @seating.put(booking.id, names)
 
   // It's run by those who were last told to come.
-  if booking.status is :running {
-    expect earlier is some(booked) and booked.first_items(names.size) == names
+  if booking.status is :running and earlier is some(booked) {
+    expect booked.first_items(names.size) == names
     return
   }
 
@@ -301,6 +308,28 @@ test "the server agrees with a plain office, whatever happens" (actions: [Action
   with_election(manager => {
     var history = opening_history(manager)
     history.play(actions)
+  })
+}
+
+test "a request that beats the job to a missed session is answered as if it hadn't" (
+  earlier: [Action; 6],
+  requests: [Action; 4],
+) {
+  set_time_limit(5m)
+  with_election(manager => {
+    var history = opening_history(manager)
+    history.play(earlier)
+    for request in requests {
+      next = history.office.bookings.first_where(it => it.status is :planned) else return
+      history.jump_to(next.to)
+
+      // The planned sessions are seated afresh, and this test doesn't stop to see how.
+      running = history.office.running()?.id
+      history.seating.retain((id, _) => id == running)
+      history.act(request)
+      wait_for_job()
+      history.compare()
+    }
   })
 }
 

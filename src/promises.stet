@@ -56,6 +56,21 @@ pub spec fn none_leaves_work(state: State) -> Bool {
   }
 }
 
+// The same for a session as it starts, whose pile is what's really in its tray.
+pub spec fn starts_leave_no_work(before: State, after: State) -> Bool {
+  every id: Text, tables: List<Pair> {
+    if after.sessions.row(id) is some(session)
+        and session.status is :running
+        and before.sessions.row(id)?.status != :running
+        and after.election is some(election)
+        and tables.size <= election.tables
+        and are_willing(after, tables, session.span) {
+      session.envelopes == after.ledger.trays.waiting.at(session.step)
+        or session.envelopes >= tables.size * table_work(session, election)
+    }
+  }
+}
+
 // The envelopes that will be waiting at a step at that time, if all goes as planned.
 pub spec fn pile_at(state: State, election: Election, step: Step, time: Moment) -> Int {
   (waiting, speeds) = (state.ledger.trays.waiting, election.speeds)
@@ -144,6 +159,17 @@ spec fn has_same_work(one: Session, other: Session) -> Bool {
   one.started_at == other.started_at
     and one.envelopes == other.envelopes
     and one.tables == other.tables
+}
+
+// Whichever change comes first after a planned session's end, it's missed and gains no observer.
+pub spec fn unstarted_are_missed(before: State, after: State, now: Moment) -> Bool {
+  every id: Text {
+    if before.sessions.row(id) is some(was) and was.status is :planned and was.span.ends_at <= now {
+      after.sessions.row(id) is some(session)
+        and session.status is :missed
+        and session.observers.size <= was.observers.size
+    }
+  }
 }
 
 // Rule 5, for the sessions that haven't started.

@@ -122,6 +122,11 @@ pub State is saved_state.Stored {
     if not tx.skips_proof {
       proved require if promises.hold(before) { promises.hold(after) }
       proved require if promises.hold(before) { promises.starts_are_staffed(before, after) }
+      proved require if promises.hold(before) { promises.starts_leave_no_work(before, after) }
+      proved require if promises.hold(before) {
+        promises.unstarted_are_missed(before, after, tx.now)
+      }
+
       proved require promises.keep_records(before, after, tx.now)
     }
   }
