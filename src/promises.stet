@@ -58,14 +58,21 @@ pub spec fn none_leaves_work(state: State) -> Bool {
 
 // The same for a session as it starts, whose pile is what's really in its tray.
 pub spec fn starts_leave_no_work(before: State, after: State) -> Bool {
-  every id: Text, tables: List<Pair> {
+  every id: Text {
     if after.sessions.row(id) is some(session)
         and session.status is :running
-        and before.sessions.row(id)?.status != :running
-        and after.election is some(election)
+        and before.sessions.row(id)?.status != :running {
+      takes_its_tray(after, session)
+    }
+  }
+}
+
+pub spec fn takes_its_tray(state: State, session: Session) -> Bool {
+  every tables: List<Pair> {
+    if state.election is some(election)
         and tables.size <= election.tables
-        and are_willing(after, tables, session.span) {
-      session.envelopes == after.ledger.trays.waiting.at(session.step)
+        and are_willing(state, tables, session.span) {
+      session.envelopes == state.ledger.trays.waiting.at(session.step)
         or session.envelopes >= tables.size * table_work(session, election)
     }
   }

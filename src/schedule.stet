@@ -267,6 +267,14 @@ pub fn started(state: State, take session: Session, now: Moment) -> Session {
     promises.tables_match_work(result, election) and result.tables.size <= planned.tables.size
   }
 
+  // If the schedule is up to date, it leaves no work that it could do.
+  claim if succeeds
+      and promises.hold(state)
+      and none_has_lapsed(state, now)
+      and any id: Text { identical(state.sessions.row(id), some(planned)) } {
+    promises.takes_its_tray(state, result)
+  }
+
   room = room_of(state, state.election else fail Refusal.no_election)
   prove if promises.only_workers_offer_hours(state)
       and promises.are_willing(state, session.tables, session.span) {
@@ -278,6 +286,10 @@ pub fn started(state: State, take session: Session, now: Moment) -> Session {
   session.start(now)
   if running(state) is not none { fail Refusal.room_taken }
   if room.most_tables(session.span) == 0 { fail Refusal.no_pair }
+
+  proof if none_has_lapsed(state, now) {
+    supply.first_finds_its_tray(state, room.election, session.step, session.span.starts_at)
+  }
 
   envelopes = min(session.envelopes, state.ledger.trays.waiting.at(session.step))
   if envelopes == 0 { fail Refusal.no_work }
@@ -323,6 +335,14 @@ pub spec fn is_room_of(state: State, election: Election, room: Room) -> Bool {
   room.election == election
     and room.lists_each_once()
     and (has_the_willing or not promises.only_workers_offer_hours(state))
+}
+
+spec fn none_has_lapsed(state: State, now: Moment) -> Bool {
+  every id: Text {
+    if state.sessions.row(id) is some(session) and session.status is :planned {
+      now < session.span.ends_at
+    }
+  }
 }
 
 spec fn is_revision(earlier: Session?, later: Session?, election: Election, now: Moment) -> Bool {

@@ -57,6 +57,17 @@ pub proof fn loads_are_supplied(
   }
 }
 
+// If no session will have ended by some time, none has taken anything from a step's tray.
+pub proof fn first_finds_its_tray(state: State, election: Election, step: Step, time: Moment) {
+  require every id: Text {
+    if state.sessions.row(id) is some(session) and promises.is_to_come(session) {
+      time < session.span.ends_at
+    }
+  }
+
+  claim pile_at(state, election, step, time) >= state.ledger.trays.waiting.at(step)
+}
+
 // The stored sessions that end before one starts are those that are listed before it.
 proof fn done_is_processed(
   state: State,

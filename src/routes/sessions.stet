@@ -5,7 +5,7 @@ import server/http { Anyone, Created, Reply, Request, Response, SignedIn, Staff 
 import server/verbs { Verbs }
 import ../access
 import ../schedule
-import ../session { Outcome }
+import ../session { Outcome, Session }
 import ../spans { Span }
 import ../state { database, State }
 import ../steps { Step }
@@ -29,6 +29,13 @@ pub fn check_quota(state: State, adding: Size) {
   if state.sessions.size() + adding > max_sessions {
     fail refusals.over_quota(max_sessions, "sessions")
   }
+}
+
+// Looks up a session to change it. The schedule is revised first, since this session or an earlier
+// one may have been missed a moment ago, and the job that notices may not have run.
+pub inline fn find_current(edit state: State, id: Str, now: Moment) -> Session {
+  schedule.revise(edit state, now)
+  error.found(state.sessions.get(id))
 }
 
 fn list(_: Anyone, request: Request) -> NoticeList {
@@ -82,8 +89,8 @@ fn book(manager: Staff<Text>, request: Request, booking: Booking) -> Response {
 }
 
 fn cancel(manager: Staff<Text>, request: Request, id: Str) -> Response {
-  database.write(request, manager, (state, _) => {
-    var session = error.found(state.sessions.get(id))
+  database.write(request, manager, (state, tx) => {
+    var session = find_current(edit state, id, tx.now)
     session.cancel() catch e { fail refusals.of_session(e) }
     state.sessions.put(id, session)
     http.json_of(200, views.detail(state, id, session))
@@ -92,7 +99,7 @@ fn cancel(manager: Staff<Text>, request: Request, id: Str) -> Response {
 
 fn start(manager: Staff<Text>, request: Request, id: Str) -> Response {
   database.write(request, manager, (state, tx) => {
-    planned = error.found(state.sessions.get(id))
+    planned = find_current(edit state, id, tx.now)
     session = schedule.started(state, planned, tx.now) catch e { fail refusals.of_session(e) }
     state.sessions.put(id, session)
     http.json_of(200, views.detail(state, id, session))

@@ -18,7 +18,8 @@ pub fn add_routes(edit router: http.Router<Text>) {
 fn show(_: Anyone) -> Election { error.found(database.state().election) }
 
 fn set_up(manager: Staff<Text>, request: Request, wanted: Election) -> Response {
-  database.write(request, manager, (state, _) => {
+  database.write(request, manager, (state, tx) => {
+    schedule.revise(edit state, tx.now)  // A session may have been missed a moment ago.
     if state.election is some(current) { check_change(state, current, wanted) }
     state.election = wanted
     http.json_of(200, wanted)
