@@ -21,6 +21,7 @@ pub spec fn is_orderly(state: State) -> Bool {
     and all_fit_the_room(state)
     and running_has_its_envelopes(state)
     and only_workers_offer_hours(state)
+    and approved_are_listed(state)
     and planned_have_notice(state)
 }
 
@@ -151,14 +152,15 @@ pub spec fn is_announced(state: State, session: Session, now: Moment) -> Bool {
     and session.started_at is none
 }
 
-// A session that has started also keeps its size and its workers, and one that's over stays so.
+// A session that has started also keeps its size and its workers, and one that's over never
+// changes.
 spec fn keeps_record(was: Session, session: Session, now: Moment) -> Bool {
   session.has_notice_of(was) and match was.status {
     :planned => session.started_at
         == (if session.status is :running { some(now) } else { was.started_at })
       and session.status is not :finished
     :running => session.status is :running | :finished and has_same_work(was, session)
-    :finished | :canceled | :missed => session.status == was.status and has_same_work(was, session)
+    :finished | :canceled | :missed => session == was
   }
 }
 
@@ -247,6 +249,17 @@ pub spec fn only_workers_offer_hours(state: State) -> Bool {
   every id: Text {
     if state.hours.row(id) is not none {
       state.people.row(id) is some(person) and person.is_approved and person.role is :worker(_)
+    }
+  }
+}
+
+// Rule 3: otherwise one affiliation under its old name and its new one would pass for two.
+pub spec fn approved_are_listed(state: State) -> Bool {
+  every id: Text {
+    if state.people.row(id) is some(person)
+        and person.is_approved
+        and person.role is :worker(party) {
+      state.election is some(election) and election.affiliations.has(party)
     }
   }
 }

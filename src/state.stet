@@ -78,6 +78,7 @@ spec fn only_loses_observers(earlier: Session?, later: Session?) -> Bool {
     and session.envelopes == was.envelopes
     and session.tables == was.tables
     and session.observers.size <= was.observers.size
+    and (was.holds_room() or session == was)
 }
 
 pub State is saved_state.Stored {

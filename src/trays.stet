@@ -76,6 +76,15 @@ pub fn Ledger.process(edit self, step: Step, passed: Envelopes, set_aside: Envel
       and @trays.set_aside == old @trays.set_aside + set_aside
   }
 
+  // This names the trays itself, so that a slip in `after` can't send envelopes past a step.
+  claim if succeeds {
+    match step {
+      :checking => @trays.waiting.opening == old @trays.waiting.opening + passed
+      :opening => @trays.waiting.flattening == old @trays.waiting.flattening + passed
+      :flattening => @trays.finished == old @trays.finished + passed
+    }
+  }
+
   claim @received == old @received
   claim if fails { self == old self }
 

@@ -37,6 +37,17 @@ fn check_change(state: State, current: Election, wanted: Election) {
 
   claim if succeeds {
     every id: Text {
+      if state.people.row(id) is some(person)
+          and person.is_approved
+          and person.role is :worker(party)
+          and current.affiliations.has(party) {
+        wanted.affiliations.has(party)
+      }
+    }
+  }
+
+  claim if succeeds {
+    every id: Text {
       if state.sessions.row(id) is some(session) and session.holds_room() {
         session.observers.size <= wanted.observer_places
           and if session.status is :running {
