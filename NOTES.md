@@ -7,6 +7,11 @@ SPEC.md is a brief, so these were decided here. The owner may want other answers
 - **Does a delivery that's overdue and uncounted still count?** The projection goes on expecting it until the manager counts or removes it. A session starts only on envelopes that have been counted in.
 - **Are two unaffiliated workers a mixed pair?** No. If the manager lists "Unaffiliated", it's one affiliation like any other.
 - **Can two steps share the room?** No. "Successive sessions" is taken to mean one room, one session at a time, and one step in each. A data folder holds one election.
+- **How is a manager's access taken away?** It can't be. A new `MANAGER_PASSWORD` is ignored for a name that's already in use, and a new `MANAGER_NAME` adds a manager beside the old one, so a leaked password goes on working. The alternative is a route that changes a password or removes a manager.
+- **What if a worker withdraws or is removed during a session?** Their table still shows them until it's finished. The alternative is to seat someone else, or to close that table.
+- **Should a late start shrink a session?** No. One that starts in its last minute keeps its whole size, and later sessions count on that until it's finished. The alternative is to size it by the time that's left.
+- **Can a delivery's count be lowered once its envelopes have been checked?** Only in two steps: a recount that puts the missing ones in the checking tray, and then the correction. The true figures are refused if either is sent alone. The alternative is one request that does both.
+- **Should joining be limited?** Anyone may ask to join, at 600 an hour from one address, with no cap on the total. The manager removes them one at a time. The alternative is a cap or invitations.
 
 ## Rules that must always hold
 1. No session is planned to process more envelopes than will have reached its step.
@@ -23,6 +28,7 @@ SPEC.md is a brief, so these were decided here. The owner may want other answers
 - A worker is booked only if their hours cover the whole session. Those already seated are kept first, and then those who joined earliest.
 - A delivery feeds a session if it's due at or before the session's start, or has already been counted. One that's been counted can't be removed.
 - A table's capacity, and the envelopes expected to pass a step, are rounded down.
+- If time is too short for all the work, the plan finishes as many envelopes as it can, and then leaves the fewest waiting.
 - A session has to end by the time that counting starts. One that's booked by hand needn't be in a slot, and changing the slots moves no session.
 - A planned session that loses all its work or its workers stays announced with no tables, and gets them back if that changes. One that hasn't started by its end is `missed`.
 - A session can start only within its announced hours, and after the one before it has been finished. It's then cut down to what's in its tray, but not for a late start.

@@ -56,6 +56,8 @@ pub proof fn any_seating_can_fill(pairs: [Pair], workers: [Worker]) {
   rest = workers.without(first)
   second = rest.find_where(listed => listed == last.second) else return
   any_seating_can_fill(earlier, rest.without(second))
+
+  // That pair is mixed, so whatever the party, at least one of the two is from outside it.
   prove every party: Text {
     outsiders(workers, party) >= outsiders(rest.without(second), party) + 1
   }
