@@ -1,4 +1,3 @@
-import arrays
 import ./election { PerThousand }
 import ./projection { Arrival }
 import ./samples { march, on_march, piles }
@@ -8,8 +7,10 @@ import ./trays { Envelopes }
 // One day: the envelopes that come at 08:00, and the table-hours in its period at 09:00.
 data Day { arriving: Envelopes, table_hours: Size, booked: Step? = none }
 
+type Pile = Int where 0 <= it <= 2_000
+
 // Each step's pile before the first day, and how many in a thousand it sets aside.
-data Outset { waiting: [Envelopes; 3] = [0; 3], set_aside: [PerThousand; 3] = [0; 3] }
+data Outset { waiting: [Pile; 3] = [0; 3], set_aside: [PerThousand; 3] = [0; 3] }
 
 fn plan_days(days: [Day], outset: Outset = Outset {}) -> List<Step?> {
   var speeds = samples.election().speeds
@@ -86,12 +87,6 @@ test "no plan for a week finishes more, and every session is needed" (week: Week
   check_week(week, Outset {})
 }
 
-type Pile = Int where 0 <= it <= 2_000
-
-test "that's so whatever is in the trays or set aside" (
-  week: Week,
-  waiting: [Pile; 3],
-  set_aside: [PerThousand; 3],
-) {
-  check_week(week, Outset { waiting: arrays.map(waiting, pile => Envelopes(pile)), set_aside })
+test "that's so whatever is in the trays or set aside" (week: Week, outset: Outset) {
+  check_week(week, outset)
 }
