@@ -33,3 +33,26 @@ test "settings that make no sense are refused" {
     }
   })
 }
+
+fn settings_with(affiliations: [Str]) -> Text {
+  json.encode(samples.election()).replace(`["Red","Blue","Green"]`, json.encode(affiliations))
+}
+
+test "look-alike affiliations are refused as Red and red are" {
+  with_election(manager => {
+    usual = manager.put("/election", settings_with(["Red", "red"]))
+    for (one, other) in [
+      ("Red Party", "Red  Party"),
+      ("Red Party", "redparty"),
+      ("Red Party", "Red\u{a0}Party"),
+      ("Red", "Red\u{200b}"),
+      ("Blue", "\u{200b}"),
+    ] {
+      reply = manager.put("/election", settings_with([one, other]))
+      expect reply.status() == 400 and reply.body == usual.body
+    }
+
+    expect manager.put("/election", settings_with(["Red Party", "Red Party 2"])).status() == 200
+    expect anonymous().get("/election").json_at("affiliations") == `["Red Party","Red Party 2"]`
+  })
+}
