@@ -30,7 +30,23 @@ pub Election is Json
 
 pub fn Election.notice(self) -> Duration { 1h * @notice_hours }
 
-// Two spellings of one affiliation would pass for a mixed pair.
+// Two spellings of one affiliation would pass for a mixed pair. This is the rule for new settings.
+// It isn't part of `Affiliations`, since an election that was saved without it still has to open.
+pub fn Election.tells_affiliations_apart(self) -> Bool {
+  keys = @affiliations.map(name => unicode.name_key(visible_part(name)))
+  not keys.has("") and Set.of(keys).size == keys.size
+}
+
+fn visible_part(name: Str) -> Text {
+  var visible = ""
+  for char in name.chars {
+    if not char.is_space() and not unicode.is_default_ignorable(char) { visible.push_char(char) }
+  }
+
+  visible
+}
+
+// The weaker rule that every saved list keeps.
 fn are_distinct(names: [Affiliation]) -> Bool {
   keys = names.map(name => unicode.name_key(name))
   not keys.has("") and Set.of(keys).size == names.size

@@ -160,4 +160,10 @@ fn guard_affiliations(before: State, after: State, edit tx: Tx) {
   kept_listed =
     tx.keeps_rule("an approved worker's affiliation is listed", are_listed and stay_listed)
   proved require kept_listed
+
+  are_told_apart = after.election == before.election
+    or after.election is not some(wanted)
+    or wanted.tells_affiliations_apart()
+  kept_told_apart = tx.keeps_rule("new settings list no look-alike affiliations", are_told_apart)
+  proved require kept_told_apart
 }

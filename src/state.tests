@@ -78,3 +78,15 @@ test "two spellings of one affiliation can't both have approved workers" {
     state.election = Election { ..samples.election(), affiliations }
   }) == broken
 }
+
+test "look-alike affiliations can't be saved, but those that were don't stop other changes" {
+  alike = Election { ..samples.election(), affiliations: ["Red", "Blue", "R e d"] }
+  rule = "new settings list no look-alike affiliations"
+  expect broken_by_manager(state => state.election = alike) == rule
+
+  saved = State { ..office(received: 0), election: alike }
+  expect broken_by("r1", 0, saved, state => state.hours.remove("r1")) is none
+  expect broken_by("meg", manager_role, saved, state => {
+    state.election = Election { ..alike, tables: 1 }
+  }) == rule
+}

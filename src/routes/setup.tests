@@ -56,3 +56,50 @@ test "look-alike affiliations are refused as Red and red are" {
     expect anonymous().get("/election").json_at("affiliations") == `["Red Party","Red Party 2"]`
   })
 }
+
+// These come from across Unicode's lists of whitespace and of default ignorables.
+const spaces = " \t\n\u{85}\u{a0}\u{1680}\u{2003}\u{2028}\u{202f}\u{3000}"
+
+const invisibles =
+  "\u{ad}\u{34f}\u{115f}\u{200b}\u{200d}\u{202e}\u{2060}\u{3164}\u{fe0f}\u{feff}\u{e0041}"
+
+// Each row is one party, in several spellings. The first has no name.
+const parties: List<[Text; 3]> = [
+  ["", "", ""],
+  ["red", "RED", "rEd"],
+  ["red2", "RED2", "Red2"],
+  ["r\u{e9}d", "R\u{c9}D", "re\u{301}d"],
+  ["red-", "RED-", "Red-"],
+  ["σος", "ΣΟΣ", "Σοσ"],
+]
+
+type Party = Int where 0 <= it <= 5
+type Spelling = Int where 0 <= it <= 2
+data Disguise { party: Party, spelling: Spelling, insertions: [(u8, u8); 3] }
+
+fn Disguise.name(self) -> Text {
+  unseen = (spaces + invisibles).char_list()
+  var pieces = parties[@party][@spelling].char_list().map(char => "{char}")
+  for (at, which) in @insertions {
+    pieces.insert(Int(at) % (pieces.size + 1), "{unseen[Int(which) % unseen.size]}")
+  }
+
+  pieces.join("")
+}
+
+test "a list is taken just if it names each party once, however it's disguised" (
+  lists: [[Disguise; 3]; 20],
+) {
+  with_election(manager => {
+    var saved = json.encode(samples.election())
+    for list in lists {
+      names = list.map(disguise => disguise.name())
+      named = Set.of(list.map(disguise => disguise.party))
+      is_fair = named.size == list.size and not named.has(0)
+      settings = settings_with(names.map(name => name[..]))
+      expect manager.put("/election", settings).status() == if is_fair { 200 } else { 400 }
+      if is_fair { saved = settings }
+      expect anonymous().get("/election").body == saved
+    }
+  })
+}
