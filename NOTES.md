@@ -19,7 +19,8 @@ These were decided here. The owner may want other answers.
 - Changing a password takes the old one, and ends all of that person's tokens. They keep everything else.
 - A manager who's added at a start replaces every earlier one. Their names stay taken, and a login under one is refused as a wrong password is. A start that adds nobody leaves the managers as they were.
 - Anyone may ask to join, at 600 an hour from one address, with no cap on the total.
-- An affiliation can't leave the election's list while an approved worker has it. Listed ones must differ by more than case or surrounding spaces.
+- An affiliation can't leave the election's list while an approved worker has it. In new settings, listed ones must differ by more than case, whitespace and invisible characters, and have something else in them.
+- An election that was saved with look-alike affiliations goes on treating them as different. Its settings can't change until only one of them is listed, so the manager first has to remove the approved workers of the others.
 - Two unaffiliated workers aren't a mixed pair. If the manager lists "Unaffiliated", it's one affiliation like any other.
 - A worker is booked only if their hours cover the whole session. Those already seated are kept first, and then those who joined earliest.
 - A delivery feeds a session if it's due at or before the session's start, or has already been counted. One that's been counted can't be removed. One that's overdue is still expected until it's counted or removed.

@@ -1,0 +1,72 @@
+#!/usr/bin/env python3
+"""Starts the built server on data that was saved under looser rules.
+
+The build of commit 15536d3 wrote old_data.zip. Its election lists "Red Party", "Red  Party" and
+"Blue", and counting starts on 2099-03-10. The workers rita and rob are approved under the first two,
+and are free from March 1. Both meg and mia are managers. Each password is "NAME password".
+"""
+import json
+import os
+import subprocess
+import urllib.error
+import urllib.request
+import zipfile
+from contextlib import contextmanager
+from pathlib import Path
+
+
+def call(token, method, route, body=None, status=200):
+    headers = {"content-type": "application/json"}
+    if token:
+        headers["authorization"] = f"Bearer {token}"
+    data = None if body is None else json.dumps(body).encode()
+    url = os.environ["URL"].rstrip("/") + route
+    try:
+        reply = urllib.request.urlopen(urllib.request.Request(url, data, headers, method=method))
+    except urllib.error.HTTPError as refusal:
+        reply = refusal
+    with reply:
+        text = reply.read()
+    assert reply.status == status, f"{method} {route}: {reply.status} {text}"
+    return json.loads(text) if text else None
+
+
+def log_in(name, status=200):
+    login = {"name": name, "password": f"{name} password"}
+    return call(None, "POST", "/login", login, status).get("token")
+
+
+@contextmanager
+def server(manager):
+    settings = {**os.environ, "MANAGER_NAME": manager, "MANAGER_PASSWORD": f"{manager} password"}
+    process = subprocess.Popen([os.environ["PROGRAM"]], env=settings, stdout=subprocess.PIPE)
+    try:
+        assert process.stdout.readline(), "the server didn't start"
+        yield
+    finally:
+        process.kill()
+        process.wait()
+
+
+os.umask(0o077)
+with zipfile.ZipFile(Path(__file__).with_suffix(".zip")) as saved:
+    saved.extractall()
+
+with server("mia"):
+    meg = log_in("meg")
+    election = call(None, "GET", "/election")
+    assert election["affiliations"] == ["Red Party", "Red  Party", "Blue"]
+    call(meg, "PUT", "/election", election, 400)
+
+    # It works as before, which means that rita and rob still make a pair.
+    call(meg, "POST", "/deliveries", {"due_at": "2099-03-01T08:00:00Z", "expected": 300}, 201)
+    morning = {"starts_at": "2099-03-03T09:00:00Z", "ends_at": "2099-03-03T12:00:00Z"}
+    assert call(meg, "POST", "/sessions", {"step": "checking", **morning}, 201)["tables"] == 1
+
+    # README.md's way to mend the list.
+    mended = {**election, "affiliations": ["Red Party", "Blue"]}
+    assert call(meg, "PUT", "/election", mended, 409)["error"] == "affiliation_in_use"
+    rob = call(log_in("rob"), "GET", "/me")
+    call(meg, "DELETE", f"/people/{rob['id']}", status=204)
+    call(meg, "PUT", "/election", mended)
+    assert call(None, "GET", "/sessions")["sessions"][0]["tables"] == 0
