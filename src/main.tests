@@ -2,12 +2,13 @@
 import json
 import server/access_test { Customer }
 import server/request_search
-import server/scenarios { anonymous, checkpoint, kill, start }
+import server/scenarios { anonymous, as_user, checkpoint, kill, start }
 import server/two_worlds
 import ./samples { march, piles }
 import ./scenes {
-  accredit, book_morning, count_delivery, expect_delivery, finish_session, hire, id_of, log_in,
-  offer_hours, open_mornings, receive, set_clock, sizes, start_session, with_election, with_staff,
+  accredit, book_morning, change_password, count_delivery, expect_delivery, finish_session, hire,
+  id_of, log_in, offer_hours, open_mornings, receive, set_clock, sizes, start_session,
+  with_election, with_staff,
 }
 import ./spans { Span }
 
@@ -17,7 +18,9 @@ with scenarios
 fn set_up_people(name: Str) -> Customer {
   manager = log_in("meg")
   (worker, spare) = (hire(manager, name, "Red"), hire(manager, "{name}-spare", "Blue"))
-  observer = accredit(manager, "{name}-observer")
+  password = "{name}-observer password"
+  changed = change_password(accredit(manager, "{name}-observer"), password, password)
+  observer = as_user("{name}-observer").with_login(changed)
   _ = receive(manager, 1_000)
   _ = expect_delivery(manager, march(6, 8), 100)
 

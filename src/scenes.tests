@@ -28,9 +28,17 @@ pub fn with_staff(scene: fn(TestClient)) {
   })
 }
 
+pub fn request_login(name: Str, password: Str) -> Reply {
+  anonymous().post("/login", json.object().put("name", name).put("password", password).finish())
+}
+
 pub fn log_in(name: Str) -> TestClient {
-  as_user(name)
-    .with_login(anonymous().post("/login", "name={name}&password={name}+password", :form))
+  as_user(name).with_login(request_login(name, "{name} password"))
+}
+
+pub fn change_password(client: TestClient, old_password: Str, new_password: Str) -> Reply {
+  body = json.object().put("old_password", old_password).put("new_password", new_password)
+  client.put("/me/password", body.finish())
 }
 
 // The status and the code of a refusal, as in "409 no_work".
