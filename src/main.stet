@@ -11,6 +11,7 @@ import server/http
 import server/jobs
 import server/members
 import server/saved_state
+import ./managers
 import ./routes/accounts
 import ./routes/counts
 import ./routes/deliveries
@@ -66,7 +67,7 @@ pub fn main() {
   // Check the settings first, since opening the data may upgrade it, and that can't be undone.
   http_config.validate(host)
   with saved_state.Store = database.open() {
-    members.add_admin_from_env("MANAGER_NAME", "MANAGER_PASSWORD", database, manager_role)
+    managers.appoint_from_env()
     cores.each(config.core_count(port), _ => {
       http.serve(
         host,

@@ -37,8 +37,10 @@ def log_in(name, status=200):
 
 
 @contextmanager
-def server(manager):
-    settings = {**os.environ, "MANAGER_NAME": manager, "MANAGER_PASSWORD": f"{manager} password"}
+def server(manager=None):
+    settings = dict(os.environ)
+    if manager:
+        settings.update(MANAGER_NAME=manager, MANAGER_PASSWORD=f"{manager} password")
     process = subprocess.Popen([os.environ["PROGRAM"]], env=settings, stdout=subprocess.PIPE)
     try:
         assert process.stdout.readline(), "the server didn't start"
@@ -70,3 +72,16 @@ with server("mia"):
     call(meg, "DELETE", f"/people/{rob['id']}", status=204)
     call(meg, "PUT", "/election", mended)
     assert call(None, "GET", "/sessions")["sessions"][0]["tables"] == 0
+
+# Both managers stay until a start adds another.
+with server():
+    mia = log_in("mia")
+    for token in (meg, mia):
+        call(token, "GET", "/trays")
+
+with server("max"):
+    call(log_in("max"), "GET", "/trays")
+    call(log_in("rita"), "GET", "/me/hours")
+    for name, token in (("meg", meg), ("mia", mia)):
+        call(token, "GET", "/trays", status=401)
+        log_in(name, 401)
