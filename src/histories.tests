@@ -6,10 +6,11 @@ import ./election { Election, Speed }
 import ./model { Booking, Helper, Office, Post, Refused, time }
 import ./samples { on_march, piles }
 import ./scenes {
-  accredit, finish_session, hire, id_of, offer_hours, refusal, request_session, set_clock,
-  start_session, with_election,
+  accredit, count_with_trays, finish_session, hire, id_of, offer_hours, refusal, request_session,
+  set_clock, start_session, with_election,
 }
 import ./steps { Step }
+import ./trays { Trays }
 
 with scenarios
 
@@ -32,6 +33,7 @@ type Action =
   | change_post(post: Pick, hours_away: Hours, Batch)
   | remove_post(post: Pick)
   | count_post(post: Pick, Batch)
+  | count_post_and_trays(post: Pick, Batch, first_tray: Pick)
   | recount(from: Pick, to: Pick, Batch)
   | offer_all_but(worker: Pick, hours_away: Hours, length: Hours)
   | dismiss(worker: Pick)
@@ -143,9 +145,28 @@ fn History.count_post(edit self, at: Int, received: Int) {
   @follow(reply, office => office.count_post(at, received))
 }
 
-fn trays_json(trays: [Int; 5]) -> Text {
-  json.encode(piles(trays[0], trays[1], trays[2], set_aside: trays[4], finished: trays[3]))
+// The difference goes to one tray, or comes out of it and then those after it. There's no sixth
+// tray, so starting there leaves them as they were, and they seldom add up.
+fn History.count_post_and_trays(edit self, at: Int, received: Int, first_tray: Pick) {
+  var trays = copy @office.trays, difference = received - (@office.posts[at].received else 0)
+  if first_tray < 5 {
+    for i in 0..5 {
+      edit tray = trays[(first_tray + i) % 5]
+      moved = max(difference, -tray)
+      tray += moved
+      difference -= moved
+    }
+  }
+
+  reply = count_with_trays(@manager, @office.posts[at].id, received, as_trays(trays))
+  @follow(reply, office => office.count_post_and_trays(at, received, trays))
 }
+
+fn as_trays(trays: [Int; 5]) -> Trays {
+  piles(trays[0], trays[1], trays[2], set_aside: trays[4], finished: trays[3])
+}
+
+fn trays_json(trays: [Int; 5]) -> Text { json.encode(as_trays(trays)) }
 
 fn History.set_place(edit self, observer: Pick, session: Pick, is_wanted: Bool) {
   (name, at) = (observer_names[observer % 3], @session_at(session / 2))
@@ -189,6 +210,8 @@ fn History.act(edit self, action: Action) {
       @follow(@manager.delete("/deliveries/{posts[at].id}"), office => office.remove_post(at))
     }
     :count_post(post, received) => @count_post(post % posts.size, received)
+    :count_post_and_trays(post, received, first_tray) =>
+      @count_post_and_trays(post % posts.size, received, first_tray)
     :recount(from, to, envelopes) => {
       // There's no sixth tray, so envelopes that come from it or go to it don't add up.
       var trays = copy @office.trays

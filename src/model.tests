@@ -182,6 +182,11 @@ pub fn Office.count_post(edit self, at: Int, received: Int) {
   }
 }
 
+pub fn Office.count_post_and_trays(edit self, at: Int, received: Int, trays: [Int; 5]) {
+  @posts[at].received = received
+  @recount(trays)
+}
+
 pub fn Office.remove_post(edit self, at: Int) {
   if @posts.remove(at).received is not none { fail Refused.already_counted }
 }

@@ -5,6 +5,7 @@ import ./main
 import ./samples
 import ./spans { Span }
 import ./steps { Step }
+import ./trays { Trays }
 
 pub fn with_server(scene: fn()) {
   scenarios.run(main.main, settings: ["MANAGER_NAME=meg", "MANAGER_PASSWORD=meg password"], scene)
@@ -53,6 +54,11 @@ pub fn expect_delivery(manager: TestClient, due_at: Moment, expected: Int) -> Te
 pub fn count_delivery(manager: TestClient, id: Str, received: Int) {
   body = json.object().put("received", received).finish()
   expect manager.put("/deliveries/{id}/count", body).status() == 200
+}
+
+pub fn count_with_trays(manager: TestClient, id: Str, received: Int, trays: Trays) -> Reply {
+  body = json.object().put("received", received).put("trays", trays).finish()
+  manager.put("/deliveries/{id}/count", body)
 }
 
 // Counts in a delivery that has just come, and returns its id.

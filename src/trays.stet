@@ -104,3 +104,20 @@ pub fn Ledger.recount(edit self, counted: Trays) {
   if counted.total() != @received { fail Miscount.does_not_add_up(counted.total(), @received) }
   @trays = counted
 }
+
+// Records a delivery's count as `receive` does, together with a recount that has to agree with it.
+// So it can take back envelopes that are no longer waiting to be checked.
+pub fn Ledger.receive_with_recount(
+  edit self,
+  counted: Envelopes,
+  earlier: Envelopes,
+  trays: Trays,
+) {
+  spec total = old @received + counted - earlier
+  claim succeeds == (trays.total() == total and total <= max_envelopes)
+  claim if succeeds { @received == total and @trays == trays } else { self == old self }
+
+  received = Envelopes.of(@received + counted - earlier) else fail Miscount.too_many_envelopes
+  if trays.total() != received { fail Miscount.does_not_add_up(trays.total(), received) }
+  (@received, @trays) = (received, trays)
+}

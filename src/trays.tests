@@ -27,3 +27,19 @@ test "a recount has to account for every envelope" {
   ledger.recount(piles(5, 4, 0, set_aside: 1))
   expect ledger.trays.set_aside == 1
 }
+
+test "a count that comes with a recount has to agree with it, and keep to the quota" {
+  var ledger = Ledger()
+  ledger.receive(100, earlier: 0)
+  ledger.process(:checking, 100, 0)
+  expect ledger.receive_with_recount(98, 100, piles(0, 100, 0)) fails :does_not_add_up(100, 98)
+  ledger.receive_with_recount(98, 100, piles(0, 97, 0, set_aside: 1))
+  expect ledger.received == 98 and ledger.trays == piles(0, 97, 0, set_aside: 1)
+
+  expect ledger.receive_with_recount(
+    max_envelopes,
+    0,
+    piles(max_envelopes, 98, 0),
+  ) fails :too_many_envelopes
+  ledger.receive_with_recount(max_envelopes, 98, piles(0, 0, 0, finished: max_envelopes))
+}

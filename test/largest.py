@@ -95,9 +95,12 @@ try:
     assert len(call(manager, "GET", "/plan")["sessions"]) == SLOTS
     assert len(call(manager, "POST", "/plan")["sessions"]) == SLOTS
 
-    # The first of these changes no session, and the others change every one.
+    # The first of these changes no session, and the others change most or all of them.
     call(manager, "PUT", "/deliveries/:id/count", {"received": 4000}, id=delivery["id"])
     call(manager, "PUT", "/election", election(90))
+    waiting = {"checking": 0, "opening": 5 * 10**8, "flattening": 5 * 10**8}
+    recount = {"received": 10**9, "trays": {"waiting": waiting, "set_aside": 0, "finished": 0}}
+    call(manager, "PUT", "/deliveries/:id/count", recount, id=delivery["id"])
     call(manager, "DELETE", "/people/:id", id=workers[0]["id"])
     call(None, "POST", "/join", {"name": "olga", "password": PASSWORD, "role": "observer"})
     assert call(workers[1]["token"], "GET", "/me/shifts")["shifts"]

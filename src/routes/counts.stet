@@ -4,7 +4,7 @@ import json { Json }
 import server/http { Request, Response, Staff }
 import server/verbs { Verbs }
 import ../schedule
-import ../state { database }
+import ../state { database, State }
 import ../trays { Ledger, Trays }
 import ./refusals
 
@@ -25,12 +25,15 @@ fn show(_: Staff<Text>) -> LedgerView { view(database.state().ledger) }
 
 fn recount(manager: Staff<Text>, request: Request, counted: Trays) -> Response {
   database.write(request, manager, (state, _) => {
-    // The session's own count would move the same envelopes a second time.
-    if schedule.running(state) is not none {
-      fail error.conflict("finish the running session first", code: "session_running")
-    }
-
+    check_can_recount(state)
     state.ledger.recount(counted) catch e { fail refusals.of_count(e) }
     http.json_of(200, view(state.ledger))
   })
+}
+
+// A running session's own count would move the same envelopes a second time.
+pub fn check_can_recount(state: State) {
+  if schedule.running(state) is not none {
+    fail error.conflict("finish the running session first", code: "session_running")
+  }
 }

@@ -5,7 +5,8 @@ import server/http { Created, Reply, Request, Response, Staff }
 import server/verbs { Verbs }
 import ../schedule
 import ../state { database, Delivery }
-import ../trays { Envelopes }
+import ../trays { Envelopes, Trays }
+import ./counts
 import ./refusals
 
 const max_deliveries = 1_000
@@ -19,7 +20,7 @@ pub fn add_routes(edit router: http.Router<Text>) {
 }
 
 data Expectation is Json { due_at: Moment, expected: Envelopes }
-data DeliveryCount is Json { received: Envelopes }
+data DeliveryCount is Json { received: Envelopes, trays: Trays? }
 data DeliveryView is Json { id: Text, due_at: Moment, expected: Int, received: Int? }
 data DeliveryList is Json { deliveries: List<DeliveryView> }
 
@@ -79,10 +80,17 @@ fn count(manager: Staff<Text>, request: Request, id: Str, counted: DeliveryCount
   database.write(request, manager, (state, _) => {
     var delivery = error.found(state.deliveries.get(id))
     earlier = delivery.received else 0
-    state.ledger.receive(counted.received, earlier) catch e { fail refusals.of_count(e) }
-    if schedule.running(state) is some(session)
-        and session.envelopes > state.ledger.trays.waiting.at(session.step) {
-      fail error.conflict("the running session has those envelopes", code: "session_running")
+    if counted.trays is some(trays) {
+      counts.check_can_recount(state)
+      state.ledger.receive_with_recount(counted.received, earlier, trays) catch e {
+        fail refusals.of_count(e)
+      }
+    } else {
+      state.ledger.receive(counted.received, earlier) catch e { fail refusals.of_count(e) }
+      if schedule.running(state) is some(session)
+          and session.envelopes > state.ledger.trays.waiting.at(session.step) {
+        fail error.conflict("the running session has those envelopes", code: "session_running")
+      }
     }
 
     delivery.received = counted.received
