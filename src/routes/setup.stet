@@ -18,12 +18,12 @@ pub fn add_routes(edit router: http.Router<Text>) {
 fn show(_: Anyone) -> Election { error.found(database.state().election) }
 
 fn set_up(manager: Staff<Text>, request: Request, wanted: Election) -> Response {
-  if not wanted.tells_affiliations_apart() {
-    refusal = error.bad_request("must be 2 to 100 different names")
-    fail error.with_field(refusal, "affiliations")
-  }
-
   database.write(request, manager, (state, tx) => {
+    if not wanted.tells_affiliations_apart() {
+      refusal = error.bad_request("must be 2 to 100 different names")
+      fail error.with_field(refusal, "affiliations")
+    }
+
     schedule.revise(edit state, tx.now)  // A session may have been missed a moment ago.
     if state.election is some(current) { check_change(state, current, wanted) }
     state.election = wanted
