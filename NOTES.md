@@ -3,6 +3,7 @@
 ## Open questions
 These were decided here. The owner may want other answers.
 - **May someone choose an earlier password again?** Yes, even their current one, since a new password has only the rules of joining. It then logs in, as their new password, but no earlier token comes back. The alternative is to keep everyone's earlier hashes and refuse a match.
+- **Should joining under a manager's intended name be prevented?** It isn't. Anyone may take any free name, and a start with that name then adds nobody, so the earlier manager stays. README.md has the office check for that. The alternative is to refuse to start.
 
 ## Rules that must always hold
 1. No session is planned to process more envelopes than will have reached its step.
@@ -27,6 +28,7 @@ These were decided here. The owner may want other answers.
 - A table's capacity, and the envelopes expected to pass a step, are rounded down.
 - If time is too short for all the work, the plan finishes as many envelopes as it can, and then leaves the fewest waiting.
 - Each session has its own notice period, which begins when it's booked and so appears on the public list. The service sends no messages.
+- There's one room, which does one step at a time, and a data folder holds one election.
 - A session has to end by the time that counting starts. One that's booked by hand needn't be in a slot, and changing the slots moves no session.
 - A planned session that loses all its work or its workers stays announced with no tables, and gets them back if that changes. One that hasn't started by its end is `missed`.
 - A session can start only within its announced hours, and after the one before it has been finished. It's then cut down to what's in its tray, but not for a late start.
