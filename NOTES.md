@@ -17,8 +17,8 @@ These were decided here. The owner may want other answers.
 
 ## Other rules
 - A role and an affiliation are declared on joining and can't be changed. To correct one, or to replace a lost password, the manager removes the person and they join again.
-- Changing a password takes the old one, and ends all of that person's tokens. They keep everything else.
-- A manager who's added at a start replaces every earlier one. Their names stay taken, and a login under one is refused as a wrong password is. A start that adds nobody leaves the managers as they were.
+- Someone who changes their password keeps their id, approval, hours, shifts and places.
+- A replaced manager's name stays taken, and a login under it is refused as a wrong password is. Data that was saved with several managers keeps them all until a start adds another.
 - Anyone may ask to join, at 600 an hour from one address, with no cap on the total.
 - An affiliation can't leave the election's list while an approved worker has it. In new settings, listed ones must differ by more than case, whitespace and invisible characters, and have something else in them.
 - An election that was saved with look-alike affiliations goes on treating them as different. Its settings can't change until only one of them is listed, so the manager first has to remove the approved workers of the others.

@@ -7,6 +7,6 @@ limits src/main.stet
   // `including` lets an operator link a subfolder to another disk, which they name in MORE_DATA.
   may edit ($DATA or data) including $MORE_DATA
   nobody may use saved_state.Tx.skip_proof
-  // No request may touch a manager's account, let one back in, or keep a token past its password.
+  // Only a start shuts a manager out. Nothing lets one back in, or keeps a token past its password.
   only src/managers may use members.allowed_by_app
   nobody may use members.enable, members.keep_session_after_new_password
