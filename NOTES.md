@@ -2,8 +2,8 @@
 
 ## Open questions
 These were decided here. The owner may want other answers.
-- **May someone choose an earlier password again?** Yes, even their current one, since a new password has only the rules of joining. It then logs in, as their new password, but no earlier token comes back. The alternative is to keep everyone's earlier hashes and refuse a match.
-- **Should joining under a manager's intended name be prevented?** It isn't. Anyone may take any free name, and a start with that name then adds nobody, so the earlier manager stays. README.md has the office check for that. The alternative is to refuse to start.
+- **What is a "whole pair" when only one of the two has confirmed?** It's whole, as it is today, if both are still free. Among those who have confirmed, pairs in which both have come first. So if ann, cat and dan have confirmed and bob hasn't, the last table goes to cat and dan, and not to ann and dan. The alternative is to count only pairs that are wholly in one group, which splits more of them.
+- **May `/plan` take a worker from a session that's already booked?** Only if the plan is then better than the best that it found without. The alternative is never to, which protects confirmed shifts but can leave more envelopes waiting.
 
 ## Rules that must always hold
 1. No session is planned to process more envelopes than will have reached its step.
@@ -14,16 +14,26 @@ These were decided here. The owner may want other answers.
 6. Nobody is booked outside the hours that they offered, or in two places at once.
 7. The room is never overbooked, with sessions, tables or observers.
 8. Once a password is changed or a manager is replaced, the earlier password and tokens never work again, even after a restart.
+9. No session is planned or started with a worker whom it would take over their limit in any 24 hours, or who has declined it.
+10. A planned session takes as much of its pile as its free workers could do, in mixed pairs, at the room's tables.
+11. Only a worker sets their own limit or answers, and only they and the manager see them.
 
 ## Other rules
 - A role and an affiliation are declared on joining and can't be changed. To correct one, or to replace a lost password, the manager removes the person and they join again.
-- Someone who changes their password keeps their id, approval, hours, shifts and places.
+- Someone who changes their password keeps their id, approval, hours, limit, answers, shifts and places. They may choose an earlier password again, even their current one. It then logs in, but no earlier token comes back.
+- Anyone may join under any free name, even one that's meant for the next manager.
 - A replaced manager's name stays taken, and a login under it is refused as a wrong password is. Data that was saved with several managers keeps them all until a start adds another.
 - Anyone may ask to join, at 600 an hour from one address, with no cap on the total.
 - An affiliation can't leave the election's list while an approved worker has it. In new settings, listed ones must differ by more than case, whitespace and invisible characters, and have something else in them.
-- An election that was saved with look-alike affiliations goes on treating them as different. Its settings can't change until only one of them is listed, so the manager first has to remove the approved workers of the others.
+- An election that was saved with look-alike affiliations goes on treating them as different. Its settings, including `max_hours`, can't change until only one of them is listed, so the manager first has to remove the approved workers of the others.
 - Two unaffiliated workers aren't a mixed pair. If the manager lists "Unaffiliated", it's one affiliation like any other.
-- A worker is booked only if their hours cover the whole session. Those already seated are kept first, and then those who joined earliest.
+- A worker is booked only if their hours cover the whole session. Two who both keep their seats stay together, unless splitting them fills another table. An answer of "confirmed" or "none" from someone who's seated moves nobody.
+- A shift counts for the part of it that's inside the 24 hours. It counts in full even if its session started late or finished early, and so does a second one that's booked in the time that this freed.
+- A worker who's already over a lowered limit is kept out of only those sessions that share 24 hours with the excess.
+- A worker's later shifts, and their hours in all, are those that they hold as a session is staffed, before the sessions after it are revised.
+- A session that's cut down as it starts keeps its workers in the same order as any other, and stands down the confirmed ones that it drops.
+- `not_planned` comes before `not_seated`. An answer of "none" is taken for any session, and a refused answer leaves the earlier one. A declined session stays listed until its announced end, even if it's canceled.
+- A worker's limit and answers go when they're removed.
 - A delivery feeds a session if it's due at or before the session's start, or has already been counted. One that's been counted can't be removed. One that's overdue is still expected until it's counted or removed.
 - A table's capacity, and the envelopes expected to pass a step, are rounded down.
 - If time is too short for all the work, the plan finishes as many envelopes as it can, and then leaves the fewest waiting.
