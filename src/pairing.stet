@@ -16,6 +16,16 @@ pub fn Pair.partner_of(self, worker_id: Str) -> Worker? {
   if @first.id == worker_id { @second } else if @second.id == worker_id { @first } else { none }
 }
 
+pub fn seated_ids(pairs: [Pair]) -> Set<Str> {
+  var ids = Set<Str>()
+  for pair in pairs {
+    ids.add(pair.first.id)
+    ids.add(pair.second.id)
+  }
+
+  ids
+}
+
 spec fn seats_of(pair: Pair, worker: Worker) -> Int {
   (if pair.first == worker { 1 } else { 0 }) + (if pair.second == worker { 1 } else { 0 })
 }

@@ -65,6 +65,12 @@ pub fn Forecast.shortfalls(self, done: Progress) -> List<Shortfall> {
   shortfalls
 }
 
+// A session takes all that's left for it after the work in `done`, up to its capacity.
+pub fn Forecast.load(self, turn: Turn, done: Progress) -> Load {
+  waiting = @waiting(turn.step, @arriving_by(turn.starts_at), done)
+  Load { step: turn.step, envelopes: min(waiting, turn.capacity) }
+}
+
 // Sizes each session by the work that deliveries and earlier sessions will have produced.
 pub fn Forecast.loads(self, turns: [Turn]) -> List<Load> {
   require every i in 1..turns.size { turns[i - 1].starts_at <= turns[i].starts_at }
@@ -85,10 +91,9 @@ pub fn Forecast.loads(self, turns: [Turn]) -> List<Load> {
       and done.opening == processed(loads, :opening)
       and done.flattening == processed(loads, :flattening)
 
-    waiting = @waiting(turn.step, @arriving_by(turn.starts_at), done)
-    envelopes = min(waiting, turn.capacity)
-    done.at(turn.step) += envelopes
-    loads.push(Load { step: turn.step, envelopes })
+    load = @load(turn, done)
+    done.at(turn.step) += load.envelopes
+    loads.push(load)
   }
 
   loads

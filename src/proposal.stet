@@ -40,14 +40,14 @@ pub fn propose(state: State, election: Election, now: Moment) -> Proposal {
 fn periods_of(state: State, room: Room, now: Moment) -> List<Period> {
   sessions = schedule.upcoming(state)
   var periods = sessions.map(((_, session)) => {
-    capacity = schedule.turn_of(room, session).capacity
+    capacity = schedule.turn_of(room.crew(session.span), session).capacity
     Period { span: session.span, capacity: per_step<Size>(_ => capacity), booked: session.step }
   })
 
   for span in state.slots.all().values() {
     if timing_refusal(span, room.election, now) is not none { continue }
     if sessions.any(((_, session)) => session.is_in_the_way(span)) { continue }
-    periods.push(Period { span, capacity: room.capacities(span) })
+    periods.push(Period { span, capacity: room.crew(span).capacities() })
   }
 
   periods.sorted_by(period => period.span.starts_at)

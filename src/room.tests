@@ -1,4 +1,5 @@
 import ./samples { on_march }
+import ./spans { Hours }
 
 // A name's first letter is its affiliation. Everyone offers the morning of the 3rd.
 fn room_with(names: [Str]) -> Room {
@@ -15,24 +16,36 @@ fn seating(tables: [Pair]) -> Text {
 }
 
 test "capacity is limited by pairs, by hours and by the room's tables" {
-  expect room_with(["r1", "r2", "r3", "b1"]).capacities(on_march(3, 9, 12)).opening == 600
-  expect room_with(["r1", "b1"]).capacities(on_march(3, 9, 13)).opening == 0
+  expect room_with(["r1", "r2", "r3", "b1"]).crew(on_march(3, 9, 12)).capacities().opening == 600
+  expect room_with(["r1", "b1"]).crew(on_march(3, 9, 13)).capacities().opening == 0
   crowded = room_with(["r1", "r2", "r3", "r4", "b1", "b2", "b3", "b4"])
-  expect crowded.capacities(on_march(3, 9, 10)).checking == 300
+  expect crowded.crew(on_march(3, 9, 10)).capacities().checking == 300
 }
 
 test "a table is added for the first envelope that the others can't take" {
   room = room_with(["r1", "r2", "b1", "b2"])
   (envelopes, tables) = each((0, 0), (1, 1), (300, 1), (301, 2))
-  expect room.book_tables(:checking, on_march(3, 9, 12), envelopes, []).size == tables
+  expect room.crew(on_march(3, 9, 12)).book_tables(:checking, envelopes, []).size == tables
 }
 
 test "those who are seated keep their places when a partner drops out" {
   morning = on_march(3, 9, 12)
-  seated = room_with(["r1", "b1", "r2", "b2"]).book_tables(:checking, morning, 600, [])
+  seated = room_with(["r1", "b1", "r2", "b2"]).crew(morning).book_tables(:checking, 600, [])
   expect seating(seated) == "r1+b1 r2+b2"
   room = room_with(["g1", "g2", "b1", "r2", "b2"])
-  expect seating(room.book_tables(:checking, morning, 600, seated)) == "r2+b2 b1+g1"
+  expect seating(room.crew(morning).book_tables(:checking, 600, seated)) == "r2+b2 b1+g1"
+}
+
+test "new seats go to those with the fewest hours, worked or booked, and then by joining" {
+  var room = room_with(["r1", "b1", "r2", "b2", "r3", "b3"])
+  morning = on_march(3, 9, 12)
+  everyone = room.crew(morning).book_tables(:checking, 900, [])
+  room.add_shifts(on_march(2, 9, 11), everyone[..1])
+  room.add_bookings(on_march(4, 9, 10), everyone[..2])
+  expect seating(room.crew(morning).book_tables(:checking, 900, [])) == "r3+b3 r2+b2 r1+b1"
+
+  // Nobody is moved just to even out the hours.
+  expect seating(room.crew(morning).book_tables(:checking, 600, everyone[..1])) == "r1+b1 r3+b3"
 }
 
 type Party = red | blue | green
@@ -40,5 +53,5 @@ type Party = red | blue | green
 test "the room can staff all the capacity that it reports" (parties: List<Party>) {
   names = List.filled_by(parties.size, i => "{parties[i]} {i}")
   (room, morning) = (room_with(names.map(name => name[..])), on_march(3, 9, 12))
-  expect room.most_tables(morning) == room.book_tables(:checking, morning, 900, []).size
+  expect room.crew(morning).most_tables() == room.crew(morning).book_tables(:checking, 900, []).size
 }

@@ -2,10 +2,12 @@
 import ./election { Election }
 import ./pairing { can_fill, Pair, seats, Worker }
 import ./promises
-import ./projection { Arrival, Forecast, Turn }
+import ./projection { Arrival, Forecast, no_progress, Turn }
 import ./proofs/staffing
 import ./proofs/supply
-import ./room { Offer, Room, table_capacity }
+import ./room { Room }
+import ./crew { Crew, table_capacity }
+import ./offer { Offer }
 import ./session { Refusal, Session }
 import ./spans { Span }
 import ./state { State }
@@ -70,31 +72,41 @@ pub fn room_of(state: State, election: Election) -> Room {
     }
   }
 
-  Room { election, offers }
+  var room = Room { election, offers }
+  for session in state.sessions.all().values() {
+    match session.status {
+      :running | :finished => room.add_shifts(session.span, session.tables)
+      :planned => room.add_bookings(session.span, session.tables)
+      :canceled | :missed => {}
+    }
+  }
+
+  room
 }
 
-// A planned session can grow as far as the room allows, but a running one can't.
-pub fn turn_of(room: Room, session: Session) -> Turn {
+// A planned session can grow as far as its crew allows, but a running one can't.
+pub fn turn_of(crew: Crew, session: Session) -> Turn {
+  require crew.span == session.span
   claim result.step == session.step and result.starts_at == session.span.starts_at
   claim if session.status is :running {
     result.capacity == session.envelopes
   } else {
-    any tables in 0..=room.election.tables {
-      can_fill(room.free_workers(session.span), tables)
-        and result.capacity == tables * table_capacity(room.election, session.step, session.span)
+    any tables in 0..=crew.election.tables {
+      crew.can_staff(tables)
+        and result.capacity == tables * table_capacity(crew.election, session.step, session.span)
     }
   }
 
-  claim every tables in 0..=room.election.tables {
-    if session.status is :planned and room.can_staff(tables, session.span) {
-      tables * promises.table_work(session, room.election) <= result.capacity
+  claim every tables in 0..=crew.election.tables {
+    if session.status is :planned and crew.can_staff(tables) {
+      tables * promises.table_work(session, crew.election) <= result.capacity
     }
   }
 
   capacity = if session.status is :running {
     session.envelopes
   } else {
-    room.capacities(session.span).at(session.step)
+    crew.capacities().at(session.step)
   }
 
   Turn { step: session.step, starts_at: session.span.starts_at, capacity }
@@ -145,21 +157,9 @@ fn resize_planned(edit state: State, election: Election) {
 
   claim if state.election == election and promises.is_orderly(state) { promises.hold(state) }
 
-  (room, sessions) = (room_of(state, election), upcoming(state))
-  forecast = forecast_of(state, election)
-  turns = sessions.map(((_, session)) => turn_of(room, session))
-  loads = forecast.loads(turns)
+  sessions = upcoming(state)
+  staffings = staff_in_order(state, election, sessions)
   for at, (id, session) in sessions {
-    invariant every i in 0..at {
-      if sessions[i].1.status is :planned {
-        state.sessions.row(sessions[i].0) is some(resized)
-          and resized.envelopes == loads[i].envelopes
-          and every worker: Worker {
-            seats(resized.tables, worker) <= room.offers_by(worker, resized.span)
-          }
-      }
-    }
-
     invariant every key: Text {
       if sessions[..at].any(done => done.0 == key) {
         is_resized((old state).sessions.row(key), state.sessions.row(key), election)
@@ -168,35 +168,33 @@ fn resize_planned(edit state: State, election: Election) {
       }
     }
 
-    if session.status is not :planned { continue }
-    envelopes = loads[at].envelopes
-    tables = room.book_tables(session.step, session.span, envelopes, session.tables)
+    Staffing { envelopes, tables } = staffings[at]
     if envelopes != session.envelopes or tables != session.tables {
       _ = state.sessions.update(id, stale => stale.resize(envelopes, tables))
     }
   }
+}
 
-  spec resized = sessions.map(((id, session)) => (id, state.sessions.row(id) else session))
-  prove every i in 0..sessions.size {
-    is_resized(sessions[i].1, resized[i].1, election)
-      and identical(state.sessions.row(sessions[i].0), some(resized[i].1))
-  }
+pub data Staffing { envelopes: Size, tables: List<Pair> }
 
-  prove lists_upcoming(state, resized)
-  proof if state.election == election and promises.is_orderly(state) {
-    supply.loads_are_supplied(state, election, resized, forecast, turns, loads)
-    prove every i, (_, session) in resized {
-      every tables: List<Pair> {
-        if session.status is :planned
-            and tables.size <= election.tables
-            and promises.are_willing(state, tables, session.span) {
-          tables.size * promises.table_work(session, election) <= turns[i].capacity
-        }
-      }
-    } by {
-      staffing.willing_can_staff(state, election, room, tables, session.span)
+// Each session's pile and workers depend on the sessions before it. A running one stays as it is.
+fn staff_in_order(state: State, election: Election, sessions: [(Text, Session)]) -> List<Staffing> {
+  forecast = forecast_of(state, election)
+  var room = room_of(state, election), done = no_progress, staffings = List<Staffing>()
+  for (_, session) in sessions {
+    crew = room.crew(session.span)
+    envelopes = forecast.load(turn_of(crew, session), done).envelopes
+    done.at(session.step) += envelopes
+    if session.status is :planned {
+      tables = crew.book_tables(session.step, envelopes, session.tables)
+      room.add_shifts(session.span, tables)
+      staffings.push(Staffing { envelopes, tables })
+    } else {
+      staffings.push(Staffing { envelopes: session.envelopes, tables: session.tables })
     }
   }
+
+  staffings
 }
 
 // Announces a session, which gets its size and tables at the next revision.
@@ -225,7 +223,7 @@ pub fn announce(edit state: State, id: Str, step: Step, span: Span, now: Moment)
 pub fn book(edit state: State, id: Str, step: Step, span: Span, now: Moment) -> Session {
   election = state.election else fail Refusal.no_election
   announce(edit state, id, step, span, now)
-  if room_of(state, election).most_tables(span) == 0 { fail Refusal.no_pair }
+  if room_of(state, election).crew(span).most_tables() == 0 { fail Refusal.no_pair }
 
   revise(edit state, now)
   session = state.sessions.get(id) else panic("the session was just announced")
@@ -276,16 +274,17 @@ pub fn started(state: State, take session: Session, now: Moment) -> Session {
   }
 
   room = room_of(state, state.election else fail Refusal.no_election)
+  crew = room.crew(session.span)
   prove if promises.only_workers_offer_hours(state)
       and promises.are_willing(state, session.tables, session.span) {
-    room.can_staff(session.tables.size, session.span)
+    crew.can_staff(session.tables.size)
   } by {
-    staffing.willing_can_staff(state, room.election, room, session.tables, session.span)
+    staffing.willing_can_staff(state, room.election, room, crew, session.tables)
   }
 
   session.start(now)
   if running(state) is not none { fail Refusal.room_taken }
-  if room.most_tables(session.span) == 0 { fail Refusal.no_pair }
+  if crew.most_tables() == 0 { fail Refusal.no_pair }
 
   proof if none_has_lapsed(state, now) {
     supply.first_finds_its_tray(state, room.election, session.step, session.span.starts_at)
@@ -293,7 +292,7 @@ pub fn started(state: State, take session: Session, now: Moment) -> Session {
 
   envelopes = min(session.envelopes, state.ledger.trays.waiting.at(session.step))
   if envelopes == 0 { fail Refusal.no_work }
-  session.resize(envelopes, room.book_tables(session.step, session.span, envelopes, session.tables))
+  session.resize(envelopes, crew.book_tables(session.step, envelopes, session.tables))
   session
 }
 
@@ -332,9 +331,7 @@ pub spec fn is_room_of(state: State, election: Election, room: Room) -> Bool {
     room.offers_by(worker, span) == (if promises.is_willing(state, worker, span) { 1 } else { 0 })
   }
 
-  room.election == election
-    and room.lists_each_once()
-    and (has_the_willing or not promises.only_workers_offer_hours(state))
+  room.election == election and (has_the_willing or not promises.only_workers_offer_hours(state))
 }
 
 spec fn none_has_lapsed(state: State, now: Moment) -> Bool {

@@ -4,19 +4,20 @@ import ../pairing { Pair, Worker }
 import ../promises
 import ../room { Room }
 import ../schedule
-import ../spans { Span }
+import ../crew { Crew }
 import ../state { State }
 
 pub proof fn willing_can_staff(
   state: State,
   election: Election,
   room: Room,
+  crew: Crew,
   tables: [Pair],
-  span: Span,
 ) {
   require schedule.is_room_of(state, election, room), promises.only_workers_offer_hours(state)
-  require promises.are_willing(state, tables, span)
-  claim room.can_staff(tables.size, span)
+  require every worker: Worker { crew.offers_by(worker) == room.offers_by(worker, crew.span) }
+  require promises.are_willing(state, tables, crew.span)
+  claim crew.can_staff(tables.size)
 
-  pairing.any_seating_can_fill(tables, room.free_workers(span))
+  pairing.any_seating_can_fill(tables, crew.workers())
 }
