@@ -81,7 +81,7 @@ pub fn Crew.book_tables(self, step: Step, envelopes: Size, seated: [Pair]) -> Li
 }
 
 // The order in which seats are given. Nobody who's seated is moved just to even out the hours.
-type Standing = in_whole_pair | lost_partner | not_seated
+type Standing = in_whole_pair | lost_partner | has_room | would_lose_a_shift
 
 data Rank { standing: Standing, seat: Int = 0, workload: Duration = 0s }
 
@@ -118,7 +118,8 @@ fn seat_ranks(seated: [Pair], present: Set<Str>) -> Map<Str, Rank> {
 }
 
 fn Crew.newcomer_rank(self, offer: Offer) -> Rank {
-  Rank { standing: :not_seated, workload: offer.workload(@span) }
+  standing: Standing = if offer.has_room_for(@span) { :has_room } else { :would_lose_a_shift }
+  Rank { standing, workload: offer.workload(@span) }
 }
 
 pub spec fn Crew.offers_by(self, worker: Worker) -> Int {

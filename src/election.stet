@@ -1,6 +1,7 @@
 // What the manager says about the election, the room and the pace of work.
 import json { Json }
 import unicode
+import ./limits { MaxHours }
 import ./steps { PerStep }
 
 pub type Affiliation = Text where 1 <= it.size <= 100
@@ -24,6 +25,7 @@ pub data Election {
   observer_places: PlaceCount,
   affiliations: Affiliations,
   speeds: PerStep<Speed>,
+  max_hours: MaxHours? = none,
 }
 
 pub Election is Json

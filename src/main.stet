@@ -16,6 +16,7 @@ import ./routes/accounts
 import ./routes/counts
 import ./routes/deliveries
 import ./routes/hours
+import ./routes/limit
 import ./routes/outlook
 import ./routes/people
 import ./routes/places
@@ -32,6 +33,7 @@ fn add_routes(edit router: http.Router<Text>) {
   counts.add_routes(edit router)
   people.add_routes(edit router)
   hours.add_routes(edit router)
+  limit.add_routes(edit router)
   sessions.add_routes(edit router)
   places.add_routes(edit router)
   outlook.add_routes(edit router)

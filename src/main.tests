@@ -48,7 +48,12 @@ fn set_up_people(name: Str) -> Customer {
       "GET /sessions/:id",
       "POST /sessions/*",
     ],
-    refused: [(worker, "/sessions/:id/place"), (observer, "/me/hours"), (observer, "/me/shifts")],
+    refused: [
+      (worker, "/sessions/:id/place"),
+      (observer, "/me/hours"),
+      (observer, "/me/limit"),
+      (observer, "/me/shifts"),
+    ],
   }
 }
 

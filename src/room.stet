@@ -15,7 +15,7 @@ pub fn Room.crew(self, span: Span) -> Crew {
 
   var free = List<read Offer>()
   for offer in @offers {
-    if offer.hours.cover(span) { free.push(offer) }
+    if offer.can_work(span) { free.push(offer) }
   }
 
   Crew { election: @election, span, free }

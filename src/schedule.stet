@@ -1,5 +1,6 @@
 // Books sessions, and keeps their sizes and tables in step with everything else that's stored.
 import ./election { Election }
+import ./limits
 import ./pairing { can_fill, Pair, seats, Worker }
 import ./promises
 import ./projection { Arrival, Forecast, no_progress, Turn }
@@ -56,7 +57,8 @@ pub fn room_of(state: State, election: Election) -> Room {
   offers = state.hours.all().to_list().map(((id, hours)) => {
     person = state.people.get(id) else panic("hours are removed with their worker")
     affiliation = person.affiliation() else panic("only workers offer hours")
-    Offer { worker: Worker { id, name: person.name, affiliation }, hours }
+    limit = limits.lower(election.max_hours, state.limits.get(id))
+    Offer { worker: Worker { id, name: person.name, affiliation }, hours, limit }
   })
 
   prove every j in 0..offers.size {
@@ -223,12 +225,19 @@ pub fn announce(edit state: State, id: Str, step: Step, span: Span, now: Moment)
 pub fn book(edit state: State, id: Str, step: Step, span: Span, now: Moment) -> Session {
   election = state.election else fail Refusal.no_election
   announce(edit state, id, step, span, now)
-  if room_of(state, election).crew(span).most_tables() == 0 { fail Refusal.no_pair }
-
   revise(edit state, now)
   session = state.sessions.get(id) else panic("the session was just announced")
-  if session.envelopes == 0 { fail Refusal.no_work }
-  session
+  if session.envelopes > 0 { return session }
+
+  // Who is free for it depends on the sessions before it, as they've now been revised.
+  var room = room_of(state, election)
+  for (_, earlier) in upcoming(state) {
+    if earlier.status is :planned and earlier.span.ends_at <= span.starts_at {
+      room.add_shifts(earlier.span, earlier.tables)
+    }
+  }
+
+  fail if room.crew(span).most_tables() == 0 { Refusal.no_pair } else { Refusal.no_work }
 }
 
 // Returns the session as it would start now. A delivery that it was planned on may be late, so it's

@@ -3,6 +3,7 @@ import server/saved_state { Tx }
 import server/store
 import ./audit
 import ./election { Election }
+import ./limits { MaxHours }
 import ./person { Person }
 import ./promises
 import ./schedule
@@ -38,8 +39,9 @@ pub type State {
   pub ledger: Ledger = Ledger(),
   pub deliveries: store.Table<Text, Delivery> = store.Table(),
   pub people: store.Table<Text, Person, store.InMemory, PersonIndexes> = store.Table(),
-  pub hours: store.Table<Text, Hours> = store.Table(),   // by worker
-  pub slots: store.Table<Moment, Span> = store.Table(),  // by start
+  pub hours: store.Table<Text, Hours> = store.Table(),      // by worker
+  pub limits: store.Table<Text, MaxHours> = store.Table(),  // by worker
+  pub slots: store.Table<Moment, Span> = store.Table(),     // by start
   pub sessions: store.Table<Text, Session, store.InMemory, SessionIndexes> = store.Table(),
 }
 
@@ -55,12 +57,14 @@ pub fn State.lists(self, affiliation: Str) -> Bool {
 pub fn State.remove_person(edit self, id: Str) {
   claim @people.row(id) is none and @people.differs_only_at(old @people, id)
   claim @hours.row(id) is none and @hours.differs_only_at(old @hours, id)
+  claim @limits.row(id) is none and @limits.differs_only_at(old @limits, id)
   claim every key: Text {
     only_loses_observers((old @sessions).row(key), @sessions.row(key))
   }
 
   @people.remove(id)
   @hours.remove(id)
+  @limits.remove(id)
   for (session_id, session) in schedule.upcoming(self) {
     invariant every key: Text {
       only_loses_observers((old @sessions).row(key), @sessions.row(key))
@@ -116,6 +120,13 @@ pub State is saved_state.Stored {
 
     kept_own_hours = tx.keeps_rule("only a worker changes their own hours", own_hours)
     proved require kept_own_hours
+
+    own_limit = after.limits.all_changes(before.limits, (worker, _, _) => {
+      worker == tx.user_id or not after.people.has(worker)
+    })
+
+    kept_own_limit = tx.keeps_rule("only a worker changes their own limit", own_limit)
+    proved require kept_own_limit
     guard_affiliations(before, after, edit tx)
     audit.guard_schedule(before, after, edit tx)
 

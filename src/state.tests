@@ -34,6 +34,17 @@ test "a worker can change their own hours, but not another's, the election or th
   expect broken_by_worker(state => state.ledger = office(received: 1).ledger) == rule
 }
 
+test "only a worker can change their own limit, which goes when they're removed" {
+  rule = "only a worker changes their own limit"
+  expect broken_by_worker(state => state.limits.put("r1", 3)) is none
+  expect broken_by_worker(state => state.limits.put("b1", 3)) == rule
+
+  var limited = office(received: 0)
+  limited.limits.put("r1", 3)
+  expect broken_by("meg", manager_role, limited, state => state.limits.remove("r1")) == rule
+  expect broken_by("meg", manager_role, limited, state => state.remove_person("r1")) is none
+}
+
 // Stores a session without asking whether the room is free.
 fn State.squeeze_in(edit self, id: Str, span: Span, announced_at: Moment) {
   session = Session.announce(:checking, span, samples.election(), announced_at) catch _ {
