@@ -80,6 +80,12 @@ pub fn Crew.book_tables(self, step: Step, envelopes: Size, seated: [Pair]) -> Li
   pair_up(@candidates(seated, wanted), wanted)
 }
 
+// Whether sitting at these tables would cost someone a later shift.
+pub fn Crew.would_lose_shifts(self, tables: [Pair]) -> Bool {
+  ids = seated_ids(tables)
+  @free.any(offer => ids.has(offer.worker.id) and not offer.has_room_for(@span))
+}
+
 // The order in which seats are given. Nobody who's seated is moved just to even out the hours.
 type Standing = in_whole_pair | lost_partner | has_room | would_lose_a_shift
 

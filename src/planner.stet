@@ -88,10 +88,12 @@ fn Search.advance(self, take done: Progress, at: Size, step: Step) -> Progress {
 // Ranks whole plans, lowest first: by the most envelopes flattened, then by the fewest left
 // waiting, and then by the steps that those still need. Setting envelopes aside also leaves fewer
 // waiting, but gets none ready to count.
-fn Search.rank(self, done: Progress) -> (Int, Int, Int) {
-  PerStep { checking, opening, flattening } = @forecast.piles(@expected, done)
+pub fn rank(forecast: Forecast, expected: Int, done: Progress) -> (Int, Int, Int) {
+  PerStep { checking, opening, flattening } = forecast.piles(expected, done)
   (-done.flattening, checking + opening + flattening, 3 * checking + 2 * opening + flattening)
 }
+
+fn Search.rank(self, done: Progress) -> (Int, Int, Int) { rank(@forecast, @expected, done) }
 
 // Ranks partial plans, as if the table-hours to come could be divided freely among the steps: by
 // the envelopes that only lack of time would keep from the count, and then by the most hours to

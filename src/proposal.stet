@@ -1,54 +1,147 @@
 // The sessions that should be added in the room's free slots.
+//
+// The planner takes each period's capacity as fixed, but under a limit on hours it depends on who
+// sat earlier. So each plan is rehearsed, by staffing it just as booking it would. If it falls
+// behind, the planner tries again with the capacities that the rehearsal found.
+import ./crew { Crew }
 import ./election { Election }
 import ./planner { Period }
-import ./projection { no_progress, Shortfall, Turn }
+import ./projection { Forecast, Load, no_progress, Progress, Shortfall, Turn }
 import ./room { Room }
 import ./schedule
-import ./session { timing_refusal }
+import ./session { Session, timing_refusal }
 import ./spans { Span }
 import ./state { State }
 import ./steps { per_step, Step }
+
+// How many plans one search rehearses. With no limits, the first never falls behind.
+const max_rehearsals = 3
 
 pub data Addition { step: Step, span: Span, envelopes: Int }
 
 // `still_needed` is the work that's left even with the additions.
 pub data Proposal { additions: List<Addition>, still_needed: List<Shortfall> }
 
-pub fn propose(state: State, election: Election, now: Moment) -> Proposal {
-  forecast = schedule.forecast_of(state, election)
-  periods = periods_of(state, schedule.room_of(state, election), now)
-  var used = List<Period>(), turns = List<Turn>()
-  for at, choice in planner.choose_steps(forecast, periods) {
-    step = choice else continue
-    period = periods[at]
-    used.push(period)
-    turns.push(Turn { step, starts_at: period.span.starts_at, capacity: period.capacity.at(step) })
-  }
+// A session to come, or else a slot that could still be booked.
+data Opening { span: Span, booked: Session? = none }
 
-  var additions = List<Addition>(), done = no_progress
-  for at, load in forecast.loads(turns) {
-    done.at(load.step) += load.envelopes
-    if used[at].booked is none {
-      additions.push(Addition { step: load.step, span: used[at].span, envelopes: load.envelopes })
-    }
-  }
+data Diary { forecast: Forecast, room: Room, openings: List<Opening> }
 
-  Proposal { additions, still_needed: forecast.shortfalls(done) }
+// What booking some slots would give. `periods` has the capacity that each opening then had.
+data Rehearsal {
+  additions: List<Addition> = [],
+  done: Progress = no_progress,
+  periods: List<Period> = [],
+  has_spared_shifts: Bool = false,
 }
 
-// The sessions to come, and the slots that could still be booked, in order of time.
-fn periods_of(state: State, room: Room, now: Moment) -> List<Period> {
-  sessions = schedule.upcoming(state)
-  var periods = sessions.map(((_, session)) => {
-    capacity = schedule.turn_of(room.crew(session.span), session).capacity
-    Period { span: session.span, capacity: per_step<Size>(_ => capacity), booked: session.step }
-  })
-
-  for span in state.slots.all().values() {
-    if timing_refusal(span, room.election, now) is not none { continue }
-    if sessions.any(((_, session)) => session.is_in_the_way(span)) { continue }
-    periods.push(Period { span, capacity: room.crew(span).capacities() })
+pub fn propose(state: State, election: Election, now: Moment) -> Proposal {
+  diary = Diary {
+    forecast: schedule.forecast_of(state, election),
+    room: schedule.room_of(state, election),
+    openings: openings_of(state, election, now),
   }
 
-  periods.sorted_by(period => period.span.starts_at)
+  // A slot may cost a worker a shift that's already booked only if the plan is better for it.
+  nothing = List.filled(diary.openings.size, Load { step: :checking, envelopes: 0 })
+  as_booked = diary.rehearse(nothing, spares_shifts: true)
+  var plans = [as_booked] + diary.search(as_booked.periods, spares_shifts: true)
+  if plans.any(plan => plan.has_spared_shifts) {
+    plans.append(diary.search(as_booked.periods, spares_shifts: false))
+  }
+
+  best = plans.min_by(plan => diary.rank(plan.done)) else panic("adding nothing is a plan")
+  Proposal { additions: best.additions, still_needed: diary.forecast.shortfalls(best.done) }
+}
+
+// They're in order of time.
+fn openings_of(state: State, election: Election, now: Moment) -> List<Opening> {
+  sessions = schedule.upcoming(state)
+  var openings = sessions.map(((_, session)) => Opening { span: session.span, booked: session })
+  for span in state.slots.all().values() {
+    if timing_refusal(span, election, now) is not none { continue }
+    if sessions.any(((_, session)) => session.is_in_the_way(span)) { continue }
+    openings.push(Opening { span })
+  }
+
+  openings.sort_by(opening => opening.span.starts_at)
+  openings
+}
+
+fn Diary.rank(self, done: Progress) -> (Int, Int, Int) {
+  planner.rank(@forecast, @forecast.still_expected(), done)
+}
+
+fn Diary.search(self, periods: [Period], spares_shifts: Bool) -> List<Rehearsal> {
+  var plans = List<Rehearsal>()
+  for _ in 0..max_rehearsals {
+    targets = @targets(if plans.last() is some(last) { last.periods } else { periods })
+    plan = @rehearse(targets, spares_shifts)
+    has_kept_up = @rank(plan.done) <= @rank(total(targets))
+    plans.push(plan)
+    if has_kept_up { break }
+  }
+
+  plans
+}
+
+// What the planner would have each period do. That's nothing for a slot that it doesn't need.
+fn Diary.targets(self, periods: [Period]) -> List<Load> {
+  var turns = List<Turn>()
+  for at, choice in planner.choose_steps(@forecast, periods) {
+    step = choice else :checking
+    capacity = if choice is none { 0 } else { periods[at].capacity.at(step) }
+    turns.push(Turn { step, starts_at: periods[at].span.starts_at, capacity })
+  }
+
+  @forecast.loads(turns)
+}
+
+fn total(loads: [Load]) -> Progress {
+  per_step(step => loads.sum(load => if load.step == step { Int(load.envelopes) } else { 0 }))
+}
+
+// This has to size and staff each session just as `schedule.revise` would.
+fn Diary.rehearse(self, targets: [Load], spares_shifts: Bool) -> Rehearsal {
+  var room = copy @room, plan = Rehearsal {}
+  has_limits = room.offers.any(offer => offer.limit is not none)
+  for at, Opening { span, booked } in @openings {
+    crew = room.crew(span)
+    plan.periods.push(period_of(crew, span, booked))
+    step = booked?.step else @step_for(span, targets[..at + 1], plan.done) else continue
+    turn = Turn { step, starts_at: span.starts_at, capacity: plan.periods[at].capacity.at(step) }
+    envelopes = @forecast.load(turn, plan.done).envelopes
+
+    // Without limits, it doesn't matter to later sessions who sits here.
+    if has_limits and booked?.status != :running {
+      tables = crew.book_tables(step, envelopes, booked?.tables else [])
+      if spares_shifts and booked is none and crew.would_lose_shifts(tables) {
+        plan.periods[at].capacity = per_step<Size>(_ => 0)
+        plan.has_spared_shifts = true
+        continue
+      }
+
+      room.add_shifts(span, tables)
+    }
+
+    plan.done.at(step) += envelopes
+    if booked is none and envelopes > 0 { plan.additions.push(Addition { step, span, envelopes }) }
+  }
+
+  plan
+}
+
+fn period_of(crew: Crew, span: Span, booked: Session?) -> Period {
+  session = booked else return Period { span, capacity: crew.capacities() }
+  capacity = schedule.turn_of(crew, session).capacity
+  Period { span, capacity: per_step<Size>(_ => capacity), booked: session.step }
+}
+
+// The slot is the last of `targets`. If it has no work of its own, it takes on work that earlier
+// ones left undone.
+fn Diary.step_for(self, slot: Span, targets: [Load], done: Progress) -> Step? {
+  (own, due) = (try targets.last(), total(targets))
+  piles = @forecast.piles(@forecast.arriving_by(slot.starts_at), done)
+  if own.envelopes > 0 and piles.at(own.step) > 0 { return own.step }
+  Step.all.first_where(step => done.at(step) < due.at(step) and piles.at(step) > 0)
 }

@@ -1,5 +1,6 @@
 import tasks
 import server/scenarios { anonymous }
+import ../cases { monday, one_table, tuesday, with_office }
 import ../samples { march, on_march, piles }
 import ../scenes {
   finish_session, open_mornings, receive, set_clock, sizes, start_session, with_election,
@@ -59,6 +60,26 @@ test "nothing is planned without workers" {
     _ = receive(manager, 500)
     open_mornings(manager, [3, 4, 5])
     expect manager.post("/plan", "").int_at("still_needed.size") == 3 and sizes() == ""
+  })
+}
+
+test "the plan passes over slots that the limits leave unstaffed" {
+  var election = one_table(max_hours: 3)
+  election.speeds.opening.per_table_hour = 300
+  election.speeds.flattening.per_table_hour = 300
+  with_office(election, workers: 2, envelopes: 300, manager => {
+    slots = [monday(9, 12), monday(13, 14), monday(15, 16), tuesday(13, 14), tuesday(15, 16)]
+    expect manager.put("/slots", json.object().put("slots", slots).finish()).status() == 200
+    for plan in [manager.get("/plan"), manager.post("/plan", "")] {
+      expect plan.int_at("sessions.size") == 3 and plan.json_at("still_needed") == "[]"
+      for at, slot in [slots[0], slots[3], slots[4]] {
+        expect plan.text_at("sessions.{at}.starts_at") == "{slot.starts_at}"
+        expect plan.text_at("sessions.{at}.step") == Step.all[at].name
+        expect plan.int_at("sessions.{at}.envelopes") == 300
+      }
+    }
+
+    expect sizes() == "planned 300/1, planned 300/1, planned 300/1"
   })
 }
 
