@@ -56,3 +56,7 @@ pub fn seating(manager: TestClient, ids: [Text]) -> Text {
 pub fn set_limit(worker: TestClient, max_hours: Str) -> Reply {
   worker.put("/me/limit", "\{\"max_hours\":{max_hours}}")
 }
+
+pub fn answer(worker: TestClient, id: Str, word: Str) -> Reply {
+  worker.put("/me/shifts/{id}", json.object().put("answer", word).finish())
+}

@@ -23,6 +23,7 @@ import ./routes/places
 import ./routes/plan
 import ./routes/sessions
 import ./routes/setup
+import ./routes/shifts
 import ./schedule
 import ./state { database, manager_role }
 
@@ -35,6 +36,7 @@ fn add_routes(edit router: http.Router<Text>) {
   hours.add_routes(edit router)
   limit.add_routes(edit router)
   sessions.add_routes(edit router)
+  shifts.add_routes(edit router)
   places.add_routes(edit router)
   outlook.add_routes(edit router)
   plan.add_routes(edit router)

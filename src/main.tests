@@ -4,6 +4,7 @@ import server/access_test { Customer }
 import server/request_search
 import server/scenarios { anonymous, as_user, checkpoint, kill, start }
 import server/two_worlds
+import ./cases { answer, set_limit }
 import ./samples { march, piles }
 import ./scenes {
   accredit, book_morning, change_password, count_delivery, expect_delivery, finish_session, hire,
@@ -28,6 +29,8 @@ fn set_up_people(name: Str) -> Customer {
   first = book_morning(manager, day, :checking)
   second = book_morning(manager, day + 1, :opening)
   expect observer.put("/sessions/{second}/place", "").status() == 200
+  for word in ["declined", "none"] { expect answer(worker, second, word).status() == 200 }
+  expect set_limit(worker, "8").status() == 200
   set_clock(march(day, 9))
   expect start_session(manager, first).status() == 200
   expect finish_session(manager, first, 200, 2).status() == 200
@@ -52,7 +55,7 @@ fn set_up_people(name: Str) -> Customer {
       (worker, "/sessions/:id/place"),
       (observer, "/me/hours"),
       (observer, "/me/limit"),
-      (observer, "/me/shifts"),
+      (observer, "/me/shifts/*"),
     ],
   }
 }
@@ -63,6 +66,7 @@ test "each route is kept to those who may use it" {
   access_test.run(scene => with_election(_ => scene()), set_up_people, [
     :shared("GET /sessions"),
     :shared_reply("GET /me/shifts"),
+    :shared("PUT /me/shifts/:id"),
     :shared("/sessions/:id/place"),
   ])
 }

@@ -3,6 +3,7 @@
 // The planner takes each period's capacity as fixed, but under a limit on hours it depends on who
 // sat earlier. So each plan is rehearsed, by staffing it just as booking it would. If it falls
 // behind, the planner tries again with the capacities that the rehearsal found.
+import ./answers { Answers, no_answers }
 import ./crew { Crew }
 import ./election { Election }
 import ./planner { Period }
@@ -23,7 +24,7 @@ pub data Addition { step: Step, span: Span, envelopes: Int }
 pub data Proposal { additions: List<Addition>, still_needed: List<Shortfall> }
 
 // A session to come, or else a slot that could still be booked.
-data Opening { span: Span, booked: Session? = none }
+data Opening { span: Span, booked: Session? = none, answers: Answers = no_answers }
 
 data Diary { forecast: Forecast, room: Room, openings: List<Opening> }
 
@@ -57,7 +58,10 @@ pub fn propose(state: State, election: Election, now: Moment) -> Proposal {
 // They're in order of time.
 fn openings_of(state: State, election: Election, now: Moment) -> List<Opening> {
   sessions = schedule.upcoming(state)
-  var openings = sessions.map(((_, session)) => Opening { span: session.span, booked: session })
+  var openings = sessions.map(((id, session)) => {
+    Opening { span: session.span, booked: session, answers: state.answers_for(id) }
+  })
+
   for span in state.slots.all().values() {
     if timing_refusal(span, election, now) is not none { continue }
     if sessions.any(((_, session)) => session.is_in_the_way(span)) { continue }
@@ -105,8 +109,8 @@ fn total(loads: [Load]) -> Progress {
 fn Diary.rehearse(self, targets: [Load], spares_shifts: Bool) -> Rehearsal {
   var room = copy @room, plan = Rehearsal {}
   has_limits = room.offers.any(offer => offer.limit is not none)
-  for at, Opening { span, booked } in @openings {
-    crew = room.crew(span)
+  for at, Opening { span, booked, answers } in @openings {
+    crew = room.crew(span, answers)
     plan.periods.push(period_of(crew, span, booked))
     step = booked?.step else @step_for(span, targets[..at + 1], plan.done) else continue
     turn = Turn { step, starts_at: span.starts_at, capacity: plan.periods[at].capacity.at(step) }

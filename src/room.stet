@@ -1,4 +1,5 @@
 // The room's workers, their shifts, and which of them are free at a given time.
+import ./answers { Answers, no_answers }
 import ./crew { Crew }
 import ./election { Election }
 import ./offer { Offer }
@@ -9,13 +10,14 @@ import ./spans { Span }
 // after each, since who sits at one depends on who sat at those before it.
 pub data Room { election: Election, offers: List<Offer> }
 
-pub fn Room.crew(self, span: Span) -> Crew {
+// Those who are free for a session that has these answers. A slot has none.
+pub fn Room.crew(self, span: Span, answers: Answers = no_answers) -> Crew {
   claim result.election == @election and result.span == span
   claim every worker: Worker { result.offers_by(worker) == @offers_by(worker, span) }
 
   var free = List<read Offer>()
   for offer in @offers {
-    if offer.can_work(span) { free.push(offer) }
+    if answers.of(offer.worker.id) != :declined and offer.can_work(span) { free.push(offer) }
   }
 
   Crew { election: @election, span, free }

@@ -183,8 +183,9 @@ pub data Staffing { envelopes: Size, tables: List<Pair> }
 fn staff_in_order(state: State, election: Election, sessions: [(Text, Session)]) -> List<Staffing> {
   forecast = forecast_of(state, election)
   var room = room_of(state, election), done = no_progress, staffings = List<Staffing>()
-  for (_, session) in sessions {
-    crew = room.crew(session.span)
+  for (id, session) in sessions {
+    answers = state.answers_for(id)
+    crew = room.crew(session.span, answers)
     envelopes = forecast.load(turn_of(crew, session), done).envelopes
     done.at(session.step) += envelopes
     if session.status is :planned {
@@ -242,7 +243,7 @@ pub fn book(edit state: State, id: Str, step: Step, span: Span, now: Moment) -> 
 
 // Returns the session as it would start now. A delivery that it was planned on may be late, so it's
 // cut down to the envelopes that are really in its tray.
-pub fn started(state: State, take session: Session, now: Moment) -> Session {
+pub fn started(state: State, id: Str, take session: Session, now: Moment) -> Session {
   spec planned = old session
   claim if succeeds {
     0 < result.envelopes <= state.ledger.trays.waiting.at(result.step)
@@ -257,7 +258,7 @@ pub fn started(state: State, take session: Session, now: Moment) -> Session {
       and state.ledger.trays.waiting.at(planned.step) > 0
       and not planned.tables.is_empty()
       and promises.are_willing(state, planned.tables, planned.span)
-      and every id: Text { state.sessions.row(id)?.status != :running } {
+      and every other: Text { state.sessions.row(other)?.status != :running } {
     succeeds
   }
 
@@ -278,12 +279,13 @@ pub fn started(state: State, take session: Session, now: Moment) -> Session {
   claim if succeeds
       and promises.hold(state)
       and none_has_lapsed(state, now)
-      and any id: Text { identical(state.sessions.row(id), some(planned)) } {
+      and identical(state.sessions.row(id), some(planned)) {
     promises.takes_its_tray(state, result)
   }
 
   room = room_of(state, state.election else fail Refusal.no_election)
-  crew = room.crew(session.span)
+  answers = state.answers_for(id)
+  crew = room.crew(session.span, answers)
   prove if promises.only_workers_offer_hours(state)
       and promises.are_willing(state, session.tables, session.span) {
     crew.can_staff(session.tables.size)

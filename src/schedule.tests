@@ -86,7 +86,7 @@ fn apply(edit state: State, event: Event, id: Str, day: Int) {
     }
     :next_day(starts_session) => if starts_session
         and upcoming(state).first() is some((first, session)) {
-      state.sessions.put(first, started(state, session, march(day, 9)))
+      state.sessions.put(first, started(state, first, session, march(day, 9)))
     }
   }
 }

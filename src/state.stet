@@ -1,6 +1,7 @@
 // The stored data, and the rules that every change to it has to pass.
 import server/saved_state { Tx }
 import server/store
+import ./answers { Answer, Answers, no_answers }
 import ./audit
 import ./election { Election }
 import ./limits { MaxHours }
@@ -43,6 +44,7 @@ pub type State {
   pub limits: store.Table<Text, MaxHours> = store.Table(),  // by worker
   pub slots: store.Table<Moment, Span> = store.Table(),     // by start
   pub sessions: store.Table<Text, Session, store.InMemory, SessionIndexes> = store.Table(),
+  pub answers: store.Table<Text, Answers> = store.Table(),  // by session
 }
 
 pub State is store.Tables
@@ -51,6 +53,21 @@ pub const database = saved_state.Database<State>.new()
 
 pub fn State.lists(self, affiliation: Str) -> Bool {
   @election is some(election) and election.affiliations.any(listed => listed == affiliation)
+}
+
+pub fn State.answers_for(self, session_id: Str) -> Answers {
+  @answers.get(session_id) else no_answers
+}
+
+pub fn State.answer(self, session_id: Str, worker_id: Str) -> Answer? {
+  try @answers.read(session_id, given => given.of(worker_id))
+}
+
+pub fn State.set_answer(edit self, session_id: Str, worker_id: Str, answer: Answer?) {
+  if @answer(session_id, worker_id) == answer { return }
+  var given = @answers_for(session_id)
+  given.set(worker_id, answer)
+  @answers.put(session_id, given)
 }
 
 // Sessions that are over go on recording who was at them.
@@ -65,6 +82,7 @@ pub fn State.remove_person(edit self, id: Str) {
   @people.remove(id)
   @hours.remove(id)
   @limits.remove(id)
+  for session_id in @answers.all().keys() { @set_answer(session_id, id, none) }
   for (session_id, session) in schedule.upcoming(self) {
     invariant every key: Text {
       only_loses_observers((old @sessions).row(key), @sessions.row(key))
@@ -127,6 +145,7 @@ pub State is saved_state.Stored {
 
     kept_own_limit = tx.keeps_rule("only a worker changes their own limit", own_limit)
     proved require kept_own_limit
+    guard_answers(before, after, edit tx)
     guard_affiliations(before, after, edit tx)
     audit.guard_schedule(before, after, edit tx)
 
@@ -142,6 +161,18 @@ pub State is saved_state.Stored {
       proved require promises.keep_records(before, after, tx.now)
     }
   }
+}
+
+fn guard_answers(before: State, after: State, edit tx: Tx) {
+  are_own = after.answers.all_changes(before.answers, (_, earlier, later) => {
+    (was, now) = (earlier else no_answers, later else no_answers)
+    [was, now].all(either => either.by_worker.all((worker, _) => {
+      was.of(worker) == now.of(worker) or worker == tx.user_id or not after.people.has(worker)
+    }))
+  })
+
+  kept_own_answers = tx.keeps_rule("only a worker answers for themselves", are_own)
+  proved require kept_own_answers
 }
 
 // A pair is mixed if its affiliations are spelled differently. That means something only while each

@@ -45,6 +45,20 @@ test "only a worker can change their own limit, which goes when they're removed"
   expect broken_by("meg", manager_role, limited, state => state.remove_person("r1")) is none
 }
 
+test "only a worker can answer for themselves, and their answers go when they're removed" {
+  rule = "only a worker answers for themselves"
+  var before = office(received: 400)
+  _ = schedule.book(edit before, "s", :checking, on_march(3, 9, 12), march(1, 9))
+  expect broken_by("r1", 0, before, state => state.set_answer("s", "r1", :declined)) is none
+  expect broken_by("r1", 0, before, state => state.set_answer("s", "b1", :declined)) == rule
+
+  before.set_answer("s", "r1", :declined)
+  expect broken_by("meg", manager_role, before, state => state.answers.remove("s")) == rule
+  expect broken_by("meg", manager_role, before, state => state.remove_person("r1")) is none
+  before.remove_person("r1")
+  expect before.answer("s", "r1") is none
+}
+
 // Stores a session without asking whether the room is free.
 fn State.squeeze_in(edit self, id: Str, span: Span, announced_at: Moment) {
   session = Session.announce(:checking, span, samples.election(), announced_at) catch _ {

@@ -17,7 +17,6 @@ const max_sessions = 500
 
 pub fn add_routes(edit router: http.Router<Text>) {
   router.read("GET /sessions", list)
-  router.read("GET /me/shifts", list_shifts)
   router.read("GET /sessions/:id", show)
   router.write("POST /sessions", book)
   router.write("POST /sessions/:id/cancel", cancel)
@@ -40,29 +39,6 @@ pub inline fn find_current(edit state: State, id: Str, now: Moment) -> Session {
 
 fn list(_: Anyone, request: Request) -> NoticeList {
   database.read(request, state => views.notices(state, _ => true))
-}
-
-// Tables are numbered from 1.
-data Shift { session: Notice, table_number: Int, partner: Text }
-data ShiftList is Json { shifts: List<Shift> }
-
-fn list_shifts(caller: SignedIn<Text>, request: Request) -> ShiftList {
-  database.read(request, state => {
-    access.check_worker(state, caller.id)
-    var shifts = List<Shift>()
-    for (id, session) in schedule.upcoming(state) {
-      for at, pair in session.tables {
-        partner = pair.partner_of(caller.id) else continue
-        shifts.push(Shift {
-          session: views.notice(state, id, session),
-          table_number: at + 1,
-          partner: partner.name,
-        })
-      }
-    }
-
-    ShiftList { shifts }
-  })
 }
 
 fn show(_: Staff<Text>, id: Str) -> Detail {
@@ -100,7 +76,7 @@ fn cancel(manager: Staff<Text>, request: Request, id: Str) -> Response {
 fn start(manager: Staff<Text>, request: Request, id: Str) -> Response {
   database.write(request, manager, (state, tx) => {
     planned = find_current(edit state, id, tx.now)
-    session = schedule.started(state, planned, tx.now) catch e { fail refusals.of_session(e) }
+    session = schedule.started(state, id, planned, tx.now) catch e { fail refusals.of_session(e) }
     state.sessions.put(id, session)
     http.json_of(200, views.detail(state, id, session))
   })

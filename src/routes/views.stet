@@ -95,3 +95,8 @@ pub fn detail(state: State, id: Str, session: Session) -> Detail {
     outcome: session.outcome,
   }
 }
+
+// The sessions whose announced end hasn't passed, whatever has become of them, in order of time.
+pub fn ids_before_end(state: State, now: Moment) -> List<Text> {
+  notices(state, session => now < session.span.ends_at).sessions.map(listed => listed.id)
+}
