@@ -1,4 +1,5 @@
 // The workers who are free for one session: how much they can get through, and which of them sit.
+import ./answers { Answers, no_answers }
 import ./election { Election }
 import ./offer { Offer }
 import ./pairing { can_fill, outsiders, Pair, Worker, pair_up, seated_ids, seats }
@@ -6,7 +7,7 @@ import ./spans { Span }
 import ./steps { PerStep, per_step, Step }
 
 // `free` is in order of joining.
-pub data Crew { election: read Election, span: Span, free: List<read Offer> }
+pub data Crew { election: read Election, span: Span, answers: read Answers, free: List<read Offer> }
 
 // The whole envelopes that one table gets through.
 pub fn table_capacity(election: Election, step: Step, span: Span) -> Size {
@@ -77,7 +78,19 @@ pub fn Crew.book_tables(self, step: Step, envelopes: Size, seated: [Pair]) -> Li
 
   if envelopes == 0 { return [] }
   wanted = envelopes.ceil_div(table_capacity(@election, step, @span))
-  pair_up(@candidates(seated, wanted), wanted)
+  chosen = pair_up(@candidates(seated, wanted), wanted)
+  if chosen == seated { chosen } else { keep_partners(chosen, seated) }
+}
+
+// Seats the same workers so that few of them move. Confirming decides who sits, but not with whom.
+fn keep_partners(chosen: [Pair], seated: [Pair]) -> List<Pair> {
+  claim result.size == chosen.size
+  claim every worker: Worker { seats(result, worker) <= seats(chosen, worker) }
+
+  var workers = chosen.flat_map(pair => pair.workers())
+  ranks = seat_ranks(seated, seated_ids(chosen), no_answers)
+  workers.sort_by(worker => (ranks.get(worker.id) else Rank { standing: :has_room }).key())
+  pair_up(workers, chosen.size)
 }
 
 // Whether sitting at these tables would cost someone a later shift.
@@ -87,7 +100,23 @@ pub fn Crew.would_lose_shifts(self, tables: [Pair]) -> Bool {
 }
 
 // The order in which seats are given. Nobody who's seated is moved just to even out the hours.
-type Standing = in_whole_pair | lost_partner | has_room | would_lose_a_shift
+type Standing =
+  | both_confirmed
+  | confirmed_in_whole_pair
+  | confirmed_alone
+  | in_whole_pair
+  | alone
+  | has_room
+  | would_lose_a_shift
+
+// A pair is whole if both are still there.
+table seat_standing(has_confirmed: Bool, is_whole: Bool, partner_has_confirmed: Bool) -> Standing {
+  true  | true  | true  => :both_confirmed
+  true  | true  | false => :confirmed_in_whole_pair
+  true  | false | _     => :confirmed_alone
+  false | true  | _     => :in_whole_pair
+  false | false | _     => :alone
+}
 
 data Rank { standing: Standing, seat: Int = 0, workload: Duration = 0s }
 
@@ -106,18 +135,18 @@ fn Crew.candidates(self, seated: [Pair], wanted: Size) -> List<Worker> {
   staying = @free.filter(offer => ids.has(offer.worker.id))
   var pool = if most_pairs(staying) >= wanted { staying } else { @free }
 
-  ranks = seat_ranks(seated, Set.of(pool.map(offer => offer.worker.id[..])))
+  ranks = seat_ranks(seated, Set.of(pool.map(offer => offer.worker.id[..])), @answers)
   pool.sort_by(offer => (ranks.get(offer.worker.id) else @newcomer_rank(offer)).key())
   pool.map(offer => offer.worker)
 }
 
-fn seat_ranks(seated: [Pair], present: Set<Str>) -> Map<Str, Rank> {
+fn seat_ranks(seated: [Pair], present: Set<Str>, answers: Answers) -> Map<Str, Rank> {
   var ranks = Map<Str, Rank>()
   for at, Pair { first, second } in seated {
     is_whole = present.has(first.id) and present.has(second.id)
-    standing: Standing = if is_whole { :in_whole_pair } else { :lost_partner }
-    ranks[first.id] = Rank { standing, seat: 2 * at }
-    ranks[second.id] = Rank { standing, seat: 2 * at + 1 }
+    (one, other) = (answers.of(first.id) == :confirmed, answers.of(second.id) == :confirmed)
+    ranks[first.id] = Rank { standing: seat_standing(one, is_whole, other), seat: 2 * at }
+    ranks[second.id] = Rank { standing: seat_standing(other, is_whole, one), seat: 2 * at + 1 }
   }
 
   ranks

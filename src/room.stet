@@ -20,7 +20,7 @@ pub fn Room.crew(self, span: Span, answers: Answers = no_answers) -> Crew {
     if answers.of(offer.worker.id) != :declined and offer.can_work(span) { free.push(offer) }
   }
 
-  Crew { election: @election, span, free }
+  Crew { election: @election, span, answers, free }
 }
 
 // Records who sits at a session that has started, or has just been staffed.

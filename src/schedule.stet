@@ -129,6 +129,19 @@ pub fn revise(edit state: State, now: Moment) {
   election = state.election else return
   mark_missed(edit state, now)
   resize_planned(edit state, election)
+  follow_seats(edit state)
+}
+
+// Stands down those who have lost a confirmed seat, and clears that once they're seated again.
+fn follow_seats(edit state: State) {
+  for (id, answers) in state.answers.all().to_list() {
+    session = state.sessions.get(id) else panic("only a session can be answered for")
+    changes = answers.changes_for(session.tables)
+    if changes.is_empty() { continue }
+    _ = state.answers.update(id, stale => {
+      for (worker_id, answer) in changes { stale.set(worker_id, answer) }
+    })
+  }
 }
 
 fn mark_missed(edit state: State, now: Moment) {

@@ -41,6 +41,7 @@ pub type Refusal =
   | no_pair
   | too_early
   | not_planned
+  | not_seated
   | not_running
   | session_over
   | no_place
@@ -76,6 +77,10 @@ pub spec fn Session.has_notice_of(self, other: Session) -> Bool {
 // Whether they were announced alike, and started at the same time if at all.
 pub spec fn Session.has_booking_of(self, other: Session) -> Bool {
   @has_notice_of(other) and @started_at == other.started_at
+}
+
+pub fn Session.seats(self, worker_id: Str) -> Bool {
+  @tables.any(pair => pair.first.id == worker_id or pair.second.id == worker_id)
 }
 
 pub fn Session.holds_room(self) -> Bool { @status is :planned | :running }

@@ -167,12 +167,23 @@ fn guard_answers(before: State, after: State, edit tx: Tx) {
   are_own = after.answers.all_changes(before.answers, (_, earlier, later) => {
     (was, now) = (earlier else no_answers, later else no_answers)
     [was, now].all(either => either.by_worker.all((worker, _) => {
-      was.of(worker) == now.of(worker) or worker == tx.user_id or not after.people.has(worker)
+      worker == tx.user_id
+        or not after.people.has(worker)
+        or can_follow_from_seats(was.of(worker), now.of(worker))
     }))
   })
 
   kept_own_answers = tx.keeps_rule("only a worker answers for themselves", are_own)
   proved require kept_own_answers
+}
+
+// Another's change can stand a worker down, and seat them again, but can't speak for them.
+table can_follow_from_seats(was: Answer?, now: Answer?) -> Bool {
+  :confirmed  | :confirmed or :stood_down or none => true
+  :stood_down | :stood_down or none               => true
+  :declined   | :declined                         => true
+  none        | none                              => true
+  _           | _                                 => false
 }
 
 // A pair is mixed if its affiliations are spelled differently. That means something only while each

@@ -52,6 +52,8 @@ test "only a worker can answer for themselves, and their answers go when they're
   expect broken_by("r1", 0, before, state => state.set_answer("s", "r1", :declined)) is none
   expect broken_by("r1", 0, before, state => state.set_answer("s", "b1", :declined)) == rule
 
+  expect broken_by("r1", 0, before, state => state.set_answer("s", "b1", :confirmed)) == rule
+
   before.set_answer("s", "r1", :declined)
   expect broken_by("meg", manager_role, before, state => state.answers.remove("s")) == rule
   expect broken_by("meg", manager_role, before, state => state.remove_person("r1")) is none

@@ -28,6 +28,7 @@ table reason(refusal: Refusal) -> Literal {
   :no_pair        => "no two workers of different affiliations are free for the whole session"
   :too_early      => "the session can't start before its announced time"
   :not_planned    => "the session has started, ended or been canceled"
+  :not_seated     => "you have no seat at the session"
   :not_running    => "the session isn't running"
   :session_over   => "the session has ended or been canceled"
   :no_place       => "a session would have more observers than places"

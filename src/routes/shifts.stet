@@ -16,8 +16,8 @@ pub fn add_routes(edit router: http.Router<Text>) {
 }
 
 // Tables are numbered from 1.
-data Shift { session: Notice, table_number: Int, partner: Text }
-data ShiftList is Json { shifts: List<Shift>, declined: List<Text> }
+data Shift { session: Notice, table_number: Int, partner: Text, confirmed: Bool }
+data ShiftList is Json { shifts: List<Shift>, declined: List<Text>, stood_down: List<Text> }
 
 fn shifts_of(state: State, worker_id: Str, now: Moment) -> ShiftList {
   var shifts = List<Shift>()
@@ -28,12 +28,17 @@ fn shifts_of(state: State, worker_id: Str, now: Moment) -> ShiftList {
         session: views.notice(state, id, session),
         table_number: at + 1,
         partner: partner.name,
+        confirmed: state.answer(id, worker_id) == :confirmed,
       })
     }
   }
 
   ids = views.ids_before_end(state, now)
-  ShiftList { shifts, declined: ids.filter(id => state.answer(id, worker_id) == :declined) }
+  ShiftList {
+    shifts,
+    declined: ids.filter(id => state.answer(id, worker_id) == :declined),
+    stood_down: ids.filter(id => state.answer(id, worker_id) == :stood_down),
+  }
 }
 
 fn list(caller: SignedIn<Text>, request: Request) -> ShiftList {
@@ -44,12 +49,13 @@ fn list(caller: SignedIn<Text>, request: Request) -> ShiftList {
   })
 }
 
-type Choice = declined | withdrawn
+type Choice = confirmed | declined | withdrawn
 Choice is Json { withdrawn as "none" }
 
 data Given is Json { answer: Choice }
 
 table stored(choice: Choice) -> Answer? {
+  :confirmed => :confirmed
   :declined  => :declined
   :withdrawn => none
 }
@@ -60,6 +66,10 @@ fn take_answer(caller: SignedIn<Text>, request: Request, id: Str, given: Given) 
     session = sessions.find_current(edit state, id, tx.now)
     if given.answer is not :withdrawn and session.status is not :planned {
       fail refusals.of_session(:not_planned)
+    }
+
+    if given.answer is :confirmed and not session.seats(tx.user_id) {
+      fail refusals.of_session(:not_seated)
     }
 
     state.set_answer(id, tx.user_id, stored(given.answer))
