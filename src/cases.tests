@@ -60,3 +60,9 @@ pub fn set_limit(worker: TestClient, max_hours: Str) -> Reply {
 pub fn answer(worker: TestClient, id: Str, word: Str) -> Reply {
   worker.put("/me/shifts/{id}", json.object().put("answer", word).finish())
 }
+
+// One field of each worker in the rota, as JSON.
+pub fn rota(manager: TestClient, field: Str) -> List<Text> {
+  shown = manager.get("/rota")
+  List.filled_by(shown.int_at("workers.size"), at => shown.json_at("workers.{at}.{field}"))
+}

@@ -21,6 +21,7 @@ import ./routes/outlook
 import ./routes/people
 import ./routes/places
 import ./routes/plan
+import ./routes/rota
 import ./routes/sessions
 import ./routes/setup
 import ./routes/shifts
@@ -37,6 +38,7 @@ fn add_routes(edit router: http.Router<Text>) {
   limit.add_routes(edit router)
   sessions.add_routes(edit router)
   shifts.add_routes(edit router)
+  rota.add_routes(edit router)
   places.add_routes(edit router)
   outlook.add_routes(edit router)
   plan.add_routes(edit router)

@@ -48,6 +48,7 @@ fn set_up_people(name: Str) -> Customer {
       "/trays",
       "/projection",
       "/plan",
+      "/rota",
       "GET /sessions/:id",
       "POST /sessions/*",
     ],
@@ -192,6 +193,26 @@ test "outsiders can't tell which worker has withdrawn, or which is seated" {
         () => offer_hours(rita, []),
         () => offer_hours(rob, []),
       )
+    },
+  )
+}
+
+// Rita and bea have the only table, so none of these secrets changes a seat.
+test "nobody but the manager can tell another worker's limit or answers" {
+  set_time_limit(5m)
+  secret = each(0..3)
+  two_worlds.run(
+    scene => with_staff(_ => scene()),
+    worlds => {
+      (manager, rita, rob) = (log_in("meg"), log_in("rita"), log_in("rob"))
+      _ = receive(manager, 100)
+      id = book_morning(manager, 3, :checking)
+      outsiders = [log_in("bea"), accredit(manager, "olga"), anonymous()]
+      _ = match secret {
+        0 => worlds.secretly(owner: rita, outsiders, () => answer(rita, id, "confirmed"))
+        1 => worlds.secretly(owner: rob, outsiders, () => answer(rob, id, "declined"))
+        else => worlds.secretly(owner: rita, outsiders, () => set_limit(rita, "7"))
+      }
     },
   )
 }

@@ -1,6 +1,7 @@
+import json
 import tasks
 import server/scenarios { TestClient, kill, start }
-import ../cases { answer, book, monday, one_table, seating, set_limit, with_office }
+import ../cases { answer, book, monday, one_table, rota, seating, set_limit, with_office }
 import ../election { Election }
 import ../samples { march }
 import ../scenes { count_delivery, expect_delivery, log_in, refusal, set_clock, start_session }
@@ -41,6 +42,8 @@ test "confirmed workers keep their seats longest, and are stood down if they los
   with_two_tables((manager, id, delivery) => {
     confirm(["cat", "bob"], id)
     expect standings() == "seated confirmed confirmed seated"
+    listed = json.encode([id])
+    expect rota(manager, "unconfirmed") == [listed, "[]", "[]", listed]
     expect seating(manager, [id]) == "ann+bob cat+dan"
 
     count_delivery(manager, delivery, 300)
@@ -49,6 +52,7 @@ test "confirmed workers keep their seats longest, and are stood down if they los
     kill()
     start([])
     expect standings() == "out stood_down stood_down out"
+    expect rota(manager, "stood_down") == ["[]", listed, listed, "[]"]
     expect answer(log_in("bob"), id, "none").json_at("stood_down") == "[]"
     expect refusal(answer(log_in("cat"), id, "confirmed")) == "409 not_seated"
     expect standings() == "out out stood_down out"
@@ -59,9 +63,9 @@ test "confirmed workers keep their seats longest, and are stood down if they los
     expect manager.post("/sessions/{id}/cancel", "").status() == 200
     expect refusal(answer(log_in("dan"), id, "confirmed")) == "409 not_planned"
     set_clock(march(8, 12) - 1m)
-    expect standings() == "out out out stood_down"
+    expect standings() == "out out out stood_down" and rota(manager, "stood_down")[3] == listed
     set_clock(march(8, 12))
-    expect standings() == "out out out out"
+    expect standings() == "out out out out" and rota(manager, "stood_down")[3] == "[]"
   })
 }
 

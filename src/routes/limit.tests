@@ -1,6 +1,8 @@
 import tasks
 import server/scenarios { TestClient, anonymous, kill, start }
-import ../cases { book, monday, one_table, seating, set_election, set_limit, tuesday, with_office }
+import ../cases {
+  book, monday, one_table, rota, seating, set_election, set_limit, tuesday, with_office,
+}
 import ../samples { march }
 import ../scenes {
   accredit, finish_session, log_in, refusal, request_session, set_clock, sign_up, sizes,
@@ -32,7 +34,7 @@ test "the lower limit decides who is free, and changes no session that has start
     expect sizes() == "planned 300/1, planned 0/0, planned 300/1"
     expect still_to_check(manager) == 4_400
     expect set_limit(ann, "8").status() == 200 and sizes() == all_staffed
-    expect ann.get("/me/limit").body == `{"max_hours":8}`
+    expect ann.get("/me/limit").body == `{"max_hours":8}` and rota(manager, "max_hours")[0] == "6"
 
     set_clock(march(8, 9))
     expect start_session(manager, first).status() == 200
@@ -42,6 +44,8 @@ test "the lower limit decides who is free, and changes no session that has start
       expect manager.get("/sessions/{first}").body == finished
       expect sizes() == "finished 300/1, planned 0/0, planned 300/1"
       expect ann.get("/me/limit").body == `{"max_hours":8}`
+      expect rota(manager, "minutes_worked")[0] == "180"
+      expect rota(manager, "minutes_booked")[0] == "180"
       kill()
       start([])
     }
