@@ -3,6 +3,7 @@
 import server/saved_state { Tx }
 import ./election { Election }
 import ./session { Session }
+import ./spans { Span }
 import ./state { State }
 import ./steps { PerStep }
 
@@ -40,6 +41,8 @@ pub fn guard_schedule(before: State, after: State, edit tx: Tx) {
     all_staffed(sessions, starting, session => has_willing_workers(after, session)),
   )
   tx.guard_rule("the room isn't overbooked", fits_room(sessions, election))
+  tx.guard_rule("nobody sits at a session that they declined", respects_answers(before, after))
+  tx.guard_rule("no session takes a worker over their limit", keeps_limits(before, after, election))
 }
 
 // A session is staffed for the last time as it starts. From then on it keeps its tables, even if
@@ -121,6 +124,58 @@ fn has_willing_workers(state: State, session: Session) -> Bool {
   }
 
   true
+}
+
+// Whether it's planned, or starts in this change.
+fn is_being_staffed(before: State, id: Str, session: Session) -> Bool {
+  session.status is :planned
+    or (session.status is :running and before.sessions.get(id)?.status != :running)
+}
+
+fn respects_answers(before: State, after: State) -> Bool {
+  after.answers.all().to_list().all(((id, answers)) => {
+    session = after.sessions.get(id) else return false
+    not is_being_staffed(before, id, session) or session.tables.all(pair => {
+      answers.of(pair.first.id) != :declined and answers.of(pair.second.id) != :declined
+    })
+  })
+}
+
+data Shift { span: Span, is_being_staffed: Bool }
+
+fn keeps_limits(before: State, after: State, election: Election) -> Bool {
+  if election.max_hours is none and after.limits.size() == 0 { return true }
+
+  var by_worker = Map<Text, List<Shift>>(), sessions = after.sessions.all().to_list()
+  sessions.sort_by(((_, session)) => session.span.starts_at)
+  for (id, session) in sessions {
+    shift = Shift { span: session.span, is_being_staffed: is_being_staffed(before, id, session) }
+    for pair in session.tables {
+      by_worker.get_or_insert(pair.first.id, []).push(shift)
+      by_worker.get_or_insert(pair.second.id, []).push(shift)
+    }
+  }
+
+  by_worker.all((worker, shifts) => {
+    most = [election.max_hours, after.limits.get(worker)].filter_map(limit => limit).min()
+    most is not some(hours) or shifts.all(shift => {
+      day_is_within(shifts, shift.span.starts_at, 1h * hours)
+        and day_is_within(shifts, shift.span.ends_at - 24h, 1h * hours)
+    })
+  })
+}
+
+// 24 hours may be over a limit that was lowered, so long as all their shifts had already started.
+fn day_is_within(shifts: [Shift], from: Moment, most: Duration) -> Bool {
+  var worked = 0s, has_new_shift = false
+  for shift in shifts {
+    if shift.span.starts_at >= from + 24h { break }
+    if shift.span.ends_at <= from { continue }
+    worked += min(shift.span.ends_at, from + 24h) - max(shift.span.starts_at, from)
+    has_new_shift = has_new_shift or shift.is_being_staffed
+  }
+
+  worked <= most or not has_new_shift
 }
 
 fn fits_room(sessions: [Session], election: Election) -> Bool {

@@ -5,11 +5,14 @@ import ./schedule
 import ./spans { Hours, Span }
 import ./state { Delivery }
 import ./steps { Step }
+import ./limits
 
 const notice_rule = "no session starts before its notice period ends"
 const supply_rule = "no session outruns the envelopes that reach it"
 const tables_rule = "tables match the work"
 const seating_rule = "workers sit once, in hours that they offered"
+const declined_rule = "nobody sits at a session that they declined"
+const limit_rule = "no session takes a worker over their limit"
 const room_rule = "the room isn't overbooked"
 
 // Returns the rule that an edit breaks if no revision follows it.
@@ -182,6 +185,33 @@ test "the seating that a session starts with is audited" {
   expect broken_at_start(state => state.reseat(400, [0, 0])) == seating_rule
   expect broken_at_start(state => state.hours.put("r1", Hours([on_march(3, 8, 11)])))
     == seating_rule
+}
+
+test "a session can't be planned or started with someone who has declined it" {
+  (worker, rule) = each<(Str, Str?)>(("r1", declined_rule), ("b2", declined_rule), ("r3", none))
+  expect broken_by(state => state.set_answer("s", worker, :declined)) == rule
+  expect broken_at_start(state => state.set_answer("s", worker, :declined)) == rule
+}
+
+test "a session can't be planned or started over either limit" {
+  (hours, rule) = each<(limits.MaxHours, Str?)>((3, none), (2, limit_rule))
+  expect broken_by(state => state.limits.put("b2", hours)) == rule
+  expect broken_at_start(state => state.limits.put("r1", hours)) == rule
+  expect broken_by(state => {
+    state.limits.put("b2", 24)
+    state.election = Election { ..samples.election(), max_hours: hours }
+  }) == rule
+}
+
+test "a shift that has started counts toward a limit, but can't break one by itself" {
+  var before = office(received: 1_200)
+  before.book_morning("s", :checking, 3)
+  before.change("s", session => session.start(march(3, 9)))
+  expect broken_in(before, march(3, 10), state => state.limits.put("r1", 1)) is none
+
+  (hour, rule) = each<(Int, Str?)>((9, none), (8, limit_rule))
+  _ = schedule.book(edit before, "next", :checking, on_march(4, hour, hour + 3), march(1, 9))
+  expect broken_in(before, march(3, 10), state => state.limits.put("r1", 3)) == rule
 }
 
 test "a running session can't count on a delivery that's only expected" {

@@ -59,6 +59,8 @@ type Event =
   | post_expected(days_later: Few, envelopes: Batch)
   | post_counted(Batch)
   | worker_leaves(worker: Few, days_later: Few)
+  | limit_set(worker: Few, hours: Few)
+  | declines_next(worker: Few)
   | more_set_aside(Step, Batch)
   | session_ends(passed: Batch, set_aside: Few)
   | next_day(starts_session: Bool)
@@ -76,6 +78,13 @@ fn apply(edit state: State, event: Event, id: Str, day: Int) {
     }
     :worker_leaves(worker, days_later) => if ["r1", "r2", "b1", "b2"].get(worker) is some(leaver) {
       state.hours.put(leaver, Hours([on_march(day, 0, 10 + 24 * days_later)]))
+    }
+    :limit_set(worker, hours) => if ["r1", "r2", "b1", "b2"].get(worker) is some(limited) {
+      state.limits.put(limited, hours + 1)
+    }
+    :declines_next(worker) => if ["r1", "r2", "b1", "b2"].get(worker) is some(leaver)
+        and upcoming(state).first_where(it => it.1.status is :planned) is some((next, _)) {
+      state.set_answer(next, leaver, :declined)
     }
     :more_set_aside(step, share) => if edit state.election is some(election) {
       election.speeds.at(step).set_aside_per_thousand = share
