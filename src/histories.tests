@@ -1,8 +1,10 @@
 // Sends generated histories through the routes. After each action, the server has to have answered
-// as the model does, and show exactly the model's trays, sizes and places.
+// as the model does, and show exactly the model's trays, sizes, seats, rota and places.
 import json
 import server/scenarios { Reply, TestClient, anonymous, kill, start, wait }
+import ./cases { answer, set_limit }
 import ./election { Election, Speed }
+import ./limits { MaxHours }
 import ./model { Booking, Helper, Office, Post, Refused, time }
 import ./samples { on_march, piles }
 import ./scenes {
@@ -37,6 +39,10 @@ type Action =
   | recount(from: Pick, to: Pick, Batch)
   | offer_all_but(worker: Pick, hours_away: Hours, length: Hours)
   | dismiss(worker: Pick)
+  | set_own_limit(worker: Pick, Hours)
+  | set_max_hours(Hours)
+  | answer(worker: Pick, session: Pick, word: Few)
+  | confirm_seats(session: Pick, seats: [Pick; 2])
   | reserve(observer: Pick, session: Pick)
   | release(observer: Pick, session: Pick)
   | set_speed(Step, per_table_hour: Batch, set_aside: Share)
@@ -181,6 +187,11 @@ fn History.change_settings(edit self, change: fn(edit Election)) {
   @follow(@manager.put("/election", json.encode(settings)), it => it.change_settings(settings))
 }
 
+fn History.answer(edit self, name: Str, at: Int, word: Str) {
+  reply = answer(@clients[name], @office.bookings[at].id, word)
+  @follow(reply, office => office.answer(at, name, word))
+}
+
 fn History.act(edit self, action: Action) {
   (now, posts, helpers) = (@office.now, copy @office.posts, copy @office.helpers)
   match action {
@@ -230,6 +241,22 @@ fn History.act(edit self, action: Action) {
       reply = @manager.delete("/people/{id_of(@clients[helper.name])}")
       @follow(reply, office => { _ = office.helpers.remove(worker) })
     }
+    :set_own_limit(worker, hours) => if helpers.get(worker) is some(helper) {
+      reply = set_limit(@clients[helper.name], if hours == 0 { "null" } else { "{hours}" })
+      @follow(
+        reply,
+        office => office.helpers[worker].max_hours = if hours == 0 { none } else { hours },
+      )
+    }
+    :set_max_hours(hours) => @change_settings(settings => settings.max_hours = MaxHours.of(hours))
+    :answer(worker, session, word) => if helpers.get(worker) is some(helper) {
+      @answer(helper.name, @session_at(session / 2), ["confirmed", "declined", "none"][word - 1])
+    }
+    :confirm_seats(session, seats) => for seat in seats {
+      at = @session_at(session / 2)
+      seated = @office.bookings[at].seated.filter(name => helpers.any(it => it.name == name))
+      if not seated.is_empty() { @answer(seated[seat % seated.size], at, "confirmed") }
+    }
     :reserve(observer, session) => @set_place(observer, session, is_wanted: true)
     :release(observer, session) => @set_place(observer, session, is_wanted: false)
     :set_speed(step, rate, share) => @change_settings(settings => {
@@ -266,26 +293,87 @@ fn History.compare(edit self) {
 
     expect shown.join(" ")
       == "{booking.id} {booking.status} {booking.envelopes} {booking.tables} {places}"
-    if booking.is_to_come() and booking.tables > 0 { @check_seating(booking) }
+    if booking.is_to_come() and booking.tables > 0 { @check_seating(i) }
   }
+
+  @check_rota()
 }
 
-// The server chooses who sits where, so this tests the rules that its choice has to keep.
-fn History.check_seating(edit self, booking: Booking) {
-  detail = @manager.get("/sessions/{booking.id}")
-  names = List.filled_by(2 * booking.tables, i => detail.text_at("pairs.{i / 2}.{i % 2}.name"))
+fn History.seated_at(self, id: Str) -> List<Text> {
+  detail = @manager.get("/sessions/{id}")
+  List.filled_by(2 * detail.int_at("tables"), i => detail.text_at("pairs.{i / 2}.{i % 2}.name"))
+}
+
+// The server chooses who sits with whom, so this tests the rules that its choice has to keep.
+fn History.check_seating(edit self, at: Int) {
+  booking = copy @office.bookings[at]
+  names = @seated_at(booking.id)
+  expect names.sorted() == booking.seated.sorted()
+  @office.bookings[at].seated = names
   earlier = @seating.put(booking.id, names)
 
-  // It's run by those who were last told to come.
+  // It's run by those who were last told to come. Only confirming lets one get ahead of another.
   if booking.status is :running and earlier is some(booked) {
     expect booked.first_items(names.size) == names
+      or (not booking.confirmed.is_empty() and names.all(name => booked.has(name)))
     return
   }
 
   seated = names.filter_map(name => @office.helpers.first_where(helper => helper.name == name))
   expect Set.of(names).size == names.size and seated.size == names.size
-  expect seated.all(helper => helper.is_free(booking))
+  expect seated.all(helper => @office.is_free(helper, booking))
   expect seated.chunks(2).all(pair => pair[0].party != pair[1].party)
+}
+
+fn History.check_rota(self) {
+  shown = @manager.get("/rota")
+  listed = @office.bookings.filter(it => it.to > @office.now)
+  expect shown.int_at("workers.size") == @office.helpers.size
+  for i, helper in @office.helpers {
+    (name, shifts) = (helper.name, @office.shifts_of(helper))
+    (booked, worked) =
+      (shifts.filter(it => it.status is :planned), shifts.filter(it => it.status is not :planned))
+    for (field, expected) in [
+      ("name", json.encode(name)),
+      ("max_hours", json.encode(@office.limit_of(helper))),
+      ("minutes_worked", "{worked.sum(it => 60 * (it.to - it.from))}"),
+      ("minutes_booked", "{booked.sum(it => 60 * (it.to - it.from))}"),
+      ("unconfirmed", ids_json(booked.filter(it => not it.confirmed.has(name)))),
+      ("declined", ids_json(listed.filter(it => it.declined.has(name)))),
+      ("stood_down", ids_json(listed.filter(it => it.stood_down.has(name)))),
+    ] {
+      expect "{name} {field} {shown.json_at("workers.{i}.{field}")}" == "{name} {field} {expected}"
+    }
+  }
+}
+
+fn ids_json(bookings: [Booking]) -> Text { json.encode(bookings.map(it => it.id)) }
+
+// The server may revise just once for a missed session and a request, where the model revises for
+// each. That can keep a worker in a seat that they'd have lost for a moment. So this takes the
+// seats from the server, and the model then has to find nothing to change in them.
+fn History.adopt_seats(edit self) {
+  shown = @manager.get("/rota")
+  for at, booking in copy @office.bookings {
+    if not booking.is_to_come() { continue }
+    seated = @seated_at(booking.id)
+    edit adopted = @office.bookings[at]
+    adopted.seated = seated
+    adopted.confirmed.add_all(booking.stood_down)
+    adopted.stood_down = Set()
+    for i, helper in @office.helpers {
+      is_listed = ["unconfirmed", "stood_down"].map(list => {
+        shown.json_at("workers.{i}.{list}").contains(booking.id)
+      })
+
+      if is_listed[1] { adopted.stood_down.add(helper.name) }
+      if is_listed.has(true) or not seated.has(helper.name) {
+        _ = adopted.confirmed.swap_remove(helper.name)
+      }
+    }
+  }
+
+  @office.revise()
 }
 
 // Begins with a delivery that has come, one that's due, and a session for each step.
@@ -351,6 +439,7 @@ test "a request that beats the job to a missed session is answered as if it hadn
       history.seating.retain((id, _) => id == running)
       history.act(request)
       wait_for_job()
+      history.adopt_seats()
       history.compare()
     }
   })

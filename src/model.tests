@@ -1,5 +1,5 @@
-// A slow, plain election office, written from SPEC.md and NOTES.md. It calls none of the server's
-// code. Times are whole hours from the start of March, and the clock is a little past `now`.
+// A slow, plain election office, written from SPEC.md, README.md and NOTES.md. It calls none of the
+// server's code. Times are whole hours from the start of March, and the clock is just past `now`.
 import ./election { Election }
 import ./samples { march }
 import ./session { Status }
@@ -16,6 +16,7 @@ pub type Refused =
   | no_work
   | no_place
   | not_planned
+  | not_seated
   | not_running
   | too_early
   | session_over
@@ -34,10 +35,14 @@ pub data Booking {
   envelopes: Int = 0,
   tables: Int = 0,
   observers: List<Text> = [],
+  seated: List<Text> = [],  // The model says who sits, and learns who's with whom from the server.
+  confirmed: Set<Text> = Set(),
+  declined: Set<Text> = Set(),
+  stood_down: Set<Text> = Set(),
 }
 
 pub data Post { id: Text, due: Int, expected: Int, received: Int? = none }
-pub data Helper { name: Text, party: Text, free_hours: List<Int> }
+pub data Helper { name: Text, party: Text, free_hours: List<Int>, max_hours: Int? = none }
 
 // The trays are those of the three steps, then the finished envelopes and then those set aside.
 pub data Office {
@@ -51,8 +56,32 @@ pub data Office {
 
 pub fn Booking.is_to_come(self) -> Bool { @status is :planned | :running }
 
-pub fn Helper.is_free(self, booking: Booking) -> Bool {
-  every hour in booking.from..booking.to { @free_hours.has(hour) }
+fn Booking.has_started(self) -> Bool { @status is :running | :finished }
+
+pub fn Office.limit_of(self, helper: Helper) -> Int? {
+  [helper.max_hours, @settings.max_hours.map(it => Int(it))].filter_map(it => it).min()
+}
+
+pub fn Office.shifts_of(self, helper: Helper) -> List<Booking> {
+  @bookings.filter(it => it.seated.has(helper.name))
+}
+
+fn Office.fits_limit(self, helper: Helper, booking: Booking, with_later: Bool) -> Bool {
+  limit = @limit_of(helper) else return true
+  shifts = [booking] + @shifts_of(helper).filter(it => {
+    it.id != booking.id and (with_later or it.has_started() or it.from < booking.from)
+  })
+
+  every day in booking.from - 24..=booking.to {
+    shifts.sum(it => max(min(it.to, day + 24) - max(it.from, day), 0)) <= limit
+  }
+}
+
+pub fn Office.is_free(self, helper: Helper, booking: Booking) -> Bool {
+  is_offered = every hour in booking.from..booking.to { helper.free_hours.has(hour) }
+  is_offered
+    and not booking.declined.has(helper.name)
+    and @fits_limit(helper, booking, with_later: false)
 }
 
 pub fn Office.received(self) -> Int { @posts.sum(post => post.received else 0) }
@@ -66,7 +95,7 @@ fn Office.table_work(self, booking: Booking) -> Int {
 // Pairs off the two largest parties, for as long as there are two and a table is free.
 fn Office.tables_possible(self, booking: Booking) -> Int {
   var left = @settings.affiliations.map(party => {
-    @helpers.count(helper => helper.party == party and helper.is_free(booking))
+    @helpers.count(helper => helper.party == party and @is_free(helper, booking))
   })
 
   for tables in 0..@settings.tables {
@@ -105,6 +134,46 @@ fn Office.set_size(edit self, at: Int, envelopes: Int) {
   var tables = 0
   while tables * @table_work(@bookings[at]) < envelopes { tables += 1 }
   (@bookings[at].envelopes, @bookings[at].tables) = (envelopes, tables)
+  @seat(at, @choose(@bookings[at]))
+}
+
+// A free helper's place in the order of seats, lowest first.
+fn Office.priority(self, helper: Helper, booking: Booking) -> (Int, Int, Int) {
+  seat = booking.seated.find(helper.name) else {
+    group = if @fits_limit(helper, booking, with_later: true) { 3 } else { 4 }
+    return (group, @shifts_of(helper).sum(it => it.to - it.from), 0)
+  }
+
+  partner = booking.seated[if seat % 2 == 0 { seat + 1 } else { seat - 1 }]
+  is_whole = @helpers.any(it => it.name == partner and @is_free(it, booking))
+  if not booking.confirmed.has(helper.name) {
+    return (2, if is_whole { 0 } else { 1 }, seat)
+  }
+
+  (1, if not is_whole { 2 } else if booking.confirmed.has(partner) { 0 } else { 1 }, seat)
+}
+
+fn Office.choose(self, booking: Booking) -> List<Text> {
+  var chosen = List<Helper>()
+  for helper in @helpers
+      .filter(it => @is_free(it, booking))
+      .sorted_by(it => @priority(it, booking)) {
+    has_half = chosen.count(it => it.party == helper.party) == booking.tables
+    if chosen.size < 2 * booking.tables and not has_half { chosen.push(helper) }
+  }
+
+  chosen.map(helper => helper.name)
+}
+
+fn Office.seat(edit self, at: Int, names: List<Text>) {
+  edit booking = @bookings[at]
+  for name in booking.confirmed.keys() {
+    if not names.has(name) { booking.stood_down.add(name) }
+  }
+
+  booking.confirmed.retain(name => names.has(name))
+  booking.stood_down.retain(name => not names.has(name))
+  if Set.of(names) != Set.of(booking.seated) { booking.seated = names }
 }
 
 pub fn Office.revise(edit self) {
@@ -133,7 +202,6 @@ pub fn Office.announce(edit self, booking: Booking) -> Int {
     fail Refused.room_taken
   }
 
-  if @tables_possible(booking) == 0 { fail Refused.no_pair }
   at = @bookings.count(it => it.from <= booking.from)
   @bookings.insert(at, booking)
   at
@@ -142,6 +210,7 @@ pub fn Office.announce(edit self, booking: Booking) -> Int {
 pub fn Office.book(edit self, booking: Booking) {
   at = @announce(booking)
   @revise()
+  if @tables_possible(@bookings[at]) == 0 { fail Refused.no_pair }
   if @bookings[at].envelopes == 0 { fail Refused.no_work }
 }
 
@@ -202,6 +271,17 @@ pub fn Office.set_place(edit self, at: Int, observer: Str, is_wanted: Bool) {
   @bookings[at].observers.retain(holder => holder != observer)
   if is_wanted { @bookings[at].observers.push(observer) }
   if @bookings[at].observers.size > @settings.observer_places { fail Refused.no_place }
+}
+
+pub fn Office.answer(edit self, at: Int, name: Str, word: Str) {
+  edit booking = @bookings[at]
+  if word != "none" and booking.status is not :planned { fail Refused.not_planned }
+  if word == "confirmed" and not booking.seated.has(name) { fail Refused.not_seated }
+  _ = booking.confirmed.swap_remove(name)
+  _ = booking.declined.swap_remove(name)
+  _ = booking.stood_down.swap_remove(name)
+  if word == "confirmed" { booking.confirmed.add(name) }
+  if word == "declined" { booking.declined.add(name) }
 }
 
 pub fn Office.change_settings(edit self, settings: Election) {
