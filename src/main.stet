@@ -67,7 +67,7 @@ pub fn main() {
     max_body: 131_072,
     logged_params: ["id"],
     staff_role: manager_role,
-    cpu: 5s,  // Any write revises the schedule, which takes about 0.5 s with every quota used up.
+    cpu: 5s,  // Any write revises the schedule, which takes up to 2 s with every quota used up.
   }
 
   // Check the settings first, since opening the data may upgrade it, and that can't be undone.

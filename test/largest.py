@@ -54,7 +54,7 @@ def span(first, last):
     return {"starts_at": hour(first), "ends_at": hour(last)}
 
 
-def election(per_table_hour):
+def election(per_table_hour, max_hours=None):
     speed = {"per_table_hour": per_table_hour, "set_aside_per_thousand": 7}
     return {
         "counting_starts_at": hour(SLOTS),
@@ -63,6 +63,7 @@ def election(per_table_hour):
         "observer_places": 200,
         "affiliations": AFFILIATIONS,
         "speeds": {"checking": speed, "opening": speed, "flattening": speed},
+        "max_hours": max_hours,
     }
 
 
@@ -92,11 +93,17 @@ try:
     for n in range(DELIVERIES):
         delivery = call(manager, "POST", "/deliveries", {"due_at": hour(n // 3), "expected": 5000})
     call(manager, "PUT", "/slots", {"slots": [span(n, n + 1) for n in range(SLOTS)]})
+
+    # Under this limit, the second affiliation can staff only 20 slots a day.
+    call(manager, "PUT", "/election", election(100, max_hours=20))
+    assert SLOTS // 2 < len(call(manager, "GET", "/plan")["sessions"]) < SLOTS
+    call(manager, "PUT", "/election", election(100, max_hours=24))
     assert len(call(manager, "GET", "/plan")["sessions"]) == SLOTS
     assert len(call(manager, "POST", "/plan")["sessions"]) == SLOTS
 
     # The first of these changes no session, and the others change most or all of them.
     call(manager, "PUT", "/deliveries/:id/count", {"received": 4000}, id=delivery["id"])
+    call(manager, "PUT", "/election", election(90, max_hours=3))
     call(manager, "PUT", "/election", election(90))
     waiting = {"checking": 0, "opening": 5 * 10**8, "flattening": 5 * 10**8}
     recount = {"received": 10**9, "trays": {"waiting": waiting, "set_aside": 0, "finished": 0}}
@@ -107,8 +114,19 @@ try:
     assert call(None, "GET", "/sessions")["sessions"][0]["tables"] == TABLES
     assert len(call(manager, "GET", "/deliveries")["deliveries"]) == DELIVERIES
 
+    worker = workers[-1]["token"]
+    first, second = (shift["session"]["id"] for shift in call(worker, "GET", "/me/shifts")["shifts"][:2])
+    call(worker, "PUT", "/me/shifts/:id", {"answer": "confirmed"}, id=second)
+    call(manager, "PUT", "/election", election(90, max_hours=24))
+    call(worker, "PUT", "/me/limit", {"max_hours": 1})
+    assert call(worker, "GET", "/me/shifts")["stood_down"] == [second]
+    assert call(worker, "PUT", "/me/shifts/:id", {"answer": "declined"}, id=first)["stood_down"] == []
+
+    rota = call(manager, "GET", "/rota")
+    assert len(rota["workers"]) == WORKERS - 1
     projection = call(manager, "GET", "/projection")
     server = restart(server)
+    assert call(manager, "GET", "/rota") == rota
     assert call(manager, "GET", "/projection") == projection
     server.terminate()
     assert server.wait(30) == 0
