@@ -4,9 +4,13 @@
 The build of commit 15536d3 wrote old_data.zip. Its election lists "Red Party", "Red  Party" and
 "Blue", and counting starts on 2099-03-10. The workers rita and rob are approved under the first two,
 and are free from March 1. Both meg and mia are managers. Each password is "NAME password".
+
+The build of commit 06245ec wrote old_seats.zip, before there were limits or answers. It gave ann and
+bob three sessions of three hours on 2099-03-03, and gave cat and dan none.
 """
 import json
 import os
+import shutil
 import subprocess
 import urllib.error
 import urllib.request
@@ -50,10 +54,14 @@ def server(manager=None):
         process.wait()
 
 
-os.umask(0o077)
-with zipfile.ZipFile(Path(__file__).with_suffix(".zip")) as saved:
-    saved.extractall()
+def restore(name):
+    shutil.rmtree("data", ignore_errors=True)
+    with zipfile.ZipFile(Path(__file__).with_name(name)) as saved:
+        saved.extractall()
 
+
+os.umask(0o077)
+restore("old_data.zip")
 with server("mia"):
     meg = log_in("meg")
     election = call(None, "GET", "/election")
@@ -85,3 +93,21 @@ with server("max"):
     for name, token in (("meg", meg), ("mia", mia)):
         call(token, "GET", "/trays", status=401)
         log_in(name, 401)
+
+restore("old_seats.zip")
+with server():
+    meg, ann = log_in("meg"), log_in("ann")
+    ids = [session["id"] for session in call(None, "GET", "/sessions")["sessions"]]
+
+    def rota(field):
+        return [worker[field] for worker in call(meg, "GET", "/rota")["workers"]]
+
+    # Any write revises the schedule, which has to move nobody.
+    call(ann, "PUT", "/me/limit", {})
+    assert rota("unconfirmed") == [ids, ids, [], []]
+    assert rota("minutes_booked") == [540, 540, 0, 0]
+    assert rota("max_hours") == [None] * 4
+    assert "max_hours" not in call(None, "GET", "/election")
+
+    call(ann, "PUT", "/me/limit", {"max_hours": 6})
+    assert rota("unconfirmed") == [ids[:2], ids, ids[2:], []]
