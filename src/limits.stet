@@ -1,5 +1,6 @@
 // The most that a worker may work in any 24 consecutive hours.
-import ./spans { Span }
+import ./proofs/days
+import ./spans { Span, total_in_day }
 
 pub type MaxHours = Int where 1 <= it <= 24
 
@@ -17,29 +18,69 @@ const day = 24 * hour
 
 // Whether every 24 hours that have part of the span would be within the limit, with these shifts.
 pub fn fits(span: Span, shifts: [Span], limit: MaxHours) -> Bool {
+  claim result == is_within_limit(span, shifts, limit)
+
   (start, end) = (span.starts_at.micros(), span.ends_at.micros())
   var near = shifts.filter(shift => {
     start - day < shift.ends_at.micros() and shift.starts_at.micros() < end + day
   })
 
+  prove every from in start - day + 1..end {
+    total_in_day(near, from) == total_in_day(shifts, from)
+  }
+
   near.push(span)
+  prove every from: Int { (span.part_in_day(from) > 0) == (start - day < from < end) }
+  prove every from in start - day + 1..end {
+    total_in_day(near, from) == span.part_in_day(from) + total_in_day(shifts, from)
+  }
+
   not has_long_day(near, start - day + 1, end - 1, limit * hour)
+}
+
+pub spec fn is_within_limit(span: Span, shifts: [Span], limit: Int) -> Bool {
+  opaque
+  every from: Int {
+    if span.part_in_day(from) > 0 {
+      span.part_in_day(from) + total_in_day(shifts, from) <= limit * 3_600_000_000
+    }
+  }
 }
 
 // Whether the day from some time in `first..=last` has more work than `most`.
 fn has_long_day(shifts: [Span], first: Int, last: Int, most: Int) -> Bool {
+  require first <= last and most >= 0
+  claim result == any from in first..=last { total_in_day(shifts, from) > most }
+
   // Once a day reaches the end of all the work, later ones only have less.
   all_done = shifts.map(shift => shift.ends_at.micros()).max() else return false
   latest = max(first, min(last, all_done - day))
+  prove every from in latest..=last {
+    total_in_day(shifts, from) <= total_in_day(shifts, latest)
+  } by {
+    days.later_has_less(shifts, latest, from)
+  }
+
   if work_in_day(shifts, latest) > most or work_in_day(shifts, first) > most { return true }
 
   // Between those, the work can only peak where a day begins or ends with a shift.
-  shifts.any(shift => [shift.starts_at.micros(), shift.ends_at.micros() - day].any(from => {
-    first < from < latest and work_in_day(shifts, from) > most
-  }))
+  for at, shift in shifts {
+    invariant every from in first + 1..latest {
+      if days.is_edge(shifts[..at], from) { total_in_day(shifts, from) <= most }
+    }
+
+    (begins, ends) = (shift.starts_at.micros(), shift.ends_at.micros() - day)
+    if first < begins < latest and work_in_day(shifts, begins) > most { return true }
+    if first < ends < latest and work_in_day(shifts, ends) > most { return true }
+  }
+
+  proof days.peaks_at_an_edge(shifts, first, latest, most)
+  false
 }
 
 fn work_in_day(shifts: [Span], from: Int) -> Int {
+  claim result == total_in_day(shifts, from)
+
   shifts.sum(shift => {
     max(min(shift.ends_at.micros(), from + day) - max(shift.starts_at.micros(), from), 0)
   })

@@ -16,6 +16,15 @@ pub fn Span.overlaps(self, other: Span) -> Bool {
   @starts_at < other.ends_at and other.starts_at < @ends_at
 }
 
+// How much of it is in the 24 hours that begin at `from`. Both are in microseconds.
+pub spec fn Span.part_in_day(self, from: Int) -> Int {
+  max(min(@ends_at.micros(), from + 86_400_000_000) - max(@starts_at.micros(), from), 0)
+}
+
+pub spec fn total_in_day(spans: [Span], from: Int) -> Int {
+  spans.sum(span => span.part_in_day(from))
+}
+
 spec fn is_within(spans: [Span], time: Moment) -> Bool {
   any span in spans { span.starts_at <= time < span.ends_at }
 }
