@@ -87,9 +87,23 @@ fn keep_partners(chosen: [Pair], seated: [Pair]) -> List<Pair> {
   claim result.size == chosen.size
   claim every worker: Worker { seats(result, worker) <= seats(chosen, worker) }
 
-  var workers = chosen.flat_map(pair => pair.workers())
+  var workers = List<Worker>()
+  for at, pair in chosen {
+    invariant every worker: Worker {
+      workers.count(listed => listed == worker) == seats(chosen[..at], worker)
+    }
+
+    workers.push(pair.first)
+    workers.push(pair.second)
+  }
+
   ranks = seat_ranks(seated, seated_ids(chosen), no_answers)
   workers.sort_by(worker => (ranks.get(worker.id) else Rank { standing: :has_room }).key())
+  prove every worker: Worker {
+    workers.count(listed => listed == worker) == seats(chosen, worker)
+  }
+
+  proof pairing.any_seating_can_fill(chosen, workers)
   pair_up(workers, chosen.size)
 }
 

@@ -12,6 +12,8 @@ pub data Offer {
 }
 
 pub fn Offer.can_work(self, span: Span) -> Bool {
+  claim result == @allows(span)
+
   @hours.cover(span) and (@limit is not some(hours) or limits.fits(span, @shifts, hours))
 }
 
@@ -28,3 +30,8 @@ pub fn Offer.workload(self, span: Span) -> Duration {
 }
 
 fn is_later(shift: Span, span: Span) -> Bool { span.ends_at <= shift.starts_at }
+
+pub spec fn Offer.allows(self, span: Span) -> Bool {
+  @hours.include(span)
+    and (@limit is not some(hours) or limits.is_within_limit(span, @shifts, hours))
+}

@@ -17,6 +17,8 @@ pub fn Pair.partner_of(self, worker_id: Str) -> Worker? {
 }
 
 pub fn seated_ids(pairs: [Pair]) -> Set<Str> {
+  claim every id: Text { result.has(id) == sits(pairs, id) }
+
   var ids = Set<Str>()
   for pair in pairs {
     ids.add(pair.first.id)
@@ -24,6 +26,10 @@ pub fn seated_ids(pairs: [Pair]) -> Set<Str> {
   }
 
   ids
+}
+
+pub spec fn sits(pairs: [Pair], worker_id: Str) -> Bool {
+  any pair in pairs { pair.first.id == worker_id or pair.second.id == worker_id }
 }
 
 spec fn seats_of(pair: Pair, worker: Worker) -> Int {

@@ -1,7 +1,9 @@
 // What's true of the stored data after every change. `State.rules` has these proved for each route
 // and job. They're written from NOTES.md, and call none of the scheduler's code.
+import ./answers { Answer }
+import ./limits { MaxHours }
 import ./election { Election, Speed }
-import ./pairing { Pair, seats, Worker }
+import ./pairing { Pair, seats, sits, Worker }
 import ./session { Session }
 import ./spans { Span }
 import ./state { State }
@@ -41,8 +43,8 @@ pub spec fn none_outruns_its_envelopes(state: State) -> Bool {
   }
 }
 
-// Empty sessions would keep every rule. So a planned one takes its whole pile, or else as much as
-// any seating of willing workers could.
+// Rule 10: empty sessions would keep the other rules. So a planned one takes its whole pile, or
+// else as much as any seating of free workers could.
 pub spec fn none_leaves_work(state: State) -> Bool {
   opaque
   every id: Text, tables: List<Pair> {
@@ -50,7 +52,7 @@ pub spec fn none_leaves_work(state: State) -> Bool {
         and session.status is :planned
         and state.election is some(election)
         and tables.size <= election.tables
-        and are_willing(state, tables, session.span) {
+        and are_free(state, tables, id, session.span) {
       session.envelopes == pile_at(state, election, session.step, session.span.starts_at)
         or session.envelopes >= tables.size * table_work(session, election)
     }
@@ -63,16 +65,22 @@ pub spec fn starts_leave_no_work(before: State, after: State) -> Bool {
     if after.sessions.row(id) is some(session)
         and session.status is :running
         and before.sessions.row(id)?.status != :running {
-      takes_its_tray(after, session)
+      takes_its_tray(after, started_in(before), id, session)
     }
   }
 }
 
-pub spec fn takes_its_tray(state: State, session: Session) -> Bool {
+pub spec fn takes_its_tray(
+  state: State,
+  started: [(Text, Session)],
+  id: Str,
+  session: Session,
+) -> Bool {
+  opaque
   every tables: List<Pair> {
     if state.election is some(election)
         and tables.size <= election.tables
-        and are_willing(state, tables, session.span) {
+        and can_start(state, started, tables, id, session.span) {
       session.envelopes == state.ledger.trays.waiting.at(session.step)
         or session.envelopes >= tables.size * table_work(session, election)
     }
@@ -204,23 +212,23 @@ pub spec fn table_work(session: Session, election: Election) -> Int {
   election.speeds.at(session.step).per_table_hour * seconds / 3_600
 }
 
-// Rules 3 and 6, for the sessions that haven't started.
+// Rules 3, 6 and 9, for the sessions that haven't started.
 pub spec fn planned_are_staffed(state: State) -> Bool {
   opaque
   every id: Text {
     if state.sessions.row(id) is some(session) and session.status is :planned {
-      are_willing(state, session.tables, session.span)
+      are_free(state, session.tables, id, session.span)
     }
   }
 }
 
-// Rules 3, 5 and 6, for a session as it starts.
+// Rules 3, 5, 6 and 9, for a session as it starts.
 pub spec fn starts_are_staffed(before: State, after: State) -> Bool {
   every id: Text {
     if after.sessions.row(id) is some(session)
         and session.status is :running
         and before.sessions.row(id)?.status != :running {
-      are_willing(after, session.tables, session.span)
+      can_start(after, started_in(before), session.tables, id, session.span)
         and after.election is some(election)
         and tables_match_work(session, election)
     }
@@ -228,10 +236,146 @@ pub spec fn starts_are_staffed(before: State, after: State) -> Bool {
 }
 
 // Nobody has two seats, or one that they can't fill. A Pair's own claim says that it's mixed.
-pub spec fn are_willing(state: State, tables: [Pair], span: Span) -> Bool {
-  every worker: Worker {
-    seats(tables, worker) <= (if is_willing(state, worker, span) { 1 } else { 0 })
+pub spec fn are_free(state: State, tables: [Pair], id: Str, span: Span) -> Bool {
+  are_free_after(state, started_in(state), planned_by(state, span.starts_at), tables, id, span)
+}
+
+// The same as a session starts, when no earlier one is still planned.
+pub spec fn can_start(
+  state: State,
+  started: [(Text, Session)],
+  tables: [Pair],
+  id: Str,
+  span: Span,
+) -> Bool {
+  opaque
+  are_free_after(state, started, [], tables, id, span)
+}
+
+// The revision that follows a start changes nothing that the start depended on.
+proof fn start_is_unaffected(
+  one: State,
+  other: State,
+  started: [(Text, Session)],
+  tables: [Pair],
+  id: Str,
+  span: Span,
+) {
+  about can_start(one, started, tables, id, span), can_start(other, started, tables, id, span)
+  claim if have_same_terms(one, other) {
+    can_start(one, started, tables, id, span) == can_start(other, started, tables, id, span)
   }
+}
+
+proof fn tray_is_unaffected(
+  one: State,
+  other: State,
+  started: [(Text, Session)],
+  id: Str,
+  session: Session,
+) {
+  about takes_its_tray(one, started, id, session), takes_its_tray(other, started, id, session)
+  claim if have_same_terms(one, other) {
+    takes_its_tray(one, started, id, session) == takes_its_tray(other, started, id, session)
+  }
+}
+
+spec fn have_same_terms(one: State, other: State) -> Bool {
+  identical(one, State { ..other, sessions: one.sessions, answers: one.answers })
+    and every id: Text, worker_id: Text {
+      has_declined(one, id, worker_id) == has_declined(other, id, worker_id)
+    }
+}
+
+pub spec fn are_free_after(
+  state: State,
+  started: [(Text, Session)],
+  planned: [(Text, Session)],
+  tables: [Pair],
+  id: Str,
+  span: Span,
+) -> Bool {
+  every worker: Worker {
+    seats(tables, worker)
+      <= (if is_free(state, started, planned, worker, id, span) { 1 } else { 0 })
+  }
+}
+
+pub spec fn is_free(
+  state: State,
+  started: [(Text, Session)],
+  planned: [(Text, Session)],
+  worker: Worker,
+  id: Str,
+  span: Span,
+) -> Bool {
+  is_willing(state, worker, span)
+    and not has_declined(state, id, worker.id)
+    and keeps_limit(state.election?.max_hours, started, planned, worker.id, span)
+    and keeps_limit(state.limits.row(worker.id), started, planned, worker.id, span)
+}
+
+pub spec fn has_declined(state: State, id: Str, worker_id: Str) -> Bool {
+  answer_of(state, id, worker_id) == :declined
+}
+
+pub spec fn answer_of(state: State, id: Str, worker_id: Str) -> Answer? {
+  (try state.answers.row(id)).by_worker.get(worker_id)
+}
+
+// Rule 11: nobody else can confirm or decline for a worker, or take back their declining.
+pub spec fn answers_are_own(before: State, after: State, user_id: Str) -> Bool {
+  every id: Text, worker_id: Text {
+    worker_id == user_id
+      or after.people.row(worker_id) is none
+      or says_no_more(answer_of(before, id, worker_id), answer_of(after, id, worker_id))
+  }
+}
+
+pub spec fn says_no_more(was: Answer?, answer: Answer?) -> Bool {
+  (answer == :declined) == (was == :declined) and (answer != :confirmed or was == :confirmed)
+}
+
+// Any 24 hours that have part of the span are within the limit, with these sessions' shifts.
+pub spec fn keeps_limit(
+  limit: MaxHours?,
+  started: [(Text, Session)],
+  planned: [(Text, Session)],
+  worker_id: Str,
+  span: Span,
+) -> Bool {
+  opaque
+  hours = limit else return true
+  every from: Int {
+    if span.part_in_day(from) > 0 {
+      span.part_in_day(from)
+          + shifts_in_day(started, worker_id, from)
+          + shifts_in_day(planned, worker_id, from)
+        <= hours * 3_600_000_000
+    }
+  }
+}
+
+pub spec fn shifts_in_day(sessions: [(Text, Session)], worker_id: Str, from: Int) -> Int {
+  sessions.sum(((_, session)) => shift_in_day(session, worker_id, from))
+}
+
+pub spec fn shift_in_day(session: Session, worker_id: Str, from: Int) -> Int {
+  if sits(session.tables, worker_id) { session.span.part_in_day(from) } else { 0 }
+}
+
+pub spec fn started_in(state: State) -> [(Text, Session)] {
+  started_among(state.sessions.entries())
+}
+
+pub spec fn started_among(sessions: [(Text, Session)]) -> [(Text, Session)] {
+  sessions.filter(((_, session)) => session.status is :running | :finished)
+}
+
+// The planned sessions that end by that time.
+pub spec fn planned_by(state: State, time: Moment) -> [(Text, Session)] {
+  state.sessions.entries()
+    .filter(((_, session)) => { session.status is :planned and session.span.ends_at <= time })
 }
 
 // They're approved, under this name and affiliation, and have offered the whole span.

@@ -1,9 +1,10 @@
 // Books sessions, and keeps their sizes and tables in step with everything else that's stored.
 import ./election { Election }
 import ./limits
-import ./pairing { can_fill, Pair, seats, Worker }
+import ./answers { follows }
+import ./pairing { Pair, seats, sits, Worker }
 import ./promises
-import ./projection { Arrival, Forecast, no_progress, Turn }
+import ./projection { Arrival, Forecast, is_sized, Load, no_progress, processed, Turn }
 import ./proofs/staffing
 import ./proofs/supply
 import ./room { Room }
@@ -52,7 +53,7 @@ pub fn forecast_of(state: State, election: Election) -> Forecast {
 }
 
 pub fn room_of(state: State, election: Election) -> Room {
-  claim is_room_of(state, election, result)
+  claim staffing.is_room_of(state, election, result, [])
 
   offers = state.hours.all().to_list().map(((id, hours)) => {
     person = state.people.get(id) else panic("hours are removed with their worker")
@@ -61,23 +62,25 @@ pub fn room_of(state: State, election: Election) -> Room {
     Offer { worker: Worker { id, name: person.name, affiliation }, hours, limit }
   })
 
-  prove every j in 0..offers.size {
-    every i in 0..j { offers[i].worker.id != offers[j].worker.id }
-  }
-
-  prove every worker: Worker { offers.count(offer => offer.worker == worker) <= 1 }
-  prove if promises.only_workers_offer_hours(state) {
-    every span: Span {
-      every offer in offers {
-        offer.hours.include(span) == promises.is_willing(state, offer.worker, span)
-      }
-    }
-  }
-
   var room = Room { election, offers }
-  for session in state.sessions.all().values() {
+  sessions = state.sessions.all().to_list()
+  for at, (id, session) in sessions {
+    invariant room.election == election and staffing.has_stored_terms(state, election, room.offers)
+    invariant staffing.has_shifts_of(room.offers, promises.started_among(sessions[..at]), [])
+
+    spec was = room
     match session.status {
-      :running | :finished => room.add_shifts(session.span, session.tables)
+      :running | :finished => {
+        room.add_shifts(session.span, session.tables)
+        proof staffing.shifts_add_up(
+          was,
+          room,
+          session,
+          promises.started_among(sessions[..at]),
+          [],
+          id,
+        )
+      }
       :planned => room.add_bookings(session.span, session.tables)
       :canceled | :missed => {}
     }
@@ -126,21 +129,46 @@ pub fn revise(edit state: State, now: Moment) {
     }
   }
 
+  claim identical(promises.started_in(state), promises.started_in(old state))
+  claim if state.election is not none { answers_follow_seats(old state, state) }
+  claim every id: Text, worker_id: Text {
+    promises.says_no_more(
+      promises.answer_of(old state, id, worker_id),
+      promises.answer_of(state, id, worker_id),
+    )
+  }
+
   election = state.election else return
   mark_missed(edit state, now)
   resize_planned(edit state, election)
+  spec resized = state
   follow_seats(edit state)
+  proof staffing.started_are_kept(old state, state)
+  proof if promises.hold(resized) { staffing.other_answers_are_free(resized, state) }
 }
 
 // Stands down those who have lost a confirmed seat, and clears that once they're seated again.
 fn follow_seats(edit state: State) {
-  for (id, answers) in state.answers.all().to_list() {
+  claim identical(state, State { ..old state, answers: state.answers })
+  claim answers_follow_seats(old state, state)
+
+  rows = state.answers.all().to_list()
+  for at, (id, given) in rows {
+    invariant every key: Text {
+      if rows[..at].any(done => done.0 == key) {
+        state.sessions.row(key) is some(session)
+          and (old state).answers.row(key) is some(was)
+          and state.answers.row(key) is some(updated)
+          and updated.follow(was, session.tables)
+      } else {
+        identical(state.answers.row(key), (old state).answers.row(key))
+      }
+    }
+
     session = state.sessions.get(id) else panic("only a session can be answered for")
-    changes = answers.changes_for(session.tables)
-    if changes.is_empty() { continue }
-    _ = state.answers.update(id, stale => {
-      for (worker_id, answer) in changes { stale.set(worker_id, answer) }
-    })
+    if not given.are_current(session.tables) {
+      state.answers.put(id, given.updated_for(session.tables))
+    }
   }
 }
 
@@ -172,45 +200,145 @@ fn resize_planned(edit state: State, election: Election) {
 
   claim if state.election == election and promises.is_orderly(state) { promises.hold(state) }
 
-  sessions = upcoming(state)
-  staffings = staff_in_order(state, election, sessions)
-  for at, (id, session) in sessions {
-    invariant every key: Text {
-      if sessions[..at].any(done => done.0 == key) {
-        is_resized((old state).sessions.row(key), state.sessions.row(key), election)
-      } else {
-        identical(state.sessions.row(key), (old state).sessions.row(key))
-      }
+  (sessions, forecast) = (upcoming(state), forecast_of(state, election))
+  Revision { resized, turns, loads } = staff_in_order(state, election, forecast, sessions)
+  for at, (id, session) in resized {
+    invariant every i in 0..at {
+      identical(state.sessions.row(sessions[i].0), some(resized[i].1))
     }
 
-    Staffing { envelopes, tables } = staffings[at]
-    if envelopes != session.envelopes or tables != session.tables {
-      _ = state.sessions.update(id, stale => stale.resize(envelopes, tables))
+    invariant every key: Text {
+      sessions[..at].any(done => done.0 == key)
+        or identical(state.sessions.row(key), (old state).sessions.row(key))
+    }
+
+    if session != sessions[at].1 { state.sessions.put(id, session) }
+  }
+
+  prove every key: Text {
+    is_resized((old state).sessions.row(key), state.sessions.row(key), election)
+  }
+
+  prove lists_upcoming(state, resized)
+  proof if state.election == election and promises.is_orderly(state) {
+    staffing.started_are_kept(old state, state)
+    supply.loads_are_supplied(state, election, resized, forecast, turns, loads)
+    prove every i, (id, session) in resized {
+      if session.status is :planned {
+        staffing.is_staffed(
+          state,
+          election,
+          promises.planned_by(state, session.span.starts_at),
+          id,
+          session,
+          turns[i].capacity,
+        )
+      }
+    } by {
+      staffing.stays_staffed(old state, state, election, resized, i, turns[i].capacity)
     }
   }
 }
 
-pub data Staffing { envelopes: Size, tables: List<Pair> }
+// The sessions to come as they should be, and how each was sized.
+data Revision {
+  resized: List<(Text, Session)>,
+  turns: ProofOnly<List<Turn>>,
+  loads: ProofOnly<List<Load>>,
+}
 
 // Each session's pile and workers depend on the sessions before it. A running one stays as it is.
-fn staff_in_order(state: State, election: Election, sessions: [(Text, Session)]) -> List<Staffing> {
-  forecast = forecast_of(state, election)
-  var room = room_of(state, election), done = no_progress, staffings = List<Staffing>()
-  for (id, session) in sessions {
-    answers = state.answers_for(id)
-    crew = room.crew(session.span, answers)
-    envelopes = forecast.load(turn_of(crew, session), done).envelopes
-    done.at(session.step) += envelopes
-    if session.status is :planned {
-      tables = crew.book_tables(session.step, envelopes, session.tables)
-      room.add_shifts(session.span, tables)
-      staffings.push(Staffing { envelopes, tables })
-    } else {
-      staffings.push(Staffing { envelopes: session.envelopes, tables: session.tables })
+fn staff_in_order(
+  state: State,
+  election: Election,
+  forecast: Forecast,
+  sessions: [(Text, Session)],
+) -> Revision {
+  claim result.resized.size == sessions.size
+  claim result.turns.size == sessions.size and result.loads.size == sessions.size
+  claim every i in 0..sessions.size {
+    result.resized[i].0 == sessions[i].0
+      and is_resized(sessions[i].1, result.resized[i].1, election)
+  }
+
+  claim every i in 0..sessions.size {
+    is_sized(forecast, result.turns[i], result.loads[..i], result.loads[i])
+      and (not sessions[i].1.holds_room()
+        or supply.takes_load(result.resized[i].1, result.turns[i], result.loads[i]))
+  }
+
+  claim if state.election == election and promises.only_workers_offer_hours(state) {
+    every i, (id, session) in result.resized {
+      session.status is not :planned
+        or staffing.is_staffed(
+          state,
+          election,
+          staffing.planned_among(result.resized[..i]),
+          id,
+          session,
+          result.turns[i].capacity,
+        )
     }
   }
 
-  staffings
+  var room = room_of(state, election), done = no_progress, resized = List<(Text, Session)>()
+  spec var turns = List<Turn>()
+  spec var loads = List<Load>()
+  for at, (id, session) in sessions {
+    invariant resized.size == at and turns.size == at and loads.size == at
+    invariant done.checking == processed(loads, :checking)
+      and done.opening == processed(loads, :opening)
+      and done.flattening == processed(loads, :flattening)
+    invariant staffing.is_room_of(state, election, room, staffing.planned_among(resized))
+    invariant every i in 0..at {
+      resized[i].0 == sessions[i].0 and is_resized(sessions[i].1, resized[i].1, election)
+    }
+
+    invariant every i in 0..at {
+      is_sized(forecast, turns[i], loads[..i], loads[i])
+        and (not sessions[i].1.holds_room() or supply.takes_load(resized[i].1, turns[i], loads[i]))
+    }
+
+    invariant if state.election == election and promises.only_workers_offer_hours(state) {
+      every i in 0..at {
+        resized[i].1.status is not :planned
+          or staffing.is_staffed(
+            state,
+            election,
+            staffing.planned_among(resized[..i]),
+            resized[i].0,
+            resized[i].1,
+            turns[i].capacity,
+          )
+      }
+    }
+
+    spec staffed = staffing.planned_among(resized)
+    answers = state.answers_for(id)
+    crew = room.crew(session.span, answers)
+    turn = turn_of(crew, session)
+    load = forecast.load(turn, done)
+    var next = copy session
+    if session.status is :planned {
+      next.resize(load.envelopes, crew.book_tables(session.step, load.envelopes, session.tables))
+      prove if state.election == election and promises.only_workers_offer_hours(state) {
+        staffing.is_staffed(state, election, staffed, id, next, turn.capacity)
+      } by {
+        staffing.crew_is_free(state, election, room, staffed, id, answers, crew)
+      }
+
+      spec was = room
+      room.add_shifts(next.span, next.tables)
+      proof staffing.shifts_add_up(was, room, next, promises.started_in(state), staffed, id)
+    }
+
+    done.at(session.step) += load.envelopes
+    resized.push((id, next))
+    spec turns = turns + [turn]
+    spec loads = loads + [load]
+  }
+
+  Revision { resized, turns: proof_only(turns), loads: proof_only(loads) }
 }
 
 // Announces a session, which gets its size and tables at the next revision.
@@ -258,8 +386,19 @@ pub fn book(edit state: State, id: Str, step: Step, span: Span, now: Moment) -> 
 // cut down to the envelopes that are really in its tray.
 pub fn started(state: State, id: Str, take session: Session, now: Moment) -> Session {
   spec planned = old session
+  spec shifts = promises.started_in(state)
   claim if succeeds {
     0 < result.envelopes <= state.ledger.trays.waiting.at(result.step)
+  }
+
+  claim if succeeds {
+    planned.status is :planned
+      and planned.span.starts_at <= now < planned.span.ends_at
+      and result.status is :running
+      and result.started_at == now
+      and result.has_notice_of(planned)
+      and result.observers == planned.observers
+      and every other: Text { state.sessions.row(other)?.status != :running }
   }
 
   // A planned session that has work and workers can start in its hours, if the room is free.
@@ -270,40 +409,40 @@ pub fn started(state: State, id: Str, take session: Session, now: Moment) -> Ses
       and planned.envelopes > 0
       and state.ledger.trays.waiting.at(planned.step) > 0
       and not planned.tables.is_empty()
-      and promises.are_willing(state, planned.tables, planned.span)
+      and promises.can_start(state, shifts, planned.tables, id, planned.span)
       and every other: Text { state.sessions.row(other)?.status != :running } {
     succeeds
   }
 
   claim if succeeds and promises.only_workers_offer_hours(state) {
-    promises.are_willing(state, result.tables, result.span)
+    promises.can_start(state, shifts, result.tables, id, result.span)
   }
 
   // If it was planned with the right tables, it starts with the right ones, and with no more.
   claim if succeeds
       and promises.only_workers_offer_hours(state)
       and state.election is some(election)
-      and promises.are_willing(state, planned.tables, planned.span)
+      and promises.can_start(state, shifts, planned.tables, id, planned.span)
       and promises.tables_match_work(planned, election) {
     promises.tables_match_work(result, election) and result.tables.size <= planned.tables.size
   }
 
-  // If the schedule is up to date, it leaves no work that it could do.
+  // If the schedule is up to date, it has the right tables and leaves no work that it could do.
   claim if succeeds
       and promises.hold(state)
       and none_has_lapsed(state, now)
       and identical(state.sessions.row(id), some(planned)) {
-    promises.takes_its_tray(state, result)
+    promises.takes_its_tray(state, shifts, id, result)
+      and state.election is some(election)
+      and promises.tables_match_work(result, election)
+      and result.tables.size <= planned.tables.size
   }
 
   room = room_of(state, state.election else fail Refusal.no_election)
   answers = state.answers_for(id)
   crew = room.crew(session.span, answers)
-  prove if promises.only_workers_offer_hours(state)
-      and promises.are_willing(state, session.tables, session.span) {
-    crew.can_staff(session.tables.size)
-  } by {
-    staffing.willing_can_staff(state, room.election, room, crew, session.tables)
+  proof if promises.only_workers_offer_hours(state) {
+    staffing.crew_is_free(state, room.election, room, [], id, answers, crew)
   }
 
   session.start(now)
@@ -312,6 +451,7 @@ pub fn started(state: State, id: Str, take session: Session, now: Moment) -> Ses
 
   proof if none_has_lapsed(state, now) {
     supply.first_finds_its_tray(state, room.election, session.step, session.span.starts_at)
+    prove promises.planned_by(state, session.span.starts_at).is_empty()
   }
 
   envelopes = min(session.envelopes, state.ledger.trays.waiting.at(session.step))
@@ -350,12 +490,15 @@ pub spec fn is_forecast_of(state: State, election: Election, forecast: Forecast)
     }
 }
 
-pub spec fn is_room_of(state: State, election: Election, room: Room) -> Bool {
-  has_the_willing = every worker: Worker, span: Span {
-    room.offers_by(worker, span) == (if promises.is_willing(state, worker, span) { 1 } else { 0 })
+spec fn answers_follow_seats(before: State, after: State) -> Bool {
+  opaque
+  every id: Text, worker_id: Text {
+    follows(
+      promises.answer_of(before, id, worker_id),
+      promises.answer_of(after, id, worker_id),
+      after.sessions.row(id) is some(session) and sits(session.tables, worker_id),
+    )
   }
-
-  room.election == election and (has_the_willing or not promises.only_workers_offer_hours(state))
 }
 
 spec fn none_has_lapsed(state: State, now: Moment) -> Bool {

@@ -56,6 +56,10 @@ pub fn State.lists(self, affiliation: Str) -> Bool {
 }
 
 pub fn State.answers_for(self, session_id: Str) -> Answers {
+  claim every worker_id: Text {
+    result.by_worker.get(worker_id) == promises.answer_of(self, session_id, worker_id)
+  }
+
   @answers.get(session_id) else no_answers
 }
 
@@ -64,6 +68,16 @@ pub fn State.answer(self, session_id: Str, worker_id: Str) -> Answer? {
 }
 
 pub fn State.set_answer(edit self, session_id: Str, worker_id: Str, answer: Answer?) {
+  claim identical(self, State { ..old self, answers: @answers })
+  claim every id: Text, worker: Text {
+    promises.answer_of(self, id, worker)
+      == if id == session_id and worker == worker_id {
+        answer
+      } else {
+        promises.answer_of(old self, id, worker)
+      }
+  }
+
   if @answer(session_id, worker_id) == answer { return }
   var given = @answers_for(session_id)
   given.set(worker_id, answer)
@@ -75,6 +89,7 @@ pub fn State.remove_person(edit self, id: Str) {
   claim @people.row(id) is none and @people.differs_only_at(old @people, id)
   claim @hours.row(id) is none and @hours.differs_only_at(old @hours, id)
   claim @limits.row(id) is none and @limits.differs_only_at(old @limits, id)
+  claim only_loses_answers(old self, self, id)
   claim every key: Text {
     only_loses_observers((old @sessions).row(key), @sessions.row(key))
   }
@@ -82,13 +97,25 @@ pub fn State.remove_person(edit self, id: Str) {
   @people.remove(id)
   @hours.remove(id)
   @limits.remove(id)
-  for session_id in @answers.all().keys() { @set_answer(session_id, id, none) }
+  for session_id in @answers.all().keys() {
+    invariant only_loses_answers(old self, self, id)
+
+    @set_answer(session_id, id, none)
+  }
+
   for (session_id, session) in schedule.upcoming(self) {
     invariant every key: Text {
       only_loses_observers((old @sessions).row(key), @sessions.row(key))
     }
 
     if session.observers.has(id) { _ = @sessions.update(session_id, held => held.release(id)) }
+  }
+}
+
+spec fn only_loses_answers(before: State, after: State, leaver: Str) -> Bool {
+  every id: Text, worker: Text {
+    worker == leaver
+      or promises.answer_of(after, id, worker) == promises.answer_of(before, id, worker)
   }
 }
 
@@ -159,6 +186,7 @@ pub State is saved_state.Stored {
       }
 
       proved require promises.keep_records(before, after, tx.now)
+      proved require promises.answers_are_own(before, after, tx.user_id)
     }
   }
 }
@@ -173,8 +201,7 @@ fn guard_answers(before: State, after: State, edit tx: Tx) {
     }))
   })
 
-  kept_own_answers = tx.keeps_rule("only a worker answers for themselves", are_own)
-  proved require kept_own_answers
+  tx.guard_rule("only a worker answers for themselves", are_own)
 }
 
 // Another's change can stand a worker down, and seat them again, but can't speak for them.

@@ -93,7 +93,7 @@ proof fn done_is_processed(
 }
 
 // Two lists without repeats have the same sum if they share every item that adds to it.
-proof fn same_items_same_sum<T: Exact>(a: [T], b: [T], amount: fn(T) -> Int) {
+pub proof fn same_items_same_sum<T: Exact>(a: [T], b: [T], amount: fn(T) -> Int) {
   require a.all_distinct(item => item), b.all_distinct(item => item)
   require every item in a { amount(item) == 0 or b.has(item) }
   require every item in b { a.has(item) }
