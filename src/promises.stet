@@ -372,10 +372,12 @@ pub spec fn started_among(sessions: [(Text, Session)]) -> [(Text, Session)] {
   sessions.filter(((_, session)) => session.status is :running | :finished)
 }
 
-// The planned sessions that end by that time.
 pub spec fn planned_by(state: State, time: Moment) -> [(Text, Session)] {
-  state.sessions.entries()
-    .filter(((_, session)) => { session.status is :planned and session.span.ends_at <= time })
+  state.sessions.entries().filter(((_, session)) => is_planned_by(session, time))
+}
+
+pub spec fn is_planned_by(session: Session, time: Moment) -> Bool {
+  session.status is :planned and session.span.ends_at <= time
 }
 
 // They're approved, under this name and affiliation, and have offered the whole span.
