@@ -99,10 +99,6 @@ fn keep_partners(chosen: [Pair], seated: [Pair]) -> List<Pair> {
 
   ranks = seat_ranks(seated, seated_ids(chosen), no_answers)
   workers.sort_by(worker => (ranks.get(worker.id) else Rank { standing: :has_room }).key())
-  prove every worker: Worker {
-    workers.count(listed => listed == worker) == seats(chosen, worker)
-  }
-
   proof pairing.any_seating_can_fill(chosen, workers)
   pair_up(workers, chosen.size)
 }

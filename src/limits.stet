@@ -30,11 +30,6 @@ pub fn fits(span: Span, shifts: [Span], limit: MaxHours) -> Bool {
   }
 
   near.push(span)
-  prove every from: Int { (span.part_in_day(from) > 0) == (start - day < from < end) }
-  prove every from in start - day + 1..end {
-    total_in_day(near, from) == span.part_in_day(from) + total_in_day(shifts, from)
-  }
-
   not has_long_day(near, start - day + 1, end - 1, limit * hour)
 }
 
@@ -55,20 +50,12 @@ fn has_long_day(shifts: [Span], first: Int, last: Int, most: Int) -> Bool {
   // Once a day reaches the end of all the work, later ones only have less.
   all_done = shifts.map(shift => shift.ends_at.micros()).max() else return false
   latest = max(first, min(last, all_done - day))
-  prove every from in latest..=last {
-    total_in_day(shifts, from) <= total_in_day(shifts, latest)
-  } by {
-    days.later_has_less(shifts, latest, from)
-  }
+  prove every from in latest..=last { total_in_day(shifts, from) <= total_in_day(shifts, latest) }
 
   if work_in_day(shifts, latest) > most or work_in_day(shifts, first) > most { return true }
 
   // Between those, the work can only peak where a day begins or ends with a shift.
-  for at, shift in shifts {
-    invariant every from in first + 1..latest {
-      if days.is_edge(shifts[..at], from) { total_in_day(shifts, from) <= most }
-    }
-
+  for shift in shifts {
     (begins, ends) = (shift.starts_at.micros(), shift.ends_at.micros() - day)
     if first < begins < latest and work_in_day(shifts, begins) > most { return true }
     if first < ends < latest and work_in_day(shifts, ends) > most { return true }

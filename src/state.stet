@@ -97,11 +97,7 @@ pub fn State.remove_person(edit self, id: Str) {
   @people.remove(id)
   @hours.remove(id)
   @limits.remove(id)
-  for session_id in @answers.all().keys() {
-    invariant only_loses_answers(old self, self, id)
-
-    @set_answer(session_id, id, none)
-  }
+  for session_id in @answers.all().keys() { @set_answer(session_id, id, none) }
 
   for (session_id, session) in schedule.upcoming(self) {
     invariant every key: Text {

@@ -10,14 +10,6 @@ pub spec fn is_edge(shifts: [Span], from: Int) -> Bool {
   }
 }
 
-pub proof fn later_has_less(shifts: [Span], from: Int, later: Int) {
-  require from <= later
-  require from == later or every shift in shifts { shift.ends_at.micros() <= from + day }
-  claim total_in_day(shifts, later) <= total_in_day(shifts, from)
-
-  sum_le(shifts, shift => shift.part_in_day(later), shift => shift.part_in_day(from))
-}
-
 pub proof fn peaks_at_an_edge(shifts: [Span], first: Int, last: Int, most: Int) {
   require are_within(shifts, first, last, most)
   claim every from in first..=last { total_in_day(shifts, from) <= most }

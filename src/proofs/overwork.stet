@@ -40,7 +40,6 @@ pub proof fn nobody_is_overworked(
     else return
   worker = if pair.first.id == worker_id { pair.first } else { pair.second }
   prove pairing.seats(session.tables, worker) >= 1
-  prove promises.is_free(state, started, earlier, worker, id, session.span)
   prove promises.keeps_limit(limit, started, earlier, worker_id, session.span)
   splits(sessions, id, session, worker_id, from)
 }

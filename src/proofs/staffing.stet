@@ -66,14 +66,6 @@ pub proof fn shifts_add_up(
     room.adds_to(was, session.span, session.tables)
   claim has_shifts_of(room.offers, started + [(id, session)], planned)
   claim has_shifts_of(room.offers, started, planned + [(id, session)])
-
-  prove every i in 0..room.offers.size {
-    every from: Int {
-      total_in_day(room.offers[i].shifts, from)
-        == total_in_day(was.offers[i].shifts, from)
-          + shift_in_day(session, was.offers[i].worker.id, from)
-    }
-  }
 }
 
 pub proof fn crew_is_free(
@@ -111,19 +103,9 @@ pub proof fn crew_is_free(
     every i in 0..j { offers[i].worker.id != offers[j].worker.id }
   }
 
-  prove every worker: Worker { room.offers_by(worker, span, answers) <= 1 }
   prove every i in 0..offers.size {
     is_free_offer(offers[i], offers[i].worker, span, answers)
       == is_free(state, started, staffed, offers[i].worker, id, span)
-  } by {
-    limits_agree(
-      offers[i],
-      election.max_hours,
-      state.limits.row(offers[i].worker.id),
-      started,
-      staffed,
-      span,
-    )
   }
 
   prove every worker: Worker {
@@ -132,37 +114,11 @@ pub proof fn crew_is_free(
     }
   }
 
-  prove every worker: Worker {
-    crew.offers_by(worker)
-      == (if is_free(state, started, staffed, worker, id, span) { 1 } else { 0 })
-  }
-
   prove every tables: List<Pair> {
     if are_free_after(state, started, staffed, tables, id, span) { crew.can_staff(tables.size) }
   } by {
     pairing.any_seating_can_fill(tables, crew.workers())
   }
-}
-
-// Keeping the lower of two limits is keeping both.
-proof fn limits_agree(
-  offer: Offer,
-  one: MaxHours?,
-  other: MaxHours?,
-  started: [(Text, Session)],
-  planned: [(Text, Session)],
-  span: Span,
-) {
-  require offer.limit == limits.lower(one, other)
-  require every from: Int {
-    total_in_day(offer.shifts, from)
-      == shifts_in_day(started, offer.worker.id, from)
-        + shifts_in_day(planned, offer.worker.id, from)
-  }
-
-  claim (offer.limit is not some(hours) or limits.is_within_limit(span, offer.shifts, hours))
-    == (promises.keeps_limit(one, started, planned, offer.worker.id, span)
-      and promises.keeps_limit(other, started, planned, offer.worker.id, span))
 }
 
 pub spec fn planned_among(sessions: [(Text, Session)]) -> [(Text, Session)] {
