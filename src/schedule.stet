@@ -248,6 +248,7 @@ data Revision {
 }
 
 // Each session's pile and workers depend on the sessions before it. A running one stays as it is.
+// src/proposal.stet rehearses a plan by these same steps.
 fn staff_in_order(
   state: State,
   election: Election,

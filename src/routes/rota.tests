@@ -1,4 +1,3 @@
-import arrays
 import server/scenarios
 import ../cases { answer, book, monday, one_table, rota, seating, set_limit, tuesday, with_office }
 import ../samples { march }
@@ -43,10 +42,11 @@ test "there's a rota before there's an election" {
 
 test "minutes are added up before they're rounded down, and lists are in order of time" {
   with_office(one_table(), workers: 2, envelopes: 5_000, manager => {
-    [third, first, second] = arrays.map([17, 9, 13], hour => {
+    ids = [17, 9, 13].map(hour => {
       book(manager, Span { starts_at: march(8, hour), ends_at: march(8, hour + 1) + 50s })
     })
 
+    (third, first, second) = (ids[0], ids[1], ids[2])
     expect answer(log_in("bob"), second, "confirmed").status() == 200
     expect rota(manager, "minutes_booked") == ["182", "182"]
     expect rota(manager, "unconfirmed")
