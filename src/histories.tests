@@ -352,14 +352,18 @@ fn ids_json(bookings: [Booking]) -> Text { json.encode(bookings.map(it => it.id)
 // The server may revise just once for a missed session and a request, where the model revises for
 // each. That can keep a worker in a seat that they'd have lost for a moment. So this takes the
 // seats from the server, and the model then has to find nothing to change in them.
-fn History.adopt_seats(edit self) {
+// `earlier` has the sessions as they were before either, and so says who may still be confirmed.
+fn History.adopt_seats(edit self, earlier: [Booking]) {
   shown = @manager.get("/rota")
   for at, booking in copy @office.bookings {
     if not booking.is_to_come() { continue }
     seated = @seated_at(booking.id)
     edit adopted = @office.bookings[at]
     adopted.seated = seated
-    adopted.confirmed.add_all(booking.stood_down)
+    if earlier.first_where(it => it.id == booking.id) is some(was) {
+      adopted.confirmed.add_all(was.confirmed)
+    }
+
     adopted.stood_down = Set()
     for i, helper in @office.helpers {
       is_listed = ["unconfirmed", "stood_down"].map(list => {
@@ -422,16 +426,13 @@ test "the server agrees with a plain office, whatever happens" (actions: [Action
   })
 }
 
-test "a request that beats the job to a missed session is answered as if it hadn't" (
-  earlier: [Action; 6],
-  requests: [Action; 4],
-) {
-  set_time_limit(5m)
+fn beat_the_job(earlier: [Action], requests: [Action]) {
   with_election(manager => {
     var history = opening_history(manager)
     history.play(earlier)
     for request in requests {
-      next = history.office.bookings.first_where(it => it.status is :planned) else return
+      bookings = copy history.office.bookings
+      next = bookings.first_where(it => it.status is :planned) else return
       history.jump_to(next.to)
 
       // The planned sessions are seated afresh, and this test doesn't stop to see how.
@@ -439,10 +440,22 @@ test "a request that beats the job to a missed session is answered as if it hadn
       history.seating.retain((id, _) => id == running)
       history.act(request)
       wait_for_job()
-      history.adopt_seats()
+      history.adopt_seats(bookings)
       history.compare()
     }
   })
+}
+
+test "a request that beats the job to a missed session is answered as if it hadn't" (
+  earlier: [Action; 6],
+  requests: [Action; 4],
+) {
+  set_time_limit(5m)
+  beat_the_job(earlier, requests)
+}
+
+test "a recount that beats the job may keep a confirmed seat that the missed session would cost" {
+  beat_the_job([:confirm_seats(2, [0, 0])], [:recount(0, 1, 1)])
 }
 
 test "an election with a cancellation, a recount and a corrected count is worked to its end" {
