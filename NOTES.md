@@ -2,8 +2,7 @@
 
 ## Open questions
 These were decided here. The owner may want other answers.
-- **What is a "whole pair" when only one of the two has confirmed?** It's whole, as it is today, if both are still free. Among those who have confirmed, pairs in which both have come first. So if ann, cat and dan have confirmed and bob hasn't, the last table goes to cat and dan, and not to ann and dan. The alternative is to count only pairs that are wholly in one group, which splits more of them.
-- **May `/plan` take a worker from a session that's already booked?** Only if the plan is then better than the best that it found without. The alternative is never to, which protects confirmed shifts but can leave more envelopes waiting.
+- **Does a stand-in have to be free for the whole session?** Yes, since the whole shift becomes theirs, and rules 6 and 9 then apply. So one who offered only the rest of it, has declined it, or would go over their limit is refused until they change that themselves, or the manager raises the election's limit. The alternative is to take the manager's word, which records whoever really sat down but lets those rules be broken.
 
 ## Rules that must always hold
 1. No session is planned to process more envelopes than will have reached its step.
@@ -14,9 +13,11 @@ These were decided here. The owner may want other answers.
 6. Nobody is booked outside the hours that they offered, or in two places at once.
 7. The room is never overbooked, with sessions, tables or observers.
 8. Once a password is changed or a manager is replaced, the earlier password and tokens never work again, even after a restart.
-9. No session is planned or started with a worker whom it would take over their limit in any 24 hours, or who has declined it.
+9. No session is planned or started with a worker, or given a stand-in, whom it would take over their limit in any 24 hours, or who has declined it.
 10. A planned session takes as much of its pile as its free workers could do, in mixed pairs, at the room's tables.
 11. Only a worker sets their own limit or answers, and only they and the manager see them.
+12. Once a session has started, its workers change only by the manager's replacements, and each of those stays on record for good.
+13. A replacement changes no tray, and neither the size of its session nor any other seat there. A finished session never changes.
 
 ## Other rules
 - A role and an affiliation are declared on joining and can't be changed. To correct one, or to replace a lost password, the manager removes the person and they join again.
@@ -28,6 +29,8 @@ These were decided here. The owner may want other answers.
 - An election that was saved with look-alike affiliations goes on treating them as different. Its settings, including `max_hours`, can't change until only one of them is listed, so the manager first has to remove the approved workers of the others.
 - Two unaffiliated workers aren't a mixed pair. If the manager lists "Unaffiliated", it's one affiliation like any other.
 - A worker is booked only if their hours cover the whole session. Two who both keep their seats stay together, unless splitting them fills another table. An answer of "confirmed" or "none" from someone who's seated moves nobody.
+- A seated pair is whole if both are still free. Among those who have confirmed, pairs in which both have come first.
+- `/plan` takes a worker from a session that's already booked only if the plan is then better than the best that it found without.
 - A shift counts for the part of it that's inside the 24 hours. It counts in full even if its session started late or finished early, and so does a second one that's booked in the time that this freed.
 - A worker who's already over a lowered limit is kept out of only those sessions that share 24 hours with the excess.
 - A worker's later shifts, and their hours in all, are those that they hold as a session is staffed, before the sessions after it are revised.
@@ -42,7 +45,9 @@ These were decided here. The owner may want other answers.
 - A session has to end by the time that counting starts. One that's booked by hand needn't be in a slot, and changing the slots moves no session.
 - A planned session that loses all its work or its workers stays announced with no tables, and gets them back if that changes. One that hasn't started by its end is `missed`.
 - A session can start only within its announced hours, and after the one before it has been finished. It's then cut down to what's in its tray, but not for a late start.
-- A running session keeps its size and its workers, even one who withdraws or is removed. Until it's finished, no session can be booked ahead of it (as one could be if the clock were set back), the trays can't be recounted, and no correction can take its envelopes away.
+- A running session keeps its size, and keeps even a worker who withdraws or is removed until they're replaced. Until it's finished, no session can be booked ahead of it (as one could be if the clock were set back), the trays can't be recounted, and no correction can take its envelopes away.
+- A worker can be replaced for as long as the session is running, even past its announced end, and any number of times. The manager's own id and a removed person's are unknown stand-ins, and a 404 comes before any 409.
+- A stand-in's affiliation has to differ from the partner's, even if the partner has been removed. If the partner's has since left the list, a look-alike of it counts as the same.
 - A session's count may be over its plan, but not over what's in its tray. A recount corrects a wrong count, or returns set-aside envelopes to a pile, and replaces the earlier figures. It has to add up to the envelopes received, and there's no tray for "missing".
 - A delivery's count may carry a recount, which has to add up using the new count. Both take effect, or neither does. A running session is the first reason to refuse it, then the quota of envelopes, and then the total.
 - New settings are refused if a planned session would then have too little notice or end after counting starts, or if reserved places or running tables wouldn't fit. A session goes on showing the notice period that it was announced with.
