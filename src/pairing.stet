@@ -16,6 +16,17 @@ pub fn Pair.partner_of(self, worker_id: Str) -> Worker? {
   if @first.id == worker_id { @second } else if @second.id == worker_id { @first } else { none }
 }
 
+// Gives that worker's seat to the stand-in, and returns who had it.
+pub fn Pair.replace(edit self, worker_id: Str, take stand_in: Worker) -> Worker {
+  require @partner_of(worker_id) is some(partner) and partner.affiliation != stand_in.affiliation
+
+  if @first.id == worker_id {
+    replace(edit @first, stand_in)
+  } else {
+    replace(edit @second, stand_in)
+  }
+}
+
 pub fn seated_ids(pairs: [Pair]) -> Set<Str> {
   claim every id: Text { result.has(id) == sits(pairs, id) }
 

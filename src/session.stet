@@ -1,7 +1,7 @@
 // One session, from its announcement to its count.
 import server/store
 import ./election { Election }
-import ./pairing { Pair }
+import ./pairing { Pair, Worker }
 import ./spans { Span }
 import ./steps { Step }
 import ./trays { Envelopes }
@@ -11,6 +11,9 @@ pub type Status = planned | running | finished | canceled | missed
 
 // What was counted when a session finished.
 pub data Outcome { passed: Envelopes, set_aside: Envelopes }
+
+// The stand-in took the worker's seat at that time. Tables are numbered from 1.
+pub data Replacement { table_number: Int, at: Moment, worker: Worker, stand_in: Worker }
 
 pub type Session {
   pub readonly step: Step,
@@ -23,6 +26,7 @@ pub type Session {
   pub readonly observers: List<Text> = [],
   pub readonly started_at: Moment? = none,
   pub readonly outcome: Outcome? = none,
+  pub readonly replacements: List<Replacement> = [],  // oldest first
 }
   // No session starts before the observers' notice period ends, on paper or in fact.
   claim @notice_ends_at <= @span.starts_at
@@ -110,6 +114,20 @@ pub fn Session.start(edit self, now: Moment) {
   if now < @span.starts_at { fail Refusal.too_early }
   @started_at = now
   @status = :running
+}
+
+// The worker has to be at that table, and the stand-in has to make a mixed pair with their partner.
+pub fn Session.replace(
+  edit self,
+  table_index: Size,
+  worker_id: Str,
+  stand_in: Worker,
+  now: Moment,
+) {
+  require @status is :running
+
+  worker = @tables[table_index].replace(worker_id, stand_in)
+  @replacements.push(Replacement { table_number: table_index + 1, at: now, worker, stand_in })
 }
 
 pub fn Session.finish(edit self, outcome: Outcome) {

@@ -35,3 +35,19 @@ test "a session that never starts is missed" {
   session.lapse_if_over(march(3, 12))
   expect session.status == :missed and not session.holds_room()
 }
+
+test "a stand-in takes one seat, and the replacement is recorded" {
+  parties = ["Red", "Blue", "Red", "Blue"]
+  seated = List.filled_by(4, at => Worker { id: "{at}", name: "", affiliation: parties[at] })
+  var session = announced(on_march(3, 9, 12), march(1, 9))
+  session.resize(600, pairing.pair_up(seated, 2))
+  session.start(march(3, 9))
+
+  (seat, stand_in) = (each(0..4), Worker { id: "new", name: "gil", affiliation: "Green" })
+  session.replace(seat / 2, "{seat}", stand_in, march(3, 10))
+  expect session.tables.flat_map(pair => pair.workers())
+    == seated[..seat] + [stand_in] + seated[seat + 1..]
+  expect session.replacements == [
+    Replacement { table_number: seat / 2 + 1, at: march(3, 10), worker: seated[seat], stand_in },
+  ]
+}

@@ -19,6 +19,7 @@ test "a session's count moves the envelopes and resizes the next session" {
 
     set_clock(march(3, 9))
     expect start_session(manager, first).status() == 200
+    expect manager.get("/sessions/{first}").json_at("replacements") == "[]"
     set_clock(march(4, 9))
     expect refusal(start_session(manager, second)) == "409 room_taken"
     expect refusal(finish_session(manager, first, 400, 1)) == "409 too_few_waiting"

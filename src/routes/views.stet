@@ -2,7 +2,7 @@
 import format
 import json { Json }
 import ../pairing { Worker }
-import ../session { Outcome, Session, Status }
+import ../session { Outcome, Replacement, Session, Status }
 import ../state { State }
 import ../steps { Step }
 
@@ -32,6 +32,7 @@ pub data Observer { id: Text, name: Text? }
 pub data Detail {
   notice: format.Flat<Notice>,
   pairs: List<List<Worker>>,
+  replacements: List<Replacement>,
   observers: List<Observer>,
   started_at: Moment?,
   outcome: Outcome?,
@@ -87,6 +88,7 @@ pub fn detail(state: State, id: Str, session: Session) -> Detail {
   Detail {
     notice: format.Flat { value: notice(state, id, session) },
     pairs: session.tables.map(pair => pair.workers()),
+    replacements: session.replacements,
     observers: session.observers.map(holder => Observer {
       id: holder,
       name: state.people.get(holder)?.name,
