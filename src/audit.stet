@@ -2,10 +2,14 @@
 // of the scheduler's, so that one slip can't pass both.
 import server/saved_state { Tx }
 import ./election { Election }
-import ./session { Session }
+import ./pairing { Worker }
+import ./session { Replacement, Session }
 import ./spans { Span }
-import ./state { State }
+import ./state { manager_role, State }
 import ./steps { PerStep }
+
+// Someone who takes a seat at a running session in this change.
+data StandIn { session_id: Text, session: Session, worker: Worker }
 
 pub fn guard_schedule(before: State, after: State, edit tx: Tx) {
   election = after.election else return
@@ -15,10 +19,16 @@ pub fn guard_schedule(before: State, after: State, edit tx: Tx) {
 
   // One change can resize every session, so the changes are read just once.
   var notice_is_kept = true, starts_are_kept = true, starting = List<Session>()
-  _ = after.sessions.all_changes(before.sessions, (_, earlier, later) => {
+  var record_is_kept = true, stand_ins = List<StandIn>()
+  _ = after.sessions.all_changes(before.sessions, (id, earlier, later) => {
     notice_is_kept =
       notice_is_kept and later is some(session) and keeps_notice(earlier, session, election, tx.now)
     starts_are_kept = starts_are_kept and keeps_start(earlier, later)
+    record_is_kept = record_is_kept and keeps_replacements(earlier, later, tx.now)
+    if later is some(session) and new_replacement(earlier, later) is some(entry) {
+      stand_ins.push(StandIn { session_id: id, session, worker: entry.stand_in })
+    }
+
     if later is some(session) and session.started_at != earlier?.started_at {
       starting.push(session)
     }
@@ -32,6 +42,11 @@ pub fn guard_schedule(before: State, after: State, edit tx: Tx) {
     is_supplied(after, election, sessions),
   )
   tx.guard_rule("a session that has started keeps its size and its workers", starts_are_kept)
+  tx.guard_rule("a replacement is recorded as it's made, and for good", record_is_kept)
+  tx.guard_rule(
+    "only the manager replaces a worker, and that changes no tray",
+    stand_ins.is_empty() or (tx.role >= manager_role and after.ledger == before.ledger),
+  )
   tx.guard_rule(
     "tables match the work",
     all_staffed(sessions, starting, session => tables_match_work(session, election)),
@@ -42,11 +57,15 @@ pub fn guard_schedule(before: State, after: State, edit tx: Tx) {
   )
   tx.guard_rule("the room isn't overbooked", fits_room(sessions, election))
   tx.guard_rule("nobody sits at a session that they declined", respects_answers(before, after))
-  tx.guard_rule("no session takes a worker over their limit", keeps_limits(before, after, election))
+  tx.guard_rule(
+    "no session takes a worker over their limit",
+    keeps_limits(before, after, election, stand_ins),
+  )
+  tx.guard_rule("a stand-in is free for the session", stand_ins.all(it => it.is_free(after)))
 }
 
-// A session is staffed for the last time as it starts. From then on it keeps its tables, even if
-// its workers withdraw or the speeds are changed.
+// A session is staffed for the last time as it starts. From then on only a replacement changes its
+// tables, even if its workers withdraw or the speeds are changed.
 fn all_staffed(sessions: [Session], starting: [Session], is_right: fn(Session) -> Bool) -> Bool {
   sessions.all(session => session.status is not :planned or is_right(session))
     and starting.all(is_right)
@@ -72,7 +91,31 @@ fn keeps_start(earlier: Session?, later: Session?) -> Bool {
     or (later is some(session)
       and session.started_at == was.started_at
       and session.envelopes == was.envelopes
-      and session.tables == was.tables)
+      and match new_replacement(earlier, later) {
+        some(entry) => changes_one_seat(was, session, entry)
+        none => session.tables == was.tables
+      })
+}
+
+// The entry that this change adds to a session's record, if it adds any.
+fn new_replacement(earlier: Session?, later: Session?) -> Replacement? {
+  (try later).replacements.get(earlier?.replacements.size else 0)
+}
+
+fn keeps_replacements(earlier: Session?, later: Session?, now: Moment) -> Bool {
+  recorded = earlier?.replacements else []
+  entry = new_replacement(earlier, later) else return (later?.replacements else []) == recorded
+  earlier?.status == :running and entry.at == now and later?.replacements == recorded + [entry]
+}
+
+fn seated_at(session: Session) -> List<Worker> { session.tables.flat_map(pair => pair.workers()) }
+
+// Whether the two differ in just the seat that the entry names.
+fn changes_one_seat(was: Session, session: Session, entry: Replacement) -> Bool {
+  var expected = seated_at(was)
+  seat = expected.find(entry.worker) else return false
+  expected[seat] = entry.stand_in
+  entry.table_number == seat / 2 + 1 and seated_at(session) == expected
 }
 
 fn is_supplied(state: State, election: Election, sessions: [Session]) -> Bool {
@@ -110,20 +153,31 @@ fn tables_match_work(session: Session, election: Election) -> Bool {
 
 fn has_willing_workers(state: State, session: Session) -> Bool {
   var seated = Set<Text>()
-  for worker in session.tables.flat_map(pair => pair.workers()) {
-    is_as_declared = state.people.read(
-      worker.id,
-      person => person.is_approved and person.affiliation() == worker.affiliation,
-    )
-    is_free = state.hours.read(worker.id, hours => hours.spans.any(offer => {
-      offer.starts_at <= session.span.starts_at and session.span.ends_at <= offer.ends_at
-    }))
-
-    if is_as_declared != true or is_free != true or seated.has(worker.id) { return false }
+  for worker in seated_at(session) {
+    if not is_willing(state, worker, session.span) or seated.has(worker.id) { return false }
     seated.add(worker.id)
   }
 
   true
+}
+
+fn is_willing(state: State, worker: Worker, span: Span) -> Bool {
+  is_as_declared = state.people.read(
+    worker.id,
+    person => person.is_approved and person.affiliation() == worker.affiliation,
+  )
+  is_free = state.hours.read(worker.id, hours => hours.spans.any(offer => {
+    offer.starts_at <= span.starts_at and span.ends_at <= offer.ends_at
+  }))
+
+  is_as_declared == true and is_free == true
+}
+
+// Their limit is left to `keeps_limits`.
+fn StandIn.is_free(self, state: State) -> Bool {
+  is_willing(state, @worker, @session.span)
+    and seated_at(@session).count(seated => seated.id == @worker.id) == 1
+    and state.answer(@session_id, @worker.id) != :declined
 }
 
 // Whether it's planned, or starts in this change.
@@ -143,7 +197,7 @@ fn respects_answers(before: State, after: State) -> Bool {
 
 data Shift { span: Span, is_being_staffed: Bool }
 
-fn keeps_limits(before: State, after: State, election: Election) -> Bool {
+fn keeps_limits(before: State, after: State, election: Election, stand_ins: [StandIn]) -> Bool {
   if election.max_hours is none and after.limits.size() == 0 { return true }
 
   var by_worker = Map<Text, List<Shift>>(), sessions = after.sessions.all().to_list()
@@ -153,6 +207,11 @@ fn keeps_limits(before: State, after: State, election: Election) -> Bool {
     for pair in session.tables {
       by_worker.get_or_insert(pair.first.id, []).push(shift)
       by_worker.get_or_insert(pair.second.id, []).push(shift)
+    }
+
+    if stand_ins.first_where(it => it.session_id == id) is some(stand_in) {
+      edit shifts = by_worker.get(stand_in.worker.id) else return false
+      shifts[shifts.size - 1].is_being_staffed = true
     }
   }
 

@@ -1,7 +1,10 @@
 // These tests break each rule on purpose. The routes never do, so nothing else would notice if a
 // rule were weakened. state.tests checks that every change is audited.
+import ./pairing { Worker }
+import ./person { Person }
 import ./samples { march, office, on_march }
 import ./schedule
+import ./session { Outcome }
 import ./spans { Hours, Span }
 import ./state { Delivery }
 import ./steps { Step }
@@ -13,11 +16,17 @@ const tables_rule = "tables match the work"
 const seating_rule = "workers sit once, in hours that they offered"
 const declined_rule = "nobody sits at a session that they declined"
 const limit_rule = "no session takes a worker over their limit"
+const start_rule = "a session that has started keeps its size and its workers"
+const record_rule = "a replacement is recorded as it's made, and for good"
 const room_rule = "the room isn't overbooked"
 
 // Returns the rule that an edit breaks if no revision follows it.
 fn broken_in(before: State, now: Moment, make_edit: fn(edit State)) -> Text? {
-  var after = copy before, tx = saved_state.fake_tx("meg", now)
+  broken_as(manager_role, before, now, make_edit)
+}
+
+fn broken_as(role: Int, before: State, now: Moment, make_edit: fn(edit State)) -> Text? {
+  var after = copy before, tx = saved_state.fake_tx("meg", now, role)
   make_edit(edit after)
   guard_schedule(before, after, edit tx)
   tx.broken_rule.map(rule => "{rule.text()}")
@@ -229,9 +238,8 @@ test "a running session keeps its size and its workers, whatever else changes" {
   expect broken_in(before, now, state => state.change("s", session => session.reserve("o", 2)))
     is none
 
-  rule = "a session that has started keeps its size and its workers"
-  expect broken_in(before, now, state => state.reseat(399, [0, 1])) == rule
-  expect broken_in(before, now, state => state.reseat(400, [1, 0])) == rule
+  expect broken_in(before, now, state => state.reseat(399, [0, 1])) == start_rule
+  expect broken_in(before, now, state => state.reseat(400, [1, 0])) == start_rule
 }
 
 test "a notice can't be altered, withdrawn or brought back" {
@@ -250,4 +258,78 @@ test "a notice can't be altered, withdrawn or brought back" {
   expect broken_in(canceled, march(3, 8), state => {
     if planned_office().sessions.get("s") is some(planned) { state.sessions.put("s", planned) }
   }) == notice_rule
+}
+
+// "s" is running with r1 at its first table and r2 at its second, and r3 is free.
+fn running_office() -> State {
+  var state = planned_office()
+  state.change("s", session => session.start(march(3, 9)))
+  state.people.insert("r3", Person { name: "r3", role: :worker("Red"), is_approved: true })
+  state.hours.insert("r3", Hours([on_march(3, 9, 12)]))
+  state
+}
+
+fn State.replace_red(edit self, worker: Str, stand_in: Str, at: Moment = march(3, 10)) {
+  red = Worker { id: stand_in, name: stand_in, affiliation: "Red" }
+  @change("s", session => session.replace(0, worker, red, at))
+}
+
+// Returns the rule that's broken if r3 replaces r1, in a change that also makes this edit.
+fn broken_at_replacement(make_edit: fn(edit State)) -> Text? {
+  broken_in(running_office(), march(3, 10), state => {
+    state.replace_red("r1", "r3")
+    make_edit(edit state)
+  })
+}
+
+test "a replacement is the manager's, and changes one seat and no tray" {
+  expect broken_at_replacement(_ => {}) is none
+  expect broken_at_replacement(state => state.reseat(399, [0, 1])) == start_rule
+  expect broken_at_replacement(state => state.reseat(400, [1, 0])) == start_rule
+  expect broken_at_replacement(state => state.reseat(400, [0])) == start_rule
+
+  rule = "only the manager replaces a worker, and that changes no tray"
+  expect broken_at_replacement(state => state.ledger = office(received: 401).ledger) == rule
+  expect broken_as(0, running_office(), march(3, 10), state => state.replace_red("r1", "r3"))
+    == rule
+}
+
+test "a replacement can't be given a false time, rewritten or forgotten" {
+  var before = running_office()
+  now = march(3, 11)
+  expect broken_in(before, now, state => state.replace_red("r1", "r3")) == record_rule
+
+  // Each of these has the same workers as at the start.
+  var rewritten = copy before
+  for (worker, stand_in) in [("r1", "r3"), ("r3", "r1")] {
+    before.replace_red(worker, stand_in)
+    rewritten.replace_red(worker, stand_in, at: now)
+  }
+
+  other = each(rewritten, running_office()).sessions.get("s") else panic("it's running")
+  expect broken_in(before, now, state => state.sessions.put("s", other)) == record_rule
+}
+
+test "a finished session can't be given a replacement" {
+  var finished = running_office(), replaced = running_office()
+  replaced.replace_red("r1", "r3")
+  outcome = Outcome { passed: 0, set_aside: 0 }
+  finished.change("s", session => session.finish(outcome))
+  replaced.change("s", session => session.finish(outcome))
+  late = replaced.sessions.get("s") else panic("it's finished")
+  expect broken_in(finished, march(3, 10), state => state.sessions.put("s", late)) == record_rule
+}
+
+test "a stand-in has to be approved, unseated, free and within their limit" {
+  rule = "a stand-in is free for the session"
+  expect broken_in(running_office(), march(3, 10), state => state.replace_red("r1", "r2")) == rule
+  expect broken_at_replacement(state => state.remove_person("r3")) == rule
+  expect broken_at_replacement(state => state.hours.put("r3", Hours([on_march(3, 10, 12)]))) == rule
+  expect broken_at_replacement(state => state.set_answer("s", "r3", :declined)) == rule
+  expect broken_at_replacement(state => state.limits.put("r3", 2)) == limit_rule
+  expect broken_at_replacement(state => state.limits.put("r3", 3)) is none
+
+  // Those who stay aren't checked again.
+  expect broken_at_replacement(state => state.limits.put("b1", 2)) is none
+  expect broken_at_replacement(state => state.remove_person("b1")) is none
 }
