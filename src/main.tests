@@ -8,8 +8,8 @@ import ./cases { answer, set_limit }
 import ./samples { march, piles }
 import ./scenes {
   accredit, book_morning, change_password, count_delivery, expect_delivery, finish_session, hire,
-  id_of, log_in, offer_hours, open_mornings, receive, set_clock, sizes, start_session,
-  with_election, with_staff,
+  id_of, log_in, offer_hours, open_mornings, receive, request_replacement, set_clock, sizes,
+  start_session, with_election, with_staff,
 }
 import ./spans { Span }
 
@@ -33,6 +33,10 @@ fn set_up_people(name: Str) -> Customer {
   expect set_limit(worker, "8").status() == 200
   set_clock(march(day, 9))
   expect start_session(manager, first).status() == 200
+  absent = manager.get("/sessions/{first}").text_at("pairs.0.0.id")
+  stand_in = hire(manager, "{name}-stand-in", "Green")
+  expect request_replacement(manager, first, absent, id_of(stand_in)).status() == 200
+  expect offer_hours(stand_in, []).status() == 200  // so that they can't be the next one's partner
   expect finish_session(manager, first, 200, 2).status() == 200
   expect manager.put("/trays", manager.get("/trays").json_at("trays")).status() == 200
   open_mornings(manager, [8, 9])

@@ -125,6 +125,11 @@ pub fn start_session(manager: TestClient, id: Str) -> Reply {
   manager.post("/sessions/{id}/start", "")
 }
 
+pub fn request_replacement(client: TestClient, id: Str, worker_id: Str, stand_in_id: Str) -> Reply {
+  body = json.object().put("worker", worker_id).put("stand_in", stand_in_id)
+  client.post("/sessions/{id}/replace", body.finish())
+}
+
 pub fn finish_session(manager: TestClient, id: Str, passed: Int, set_aside: Int) -> Reply {
   counts = json.object().put("passed", passed).put("set_aside", set_aside)
   manager.post("/sessions/{id}/finish", counts.finish())

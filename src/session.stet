@@ -87,6 +87,15 @@ pub fn Session.seats(self, worker_id: Str) -> Bool {
   @tables.any(pair => pair.first.id == worker_id or pair.second.id == worker_id)
 }
 
+// The index of that worker's table, and their partner.
+pub fn Session.seat_of(self, worker_id: Str) -> (Size, Worker)? {
+  for at, pair in @tables {
+    if pair.partner_of(worker_id) is some(partner) { return (at, partner) }
+  }
+
+  none
+}
+
 pub fn Session.holds_room(self) -> Bool { @status is :planned | :running }
 
 // Whether a new session can't have that span. A running session has the room until it's finished,

@@ -1,6 +1,7 @@
 // Words each refusal for the client.
 import error { Error }
 import ../session { Refusal }
+import ../stand_ins { Objection }
 import ../trays { max_envelopes, Miscount }
 
 pub fn of_count(miscount: Miscount) -> Error {
@@ -32,6 +33,21 @@ table reason(refusal: Refusal) -> Literal {
   :not_running    => "the session isn't running"
   :session_over   => "the session has ended or been canceled"
   :no_place       => "a session would have more observers than places"
+}
+
+pub fn of_replacement(objection: Objection) -> Error {
+  error.conflict("{grounds(objection)}", code: "{objection}")
+}
+
+table grounds(objection: Objection) -> Literal {
+  :not_running      => "the session isn't running"
+  :not_seated       => "the worker has no seat at the session"
+  :not_a_worker     => "the stand-in isn't an approved worker"
+  :already_seated   => "the stand-in already has a seat at the session"
+  :same_affiliation => "the stand-in has the same affiliation as the partner at that table"
+  :outside_hours    => "the stand-in hasn't offered the whole of the session's hours"
+  :declined         => "the stand-in has declined the session"
+  :over_limit       => "the whole shift would take the stand-in over their limit on hours"
 }
 
 pub fn over_quota(limit: Int, things: Literal) -> Error {

@@ -7,6 +7,7 @@ import ../access
 import ../schedule
 import ../session { Outcome, Session }
 import ../spans { Span }
+import ../stand_ins
 import ../state { database, State }
 import ../steps { Step }
 import ../trays { Envelopes }
@@ -21,6 +22,7 @@ pub fn add_routes(edit router: http.Router<Text>) {
   router.write("POST /sessions", book)
   router.write("POST /sessions/:id/cancel", cancel)
   router.write("POST /sessions/:id/start", start)
+  router.write("POST /sessions/:id/replace", replace_worker)
   router.write("POST /sessions/:id/finish", finish)
 }
 
@@ -77,6 +79,24 @@ fn start(manager: Staff<Text>, request: Request, id: Str) -> Response {
   database.write(request, manager, (state, tx) => {
     planned = find_current(edit state, id, tx.now)
     session = schedule.started(state, id, planned, tx.now) catch e { fail refusals.of_session(e) }
+    state.sessions.put(id, session)
+    http.json_of(200, views.detail(state, id, session))
+  })
+}
+
+// Both are people's ids.
+data Handover is Json { worker: Text, stand_in: Text }
+
+fn replace_worker(manager: Staff<Text>, request: Request, id: Str, wanted: Handover) -> Response {
+  database.write(request, manager, (state, tx) => {
+    current = error.found(state.sessions.get(id))
+    if not state.people.has(wanted.stand_in) { fail error.not_found() }
+    session = stand_ins.replaced(
+      state, id, current, wanted.worker, wanted.stand_in, tx.now,
+    ) catch e {
+      fail refusals.of_replacement(e)
+    }
+
     state.sessions.put(id, session)
     http.json_of(200, views.detail(state, id, session))
   })
