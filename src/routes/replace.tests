@@ -1,19 +1,25 @@
 // Putting a stand-in at a running table.
 import json
+import tasks
 import server/scenarios { TestClient, anonymous, kill, start }
-import ../cases { answer, book, monday, one_table, rota, seating, tuesday, with_office }
+import ../cases {
+  answer, book, monday, one_table, rota, seating, set_election, set_limit, tuesday, with_office,
+}
 import ../election { Election }
 import ../samples { march }
 import ../scenes {
-  accredit, finish_session, hire, id_of, log_in, refusal, request_replacement, set_clock, sizes,
-  start_session,
+  accredit, finish_session, hire, id_of, log_in, offer_hours, refusal, request_replacement,
+  set_clock, sign_up, sizes, start_session,
 }
+import ../spans { Span }
 
 with scenarios
 
+fn two_tables() -> Election { Election { ..one_table(), tables: 2 } }
+
 // The ticket's office, before Monday's start. The scene is given that session's id.
 fn with_monday_booked(scene: fn(TestClient, Text)) {
-  with_office(Election { ..one_table(), tables: 2 }, workers: 4, envelopes: 5_000, manager => {
+  with_office(two_tables(), workers: 4, envelopes: 5_000, manager => {
     for (name, party) in [("eve", "Red"), ("fay", "Blue")] { _ = hire(manager, name, party) }
     scene(manager, book(manager, monday(9, 12)))
   })
@@ -176,5 +182,109 @@ test "a replacement needs the manager, a session, a seated worker and a stand-in
     }
 
     expect seating(manager, [id]) == "ann+bob cat+dan" and record(manager, id) == ""
+  })
+}
+
+test "a stand-in has to be approved, unseated and of another affiliation than the partner" {
+  with_monday_running((manager, id) => {
+    (_, _) = (sign_up("una", "Red"), hire(manager, "gil", "Green"))
+    expect try_replacing(manager, id, "ann", "una") == "409 not_a_worker"
+    for seated in ["ann", "bob", "cat"] {
+      expect try_replacing(manager, id, "ann", seated) == "409 already_seated"
+    }
+
+    expect try_replacing(manager, id, "ann", "fay") == "409 same_affiliation"
+    expect try_replacing(manager, id, "bob", "eve") == "409 same_affiliation"
+    expect try_replacing(manager, id, "bob", "gil") == "200"
+    expect try_replacing(manager, id, "ann", "fay") == "200"
+    expect seating(manager, [id]) == "fay+gil cat+dan"
+  })
+}
+
+test "a stand-in has to have offered the whole session, and not have declined it" {
+  with_monday_booked((manager, id) => {
+    eve = log_in("eve")
+    expect answer(eve, id, "declined").status() == 200
+    start_monday(manager, id)
+    set_clock(march(8, 11))
+    expect try_replacing(manager, id, "ann", "eve") == "409 declined"
+    expect answer(eve, id, "none").status() == 200
+
+    too_few: List<List<Span>> = [[], [monday(10, 12)], [monday(9, 11)]]
+    for hours in too_few {
+      expect offer_hours(eve, hours).status() == 200
+      expect try_replacing(manager, id, "ann", "eve") == "409 outside_hours"
+    }
+
+    expect offer_hours(eve, [monday(9, 12)]).status() == 200
+    set_clock(march(8, 13))  // It has overrun.
+    expect try_replacing(manager, id, "ann", "eve") == "200"
+  })
+}
+
+test "the whole shift has to fit both of the stand-in's limits, with what they've worked" {
+  with_monday_booked((manager, id) => {
+    earlier = book(manager, monday(6, 8))
+    set_clock(march(8, 6))
+    expect start_session(manager, earlier).status() == 200
+    expect seating(manager, [earlier]) == "eve+fay ann+bob"
+    expect finish_session(manager, earlier, 400, 0).status() == 200
+    start_monday(manager, id)
+
+    expect set_limit(log_in("eve"), "4").status() == 200
+    expect try_replacing(manager, id, "ann", "eve") == "409 over_limit"
+    expect set_limit(log_in("eve"), "5").status() == 200
+    set_election(manager, Election { ..two_tables(), max_hours: 4 })
+    expect try_replacing(manager, id, "ann", "eve") == "409 over_limit"
+    set_election(manager, Election { ..two_tables(), max_hours: 5 })
+    expect try_replacing(manager, id, "ann", "eve") == "200"
+
+    // The shift is no longer ann's, so it isn't counted twice when she takes it back.
+    expect try_replacing(manager, id, "eve", "ann") == "200"
+  })
+}
+
+test "a stand-in loses a later shift that no longer fits, and the replaced worker can have it" {
+  with_monday_booked((manager, id) => {
+    set_election(manager, Election { ..two_tables(), max_hours: 3 })
+    later = book(manager, monday(14, 17))
+    expect seating(manager, [later]) == "eve+fay"
+    expect answer(log_in("eve"), later, "confirmed").status() == 200
+    start_monday(manager, id)
+    expect try_replacing(manager, id, "ann", "eve") == "200"
+    expect seating(manager, [id, later]) == "eve+bob cat+dan, fay+ann"
+    expect rota(manager, "stood_down")[4] == json.encode([later])
+  })
+}
+
+test "replacements and a finish at once seat a stand-in once, and record just what was done" {
+  with_monday_running((manager, id) => {
+    (workers, eve) = (["ann", "cat"].map(name => id_of(log_in(name))), id_of(log_in("eve")))
+    statuses = simulate(only: [], () => tasks.map_index(3, at => match workers.get(at) {
+      some(worker) => request_replacement(manager, id, worker, eve).status()
+      none => finish_session(manager, id, 600, 0).status()
+    }))
+
+    outcomes: List<(List<Int>, Text, Text)> = [
+      ([200, 409, 200], "eve+bob cat+dan", "1 ann>eve"),
+      ([409, 200, 200], "ann+bob eve+dan", "2 cat>eve"),
+      ([409, 409, 200], "ann+bob cat+dan", ""),
+    ]
+    expect outcomes.has((statuses.map(it => Int(it)), seating(manager, [id]), record(manager, id)))
+  })
+}
+
+test "whatever fails, a replacement and its record are saved together, once" {
+  set_time_limit(5m)
+  with_monday_running((manager, id) => {
+    (ann, eve) = (id_of(log_in("ann")), id_of(log_in("eve")))
+    retrying = manager.with_header("idempotency-key", "stand-in")
+    reply = simulate(() => request_replacement(retrying, id, ann, eve))
+    was_saved = record(manager, id) != ""
+    expect was_saved or reply.end is not :status(200)
+    expect seating(manager, [id]) == if was_saved { "eve+bob cat+dan" } else { "ann+bob cat+dan" }
+
+    expect request_replacement(retrying, id, ann, eve).status() == 200
+    expect seating(manager, [id]) == "eve+bob cat+dan" and record(manager, id) == "1 ann>eve"
   })
 }
