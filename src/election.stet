@@ -35,9 +35,19 @@ pub fn Election.notice(self) -> Duration { 1h * @notice_hours }
 // Two spellings of one affiliation would pass for a mixed pair. This is the rule for new settings.
 // It isn't part of `Affiliations`, since an election that was saved without it still has to open.
 pub fn Election.tells_affiliations_apart(self) -> Bool {
-  keys = @affiliations.map(name => unicode.name_key(visible_part(name)))
+  keys = @affiliations.map(name => look_of(name))
   not keys.has("") and Set.of(keys).size == keys.size
 }
+
+// Listed affiliations differ if they're spelled differently. But a removed worker stays seated at a
+// running session, under one that may since have left the list and come back with a new spelling.
+pub fn Election.tells_apart(self, one: Str, other: Str) -> Bool {
+  are_listed = [one, other].all(name => @affiliations.any(listed => listed == name))
+  one != other and (are_listed or look_of(one) != look_of(other))
+}
+
+// It's the same for names that look alike.
+fn look_of(name: Str) -> Text { unicode.name_key(visible_part(name)) }
 
 fn visible_part(name: Str) -> Text {
   var visible = ""

@@ -29,9 +29,12 @@ pub fn replaced(
   (table_index, partner) = session.seat_of(worker_id) else fail Objection.not_seated
   stand_in = approved_worker(state, stand_in_id) else fail Objection.not_a_worker
   if session.seats(stand_in_id) { fail Objection.already_seated }
-  if stand_in.affiliation == partner.affiliation { fail Objection.same_affiliation }
 
   election = state.election else panic("a session belongs to an election")
+  if not election.tells_apart(stand_in.affiliation, partner.affiliation) {
+    fail Objection.same_affiliation
+  }
+
   check_free(state, election, stand_in_id, id, session.span)
   session.replace(table_index, worker_id, stand_in, now)
   session

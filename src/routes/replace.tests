@@ -201,6 +201,22 @@ test "a stand-in has to be approved, unseated and of another affiliation than th
   })
 }
 
+test "a removed partner's affiliation can't be given a new spelling, and so paired with itself" {
+  with_monday_running((manager, id) => {
+    bob = id_of(log_in("bob"))
+    for name in ["bob", "dan", "fay"] {
+      expect manager.delete("/people/{id_of(log_in(name))}").status() == 204
+    }
+
+    set_election(manager, Election { ..two_tables(), affiliations: ["Red", "B LUE"] })
+    ben = id_of(hire(manager, "ben", "B LUE"))
+    expect try_replacing(manager, id, "ann", "ben") == "409 same_affiliation"
+    expect try_replacing(manager, id, "ann", "eve") == "200"
+    expect request_replacement(manager, id, bob, ben).status() == 200
+    expect seating(manager, [id]) == "eve+ben cat+dan"
+  })
+}
+
 test "a stand-in has to have offered the whole session, and not have declined it" {
   with_monday_booked((manager, id) => {
     eve = log_in("eve")

@@ -1,5 +1,6 @@
 import json
 import server/scenarios { anonymous, kill, start }
+import ../election { Election }
 import ../samples
 import ../scenes { with_election, with_server }
 
@@ -102,4 +103,10 @@ test "a list is taken just if it names each party once, however it's disguised" 
       expect anonymous().get("/election").body == saved
     }
   })
+}
+
+test "look-alikes that were saved on one list are told apart, until one of them leaves it" {
+  saved = Election { ..samples.election(), affiliations: ["Red", "R e d"] }
+  expect saved.tells_apart("Red", "R e d") and not saved.tells_apart("Red", "Red")
+  expect not samples.election().tells_apart("Red", "R e d")
 }
