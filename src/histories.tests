@@ -8,8 +8,8 @@ import ./limits { MaxHours }
 import ./model { Booking, Helper, Office, Post, Refused, time }
 import ./samples { on_march, piles }
 import ./scenes {
-  accredit, count_with_trays, finish_session, hire, id_of, offer_hours, refusal, request_session,
-  set_clock, start_session, with_election,
+  accredit, count_with_trays, finish_session, hire, id_of, offer_hours, refusal,
+  request_replacement, request_session, set_clock, start_session, with_election,
 }
 import ./steps { Step }
 import ./trays { Trays }
@@ -29,6 +29,8 @@ type Action =
   | cancel(session: Pick)
   | start(session: Pick)
   | start_next_on_time
+  | replace(session: Pick, worker: Pick, stand_in: Pick)
+  | find_stand_in(seat: Pick, first_asked: Pick)
   | finish(passed: Batch, set_aside: Pick)
   | finish_as_planned(set_aside: Pick)
   | expect_post(hours_away: Hours, Batch)
@@ -58,6 +60,7 @@ fn every_hour() -> List<Int> { List.filled_by(96, hour => Int(hour)) }
 type History {
   manager: TestClient,
   clients: Map<Text, TestClient> = Map(),
+  ids: Map<Text, Text> = Map(),  // each worker's, even after they're dismissed
   office: Office,
   seating: Map<Text, List<Text>> = Map(),  // each session's workers, as last seen
 }
@@ -128,6 +131,18 @@ fn History.plan(edit self) {
 
 fn History.start(edit self, at: Int) {
   @follow(start_session(@manager, @office.bookings[at].id), office => office.start(at))
+}
+
+// Returns whether it was made.
+fn History.replace(edit self, at: Int, name: Str, stand_in: Helper) -> Bool {
+  id = copy @office.bookings[at].id
+  reply = request_replacement(@manager, id, @ids[name], @ids[stand_in.name])
+  @follow(reply, office => office.replace(at, name, stand_in))
+  if reply.status() != 200 { return false }
+
+  expect @seated_at(id) == @office.bookings[at].seated
+  @seating[id] = @office.bookings[at].seated
+  true
 }
 
 fn History.finish(edit self, passed: Int, set_aside: Int) {
@@ -207,6 +222,15 @@ fn History.act(edit self, action: Action) {
       @go_to(@office.bookings[at].from)
       @start(at)
     }
+    :replace(session, worker, stand_in) => if helpers.get(stand_in) is some(helper) {
+      _ = @replace(@session_at(session / 4), (helpers + @office.dismissed)[worker].name, helper)
+    }
+    :find_stand_in(seat, first_asked) => if @office.running() is some(booking) {
+      name = copy booking.seated[seat % booking.seated.size]
+      for i in 0..helpers.size {
+        if @replace(@session_at(0), name, helpers[(first_asked + i) % helpers.size]) { break }
+      }
+    }
     :finish(passed, set_aside) => @finish(passed, set_aside)
     :finish_as_planned(set_aside) =>
       @finish(max(@office.bookings[@session_at(0)].envelopes - set_aside, 0), set_aside)
@@ -239,7 +263,7 @@ fn History.act(edit self, action: Action) {
     }
     :dismiss(worker) => if helpers.get(worker) is some(helper) {
       reply = @manager.delete("/people/{id_of(@clients[helper.name])}")
-      @follow(reply, office => { _ = office.helpers.remove(worker) })
+      @follow(reply, office => office.dismissed.push(office.helpers.remove(worker)))
     }
     :set_own_limit(worker, hours) => if helpers.get(worker) is some(helper) {
       reply = set_limit(@clients[helper.name], if hours == 0 { "null" } else { "{hours}" })
@@ -294,6 +318,7 @@ fn History.compare(edit self) {
     expect shown.join(" ")
       == "{booking.id} {booking.status} {booking.envelopes} {booking.tables} {places}"
     if booking.is_to_come() and booking.tables > 0 { @check_seating(i) }
+    if booking.status is :running | :finished { @check_record(@office.bookings[i]) }
   }
 
   @check_rota()
@@ -323,6 +348,20 @@ fn History.check_seating(edit self, at: Int) {
   expect Set.of(names).size == names.size and seated.size == names.size
   expect seated.all(helper => @office.is_free(helper, booking))
   expect seated.chunks(2).all(pair => pair[0].party != pair[1].party)
+}
+
+fn History.check_record(self, booking: Booking) {
+  detail = @manager.get("/sessions/{booking.id}")
+  shown = List.filled_by(detail.int_at("replacements.size"), i => {
+    [table_number, at, worker, stand_in] = [
+      "table_number", "at", "worker.name", "stand_in.name",
+    ].map(field => detail.text_at("replacements.{i}.{field}")) else panic("there are four")
+    hour =
+      every_hour().first_where(it => "{time(it)}"[..13] == at[..13]) else panic("it's in March")
+    "table {table_number} at {hour}: {worker} by {stand_in}"
+  })
+
+  expect shown == booking.replacements and @seated_at(booking.id) == booking.seated
 }
 
 fn History.check_rota(self) {
@@ -396,6 +435,7 @@ fn opening_history(manager: TestClient) -> History {
     ("ben", "Blue"),
   ] {
     history.clients[name] = hire(manager, name, party)
+    history.ids[name] = id_of(history.clients[name])
     history.office.helpers.push(Helper { name, party, free_hours: every_hour() })
   }
 
@@ -472,5 +512,16 @@ test "an election with a cancellation, a recount and a corrected count is worked
     ])
     for _ in 0..8 { history.play([:start_next_on_time, :finish_as_planned(0)]) }
     expect manager.get("/trays").json_at("trays") == trays_json([0, 0, 0, 537, 3])
+  })
+}
+
+test "stand-ins are found for a confirmed worker, a dismissed one and another stand-in" {
+  with_election(manager => {
+    var history = opening_history(manager)
+    history.play([:confirm_seats(0, [0, 1]), :start_next_on_time, :find_stand_in(0, 1)])
+    history.play([:dismiss(2), :find_stand_in(1, 0), :pass_time(1), :find_stand_in(0, 0), :crash])
+    history.play([:finish_as_planned(0)])
+    expect history.office.bookings[0].replacements
+      == ["table 1 at 11: rita by rex", "table 1 at 11: bea by ben", "table 1 at 12: rex by rita"]
   })
 }

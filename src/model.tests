@@ -24,6 +24,11 @@ pub type Refused =
   | too_few_waiting
   | does_not_add_up
   | already_counted
+  | already_seated
+  | same_affiliation
+  | outside_hours
+  | declined
+  | over_limit
 
 pub data Booking {
   id: Text,
@@ -39,6 +44,7 @@ pub data Booking {
   confirmed: Set<Text> = Set(),
   declined: Set<Text> = Set(),
   stood_down: Set<Text> = Set(),
+  replacements: List<Text> = [],  // as in "table 1 at 9: rita by rex"
 }
 
 pub data Post { id: Text, due: Int, expected: Int, received: Int? = none }
@@ -51,6 +57,7 @@ pub data Office {
   trays: [Int; 5] = [0; 5],
   posts: List<Post> = [],
   helpers: List<Helper> = [],
+  dismissed: List<Helper> = [],
   bookings: List<Booking> = [],  // in order of time
 }
 
@@ -77,9 +84,12 @@ fn Office.fits_limit(self, helper: Helper, booking: Booking, with_later: Bool) -
   }
 }
 
+fn Helper.has_offered(self, booking: Booking) -> Bool {
+  every hour in booking.from..booking.to { @free_hours.has(hour) }
+}
+
 pub fn Office.is_free(self, helper: Helper, booking: Booking) -> Bool {
-  is_offered = every hour in booking.from..booking.to { helper.free_hours.has(hour) }
-  is_offered
+  helper.has_offered(booking)
     and not booking.declined.has(helper.name)
     and @fits_limit(helper, booking, with_later: false)
 }
@@ -230,6 +240,25 @@ pub fn Office.start(edit self, at: Int) {
   @set_size(at, min(booking.envelopes, @trays[Int(booking.step)]))
   if @bookings[at].envelopes == 0 { fail Refused.no_work }
   @bookings[at].status = :running
+}
+
+pub fn Office.replace(edit self, at: Int, name: Str, stand_in: Helper) {
+  booking = copy @bookings[at]
+  if booking.status is not :running { fail Refused.not_running }
+  seat = booking.seated.find_where(it => it == name) else fail Refused.not_seated
+  if booking.seated.has(stand_in.name) { fail Refused.already_seated }
+
+  partner = booking.seated[if seat % 2 == 0 { seat + 1 } else { seat - 1 }]
+  if (@helpers + @dismissed).any(it => it.name == partner and it.party == stand_in.party) {
+    fail Refused.same_affiliation
+  }
+
+  if not stand_in.has_offered(booking) { fail Refused.outside_hours }
+  if booking.declined.has(stand_in.name) { fail Refused.declined }
+  if not @fits_limit(stand_in, booking, with_later: false) { fail Refused.over_limit }
+
+  @seat(at, booking.seated.map(it => if it == name { stand_in.name } else { it }))
+  @bookings[at].replacements.push("table {seat / 2 + 1} at {@now}: {name} by {stand_in.name}")
 }
 
 pub fn Office.finish(edit self, at: Int, passed: Int, set_aside: Int) {
