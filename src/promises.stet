@@ -4,7 +4,7 @@ import ./answers { Answer }
 import ./limits { MaxHours }
 import ./election { Election, Speed }
 import ./pairing { Pair, seats, sits, Worker }
-import ./session { Session }
+import ./session { Replacement, Session }
 import ./spans { Span }
 import ./state { State }
 import ./steps { Step }
@@ -158,24 +158,75 @@ pub spec fn is_announced(state: State, session: Session, now: Moment) -> Bool {
     and session.notice_ends_at == now + 1h * election.notice_hours
     and session.status is :planned
     and session.started_at is none
+    and session.replacements.is_empty()
 }
 
-// A session that has started also keeps its size and its workers, and one that's over never
-// changes.
+// Rules 12 and 13: a session that has started also keeps its size, its workers change only by a
+// replacement that's added to its record, and one that's over never changes.
 spec fn keeps_record(was: Session, session: Session, now: Moment) -> Bool {
   session.has_notice_of(was) and match was.status {
     :planned => session.started_at
         == (if session.status is :running { some(now) } else { was.started_at })
       and session.status is not :finished
-    :running => session.status is :running | :finished and has_same_work(was, session)
+      and session.replacements == was.replacements
+    :running => session.status is :running | :finished
+      and session.started_at == was.started_at
+      and session.envelopes == was.envelopes
+      and (has_same_workers(was, session) or records_replacement(was, session, now))
     :finished | :canceled | :missed => session == was
   }
 }
 
-spec fn has_same_work(one: Session, other: Session) -> Bool {
-  one.started_at == other.started_at
-    and one.envelopes == other.envelopes
-    and one.tables == other.tables
+spec fn has_same_workers(one: Session, other: Session) -> Bool {
+  one.tables == other.tables and one.replacements == other.replacements
+}
+
+// The record has one more entry, and the tables differ in just the seat that it names.
+pub spec fn records_replacement(was: Session, session: Session, now: Moment) -> Bool {
+  entry = session.replacements.last() else return false
+  changed = entry.table_number - 1
+  session.replacements == was.replacements + [entry]
+    and entry.at == now
+    and session.tables.size == was.tables.size
+    and 0 <= changed < was.tables.size
+    and hands_over(was.tables[changed], session.tables[changed], entry)
+    and every i in 0..was.tables.size { i == changed or session.tables[i] == was.tables[i] }
+}
+
+spec fn hands_over(was: Pair, pair: Pair, entry: Replacement) -> Bool {
+  (was.first == entry.worker and pair.first == entry.stand_in and pair.second == was.second)
+    or (was.second == entry.worker and pair.second == entry.stand_in and pair.first == was.first)
+}
+
+// Rules 12 and 13: a replacement is the manager's, and changes no tray.
+pub spec fn replacements_are_managers(before: State, after: State, by_manager: Bool) -> Bool {
+  every id: Text {
+    if new_stand_in(before, after, id) is not none { by_manager and after.ledger == before.ledger }
+  }
+}
+
+// Rules 6 and 9, for a stand-in.
+pub spec fn stand_ins_are_free(before: State, after: State) -> Bool {
+  every id: Text {
+    if new_stand_in(before, after, id) is some(stand_in) {
+      before.sessions.row(id) is some(was) and can_stand_in(before, stand_in, id, was)
+    }
+  }
+}
+
+spec fn new_stand_in(before: State, after: State, id: Str) -> Worker? {
+  (was, session) = (try before.sessions.row(id), try after.sessions.row(id))
+  if session.replacements == was.replacements {
+    none
+  } else {
+    session.replacements.last()?.stand_in
+  }
+}
+
+// They have no seat there, and are as free as if they were starting it.
+pub spec fn can_stand_in(state: State, stand_in: Worker, id: Str, session: Session) -> Bool {
+  not sits(session.tables, stand_in.id)
+    and is_free(state, started_in(state), [], stand_in, id, session.span)
 }
 
 // Whichever change comes first after a planned session's end, it's missed and gains no observer.

@@ -399,6 +399,7 @@ pub fn started(state: State, id: Str, take session: Session, now: Moment) -> Ses
       and result.started_at == now
       and result.has_notice_of(planned)
       and result.observers == planned.observers
+      and result.replacements == planned.replacements
       and every other: Text { state.sessions.row(other)?.status != :running }
   }
 

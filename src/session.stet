@@ -78,9 +78,9 @@ pub spec fn Session.has_notice_of(self, other: Session) -> Bool {
     and @notice_ends_at == other.notice_ends_at
 }
 
-// Whether they were announced alike, and started at the same time if at all.
+// Whether they were announced alike, started at the same time if at all, and have the same record.
 pub spec fn Session.has_booking_of(self, other: Session) -> Bool {
-  @has_notice_of(other) and @started_at == other.started_at
+  @has_notice_of(other) and @started_at == other.started_at and @replacements == other.replacements
 }
 
 pub fn Session.seats(self, worker_id: Str) -> Bool {
@@ -89,6 +89,11 @@ pub fn Session.seats(self, worker_id: Str) -> Bool {
 
 // The index of that worker's table, and their partner.
 pub fn Session.seat_of(self, worker_id: Str) -> (Size, Worker)? {
+  claim match result {
+    some((at, partner)) => at < @tables.size and @tables[at].partner_of(worker_id) == partner
+    none => not pairing.sits(@tables, worker_id)
+  }
+
   for at, pair in @tables {
     if pair.partner_of(worker_id) is some(partner) { return (at, partner) }
   }

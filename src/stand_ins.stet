@@ -1,6 +1,7 @@
 // Decides whether someone can take another's seat at a running session.
 import ./election { Election }
-import ./pairing { Worker }
+import ./pairing { sits, Worker }
+import ./promises
 import ./schedule
 import ./session { Session }
 import ./spans { Span }
@@ -25,6 +26,39 @@ pub fn replaced(
   stand_in_id: Str,
   now: Moment,
 ) -> Session {
+  spec was = old session
+  claim if succeeds {
+    was.status is :running
+      and result.status is :running
+      and result.has_notice_of(was)
+      and result.started_at == was.started_at
+      and result.envelopes == was.envelopes
+      and result.observers == was.observers
+      and promises.records_replacement(was, result, now)
+  }
+
+  claim if succeeds {
+    result.replacements.last() is some(entry)
+      and entry.worker.id == worker_id
+      and entry.stand_in.id == stand_in_id
+      and promises.can_stand_in(state, entry.stand_in, id, was)
+  }
+
+  // Anyone who's free can take a seat beside a partner of another listed affiliation.
+  claim every stand_in: Worker {
+    if was.status is :running
+        and sits(was.tables, worker_id)
+        and stand_in.id == stand_in_id
+        and promises.can_stand_in(state, stand_in, id, was)
+        and state.lists(stand_in.affiliation)
+        and every pair in was.tables {
+          pair.partner_of(worker_id) is not some(partner)
+            or (state.lists(partner.affiliation) and partner.affiliation != stand_in.affiliation)
+        } {
+      succeeds
+    }
+  }
+
   if session.status is not :running { fail Objection.not_running }
   (table_index, partner) = session.seat_of(worker_id) else fail Objection.not_seated
   stand_in = approved_worker(state, stand_in_id) else fail Objection.not_a_worker
@@ -49,6 +83,14 @@ fn approved_worker(state: State, id: Str) -> Worker? {
 // The whole shift becomes theirs, so they have to be as free as if they'd started it. Their planned
 // shifts don't count, since the revision that follows takes away any that no longer fit.
 fn check_free(state: State, election: Election, worker_id: Str, id: Str, span: Span) {
+  spec started = promises.started_in(state)
+  claim succeeds
+    == (state.hours.row(worker_id) is some(hours)
+      and hours.include(span)
+      and not promises.has_declined(state, id, worker_id)
+      and promises.keeps_limit(election.max_hours, started, [], worker_id, span)
+      and promises.keeps_limit(state.limits.row(worker_id), started, [], worker_id, span))
+
   room = schedule.room_of(state, election)
   offer = room.offers.first_where(it => it.worker.id == worker_id) else fail Objection.outside_hours
   if not offer.hours.cover(span) { fail Objection.outside_hours }
