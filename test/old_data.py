@@ -7,6 +7,9 @@ and are free from March 1. Both meg and mia are managers. Each password is "NAME
 
 The build of commit 06245ec wrote old_seats.zip, before there were limits or answers. It gave ann and
 bob three sessions of three hours on 2099-03-03, and gave cat and dan none.
+
+The build of commit 5a32a2e wrote old_running.zip, before there were replacements. Its session of
+2027-01-09 is still running, with ann and bob, and cat and dan. eve and fay are free for it.
 """
 import json
 import os
@@ -111,3 +114,23 @@ with server():
 
     call(ann, "PUT", "/me/limit", {"max_hours": 6})
     assert rota("unconfirmed") == [ids[:2], ids, ids[2:], []]
+
+restore("old_running.zip")
+with server():
+    meg = log_in("meg")
+    ids = {person["name"]: person["id"] for person in call(meg, "GET", "/people")["people"]}
+    path = "/sessions/" + call(None, "GET", "/sessions")["sessions"][0]["id"]
+
+    def names(session):
+        return [[worker["name"] for worker in pair] for pair in session["pairs"]]
+
+    opened = call(meg, "GET", path)
+    assert opened["status"] == "running" and opened["replacements"] == []
+    assert names(opened) == [["ann", "bob"], ["cat", "dan"]]
+
+    replaced = call(meg, "POST", f"{path}/replace", {"worker": ids["ann"], "stand_in": ids["eve"]})
+    assert names(replaced) == [["eve", "bob"], ["cat", "dan"]]
+    assert [entry["worker"] for entry in replaced["replacements"]] == [opened["pairs"][0][0]]
+
+with server():
+    assert call(meg, "GET", path) == replaced
