@@ -1,18 +1,26 @@
 #!/usr/bin/env python3
-"""Fills the built server to its limits, plans an election, and checks that it survives a kill."""
+"""Fills the built server to its limits, plans an election, and checks that it survives a kill.
+
+A session needs an hour's notice, so this begins with one that's running: see old_data.py. That
+session and its delivery of 5,000 envelopes each take one place in their quotas.
+"""
 import json
 import os
 import subprocess
 import time
 import urllib.error
 import urllib.request
+import zipfile
 from concurrent.futures import ThreadPoolExecutor
 from datetime import datetime, timedelta, timezone
+from pathlib import Path
 
 WORKERS, OFFERS, TABLES, SLOTS, DELIVERIES = 1000, 200, 100, 500, 1000
-PASSWORD = "a long password"
+PLANNED = SLOTS - 1
+PASSWORD = "meg password"
 AFFILIATIONS = [name.rjust(100, "x") for name in ("Red", "Blue")]
 FIRST_SLOT = datetime.now(timezone.utc).replace(microsecond=0) + timedelta(days=2)
+RUNNING_DAY = {"starts_at": "2027-01-09T00:00:00Z", "ends_at": "2027-01-10T00:00:00Z"}
 
 slowest = {}
 
@@ -57,7 +65,7 @@ def span(first, last):
 def election(per_table_hour, max_hours=None):
     speed = {"per_table_hour": per_table_hour, "set_aside_per_thousand": 7}
     return {
-        "counting_starts_at": hour(SLOTS),
+        "counting_starts_at": hour(PLANNED),
         "notice_hours": 24,
         "tables": TABLES,
         "observer_places": 200,
@@ -73,14 +81,21 @@ def hire(manager, number):
     login = {"name": str(number).rjust(64, "w"), "password": PASSWORD}
     worker = call(None, "POST", "/join", {**login, "role": "worker", "affiliation": affiliation})
     call(manager, "POST", "/people/:id/approve", id=worker["id"])
-    hours = [span(-2 * n, 1 - 2 * n) for n in range(1, OFFERS)] + [span(0, SLOTS)]
+    hours = [span(-2 * n, 1 - 2 * n) for n in range(2, OFFERS)] + [span(0, SLOTS), RUNNING_DAY]
     call(worker["token"], "PUT", "/me/hours", {"hours": hours})
     return worker
 
 
+os.umask(0o077)
+with zipfile.ZipFile(Path(__file__).with_name("old_running.zip")) as saved:
+    saved.extractall()
+
 server = start()
 try:
     manager = call(None, "POST", "/login", {"name": "meg", "password": PASSWORD})["token"]
+    running = call(None, "GET", "/sessions")["sessions"][0]["id"]
+    for person in call(manager, "GET", "/people")["people"]:
+        call(manager, "DELETE", "/people/:id", id=person["id"])
     call(manager, "PUT", "/election", election(100))
 
     # One address may sign up 600 people at once, and a restart resets that.
@@ -90,28 +105,36 @@ try:
             workers += pool.map(lambda number: hire(manager, number), numbers)
         server = restart(server)
 
-    for n in range(DELIVERIES):
+    for n in range(1, DELIVERIES):
         delivery = call(manager, "POST", "/deliveries", {"due_at": hour(n // 3), "expected": 5000})
     call(manager, "PUT", "/slots", {"slots": [span(n, n + 1) for n in range(SLOTS)]})
 
     # Under this limit, the second affiliation can staff only 20 slots a day.
     call(manager, "PUT", "/election", election(100, max_hours=20))
-    assert SLOTS // 2 < len(call(manager, "GET", "/plan")["sessions"]) < SLOTS
+    assert SLOTS // 2 < len(call(manager, "GET", "/plan")["sessions"]) < PLANNED
     call(manager, "PUT", "/election", election(100, max_hours=24))
-    assert len(call(manager, "GET", "/plan")["sessions"]) == SLOTS
-    assert len(call(manager, "POST", "/plan")["sessions"]) == SLOTS
+    assert len(call(manager, "GET", "/plan")["sessions"]) == PLANNED
+    assert len(call(manager, "POST", "/plan")["sessions"]) == PLANNED
+
+    # Every seat changes hands, from a removed worker to one who has hundreds of planned shifts.
+    seated = sum(call(manager, "GET", "/sessions/:id", id=running)["pairs"], [])
+    for absent, stand_in in zip(seated, [workers[n] for n in (0, -1, 1, -2)]):
+        handover = {"worker": absent["id"], "stand_in": stand_in["id"]}
+        replaced = call(manager, "POST", "/sessions/:id/replace", handover, id=running)
+    assert [entry["worker"] for entry in replaced["replacements"]] == seated
+    call(manager, "POST", "/sessions/:id/finish", {"passed": 0, "set_aside": 0}, id=running)
 
     # The first of these changes no session, and the others change most or all of them.
     call(manager, "PUT", "/deliveries/:id/count", {"received": 4000}, id=delivery["id"])
     call(manager, "PUT", "/election", election(90, max_hours=3))
     call(manager, "PUT", "/election", election(90))
     waiting = {"checking": 0, "opening": 5 * 10**8, "flattening": 5 * 10**8}
-    recount = {"received": 10**9, "trays": {"waiting": waiting, "set_aside": 0, "finished": 0}}
+    recount = {"received": 10**9 - 5000, "trays": {"waiting": waiting, "set_aside": 0, "finished": 0}}
     call(manager, "PUT", "/deliveries/:id/count", recount, id=delivery["id"])
     call(manager, "DELETE", "/people/:id", id=workers[0]["id"])
     call(None, "POST", "/join", {"name": "olga", "password": PASSWORD, "role": "observer"})
     assert call(workers[1]["token"], "GET", "/me/shifts")["shifts"]
-    assert call(None, "GET", "/sessions")["sessions"][0]["tables"] == TABLES
+    assert call(None, "GET", "/sessions")["sessions"][1]["tables"] == TABLES
     assert len(call(manager, "GET", "/deliveries")["deliveries"]) == DELIVERIES
 
     worker = workers[-1]["token"]
