@@ -1,10 +1,11 @@
 import tasks
-import server/scenarios { anonymous }
-import ../cases { monday, one_table, tuesday, with_office }
+import server/scenarios { Reply, TestClient, anonymous }
+import ../cases { answer, monday, one_table, rota, seating, tuesday, with_office }
+import ../limits { MaxHours }
 import ../samples { march, on_march, piles }
 import ../scenes {
-  finish_session, open_mornings, receive, set_clock, sizes, start_session, with_election,
-  with_staff,
+  book_morning, finish_session, log_in, open_mornings, receive, set_clock, sizes, start_session,
+  with_election, with_staff,
 }
 
 with scenarios
@@ -80,6 +81,49 @@ test "the plan passes over slots that the limits leave unstaffed" {
     }
 
     expect sizes() == "planned 300/1, planned 300/1, planned 300/1"
+  })
+}
+
+// Each of a plan's sessions and its day in March, as in "06 opening 300, 07 flattening 300".
+fn listed(plan: Reply) -> Text {
+  each_one = List.filled_by(plan.int_at("sessions.size"), at => {
+    day = plan.text_at("sessions.{at}.starts_at")[8..10]
+    "{day} {plan.text_at("sessions.{at}.step")} {plan.int_at("sessions.{at}.envelopes")}"
+  })
+
+  each_one.join(", ")
+}
+
+// Ann and bob have confirmed that they'll check all 300 on the 5th. The scene is given its id.
+fn with_confirmed_session(max_hours: MaxHours?, scene: fn(TestClient, Text)) {
+  with_office(one_table(max_hours), workers: 2, envelopes: 300, manager => {
+    id = book_morning(manager, 5, :checking)
+    for name in ["ann", "bob"] { expect answer(log_in(name), id, "confirmed").status() == 200 }
+    scene(manager, id)
+  })
+}
+
+test "the plan leaves a booked session its work if taking it would gain nothing" {
+  with_confirmed_session(each<MaxHours?>(none, 8), (manager, id) => {
+    open_mornings(manager, [3, 4, 5, 6, 7])
+    for plan in [manager.get("/plan"), manager.post("/plan", "")] {
+      expect listed(plan) == "06 opening 300, 07 flattening 300"
+      expect plan.json_at("still_needed") == "[]"
+    }
+
+    expect manager.get("/sessions/{id}").int_at("envelopes") == 300
+    expect seating(manager, [id]) == "ann+bob" and rota(manager, "stood_down") == ["[]", "[]"]
+    for name in ["ann", "bob"] {
+      expect log_in(name).get("/me/shifts").json_at("shifts.0.confirmed") == "true"
+    }
+  })
+}
+
+test "the plan takes a booked session's work if none would be finished otherwise" {
+  with_confirmed_session(none, (manager, id) => {
+    open_mornings(manager, [3, 4, 5, 6])
+    expect listed(manager.post("/plan", "")) == "03 checking 300, 04 opening 300, 06 flattening 300"
+    expect manager.get("/sessions/{id}").int_at("envelopes") == 0
   })
 }
 
