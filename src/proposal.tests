@@ -67,18 +67,8 @@ type Few = Int where 1 <= it <= 8
 // Each is a gap and a length, and is a slot unless it has a step to be booked for.
 type Times = List<(Gap, Length, Step?)> where it.size <= 12
 
-test "booking a plan gives just what it said" (
-  times: Times,
-  post: (Batch, Batch, Gap),
-  max_hours: Few?,
-  own_limits: [Few?; 4],
-) {
-  var state = limited_office(post.0, max_hours, []), hour = 0
-  state.deliveries.put("post", Delivery { due_at: march(3, 5 * post.2), expected: post.1 })
-  for at, id in ["r1", "r2", "b1", "b2"] {
-    if own_limits[at] is some(hours) { state.limits.put(id, hours) }
-  }
-
+fn fill_diary(edit state: State, times: Times) {
+  var hour = 0
   for (gap, length, step) in times {
     hour += gap + length
     state.slots.put(march(3, hour - length), on_march(3, hour - length, hour))
@@ -86,18 +76,91 @@ test "booking a plan gives just what it said" (
     book(edit booked, step else continue, hour - length, hour) catch _ { continue }
     state = booked
   }
+}
 
-  plan = plan_for(state)
+fn book_plan(edit state: State, plan: Proposal) {
   for at, added in plan.additions {
     schedule.announce(edit state, "{at}", added.step, added.span, now)
   }
 
   schedule.revise(edit state, now)
+}
+
+fn work_planned(state: State) -> Progress {
+  total(schedule.upcoming(state).map(((_, it)) => Load { step: it.step, envelopes: it.envelopes }))
+}
+
+test "booking a plan gives just what it said" (
+  times: Times,
+  post: (Batch, Batch, Gap),
+  max_hours: Few?,
+  own_limits: [Few?; 4],
+) {
+  var state = limited_office(post.0, max_hours, [])
+  state.deliveries.put("post", Delivery { due_at: march(3, 5 * post.2), expected: post.1 })
+  for at, id in ["r1", "r2", "b1", "b2"] {
+    if own_limits[at] is some(hours) { state.limits.put(id, hours) }
+  }
+
+  fill_diary(edit state, times)
+  plan = plan_for(state)
+  book_plan(edit state, plan)
   for at, added in plan.additions {
     expect added.envelopes > 0 and state.sessions.get("{at}")?.envelopes == added.envelopes
   }
 
-  sessions = schedule.upcoming(state)
-  done = total(sessions.map(((_, it)) => Load { step: it.step, envelopes: it.envelopes }))
-  expect plan.still_needed == schedule.forecast_of(state, samples.election()).shortfalls(done)
+  expect plan.still_needed
+    == schedule.forecast_of(state, samples.election()).shortfalls(work_planned(state))
+}
+
+// Highest is best. Nothing is set aside, so more finished is also fewer waiting.
+fn merit(state: State) -> (Int, Int) {
+  done = work_planned(state)
+  (done.flattening, done.checking + done.opening)
+}
+
+fn keeps_every_seat(before: State, after: State) -> Bool {
+  schedule.upcoming(before).all(((id, was)) => {
+    session = after.sessions.get(id) else return false
+    was.tables.all(pair => session.seats(pair.first.id) and session.seats(pair.second.id))
+  })
+}
+
+// Tries every way of booking these slots by hand. It's none if they all cost someone a seat.
+fn best_with_every_seat(before: State, state: State, slots: [Span]) -> (Int, Int)? {
+  slot = slots.first() else return if keeps_every_seat(before, state) { merit(state) } else { none }
+  var best = best_with_every_seat(before, state, slots[1..])
+  for step in Step.all {
+    var booked = copy state
+    _ = schedule.book(edit booked, "{slot.starts_at}", step, slot, now) catch _ { continue }
+    best = [best, best_with_every_seat(before, booked, slots[1..])].filter_map(it => it).max()
+  }
+
+  best
+}
+
+type Sacks = Int where 0 <= it <= 6
+type SlotNumber = Int where 0 <= it <= 6
+
+// A limit of 24 hours never binds, but has the plan go by who sits where.
+test "a plan costs a booked session a worker only if it beats every plan that doesn't" (
+  lengths: [Length; 7],
+  bookings: [(SlotNumber, Step); 3],
+  sacks: [Sacks; 3],
+  has_limit: Bool,
+) {
+  set_time_limit(120s)
+  var state = limited_office(130 * sacks.sum(), if has_limit { 24 } else { none }, [])
+  state.ledger.process(:checking, 130 * (sacks[1] + sacks[2]), 0)
+  state.ledger.process(:opening, 130 * sacks[2], 0)
+  fill_diary(edit state, List.filled_by(7, at => {
+    (Gap(1), lengths[at], bookings.first_where(it => it.0 == 6 - at).map(it => it.1))
+  }))
+
+  var planned = copy state
+  book_plan(edit planned, plan_for(state))
+  if not keeps_every_seat(state, planned) {
+    best = best_with_every_seat(state, state, state.slots.all().values())
+    expect best is some(by_hand) and merit(planned) > by_hand
+  }
 }
