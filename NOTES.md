@@ -18,6 +18,7 @@ These were decided here. The owner may want other answers.
 11. Only a worker sets their own limit or answers, and only they and the manager see them.
 12. Once a session has started, its workers change only by the manager's replacements, and each of those stays on record for good.
 13. A replacement changes no tray, and neither the size of its session nor any other seat there. A finished session never changes.
+14. A plan costs a booked session a worker, by taking its work or by using up their hours, only if it's better than the best that it finds without.
 
 ## Other rules
 - A role and an affiliation are declared on joining and can't be changed. To correct one, or to replace a lost password, the manager removes the person and they join again.
@@ -30,7 +31,7 @@ These were decided here. The owner may want other answers.
 - Two unaffiliated workers aren't a mixed pair. If the manager lists "Unaffiliated", it's one affiliation like any other.
 - A worker is booked only if their hours cover the whole session. Two who both keep their seats stay together, unless splitting them fills another table. An answer of "confirmed" or "none" from someone who's seated moves nobody.
 - A seated pair is whole if both are still free. Among those who have confirmed, pairs in which both have come first.
-- `/plan` takes a worker from a session that's already booked only if the plan is then better than the best that it found without.
+- A plan may take some of a booked session's work for no gain, so long as everyone there keeps a seat.
 - A shift counts for the part of it that's inside the 24 hours. It counts in full even if its session started late or finished early, and so does a second one that's booked in the time that this freed.
 - A worker who's already over a lowered limit is kept out of only those sessions that share 24 hours with the excess.
 - A worker's later shifts, and their hours in all, are those that they hold as a session is staffed, before the sessions after it are revised.
@@ -39,7 +40,7 @@ These were decided here. The owner may want other answers.
 - A worker's limit and answers go when they're removed.
 - A delivery feeds a session if it's due at or before the session's start, or has already been counted. One that's been counted can't be removed. One that's overdue is still expected until it's counted or removed.
 - A table's capacity, and the envelopes expected to pass a step, are rounded down.
-- If time is too short for all the work, the plan finishes as many envelopes as it can, and then leaves the fewest waiting.
+- One plan is better than another if it finishes more envelopes, then if it leaves fewer waiting, and then if those are further on.
 - Each session has its own notice period, which begins when it's booked and so appears on the public list. The service sends no messages.
 - There's one room, which does one step at a time, and a data folder holds one election.
 - A session has to end by the time that counting starts. One that's booked by hand needn't be in a slot, and changing the slots moves no session.

@@ -8,81 +8,109 @@ import ./steps { PerStep, Step }
 // How many partial plans the search keeps. It finds the best plan unless it has to drop some.
 const beam_width = 64
 
-// A free slot, or a session that's already `booked` for a step.
-pub data Period { span: Span, capacity: PerStep<Size>, booked: Step? = none }
+// A free slot, or a session that's already `booked` for a step. A plan that leaves it a pile of
+// less than `reserved` deprives it, and is chosen only if every plan does.
+pub data Period { span: Span, capacity: PerStep<Size>, booked: Step? = none, reserved: Size = 0 }
 
 // `arrived` has, for each period, the envelopes that will have been delivered by its start.
 type Search { forecast: read Forecast, periods: [Period], arrived: List<Int>, expected: Int }
 
-data Candidate { steps: List<Step?>, done: Progress }
+// What a plan gets done, and how many sessions it deprives.
+data Outcome { done: Progress = no_progress, deprived: Int = 0 }
+
+data Candidate { steps: List<Step?> = [], outcome: Outcome = Outcome {} }
 
 // Returns each period's step, or none for a slot that isn't needed. They have to be in time order.
 pub fn choose_steps(forecast: Forecast, periods: [Period]) -> List<Step?> {
   arrived = periods.map(period => forecast.arriving_by(period.span.starts_at))
   search = Search { forecast, periods, arrived, expected: forecast.still_expected() }
-  search.without_spare_sessions(search.fill_every_period())
+  search.without_spare_sessions(search.choose_in_order())
 }
 
-fn Search.fill_every_period(self) -> List<Step?> {
-  var beam: List<Candidate> = [Candidate { steps: [], done: no_progress }]
+fn Search.choose_in_order(self) -> List<Step?> {
+  var beam: List<Candidate> = [Candidate {}]
   for at, period in @periods {
+    later = @periods[at + 1..]
+    at_risk = steps_at_risk(later)
     var next = List<Candidate>()
-    for Candidate { steps, done } in beam {
-      for step in Step.all {
-        if period.booked is some(booked) and booked != step { continue }
-        extended = Candidate { steps: steps + [some(step)], done: @advance(done, at, step) }
-        add_if_useful(edit next, extended)
+    for Candidate { steps, outcome } in beam {
+      for choice in period.choices() {
+        extended = Candidate { steps: steps + [choice], outcome: @advance(outcome, at, choice) }
+        add_if_useful(edit next, extended, at_risk)
       }
     }
 
-    table_hours = @periods[at + 1..].sum(later => @table_hours(later))
-    next.sort_by(candidate => @prospects(candidate.done, table_hours))
+    table_hours = later.sum(it => @table_hours(it))
+    next.sort_by((Candidate { outcome, .. }) => {
+      in_the_end = if at_risk.is_empty() { outcome } else { @with_only_booked(outcome, at + 1) }
+      (outcome.deprived, in_the_end.deprived, @prospects(outcome.done, table_hours))
+    })
+
     next.truncate(beam_width)
     beam = next
   }
 
-  best = beam.min_by(candidate => @rank(candidate.done)) else panic("a plan is always kept")
+  best = beam.min_by(candidate => @rank(candidate.outcome)) else panic("a plan is always kept")
   best.steps
 }
 
-// A plan that's no further on than another at any step can never overtake it.
-fn add_if_useful(edit candidates: List<Candidate>, take new: Candidate) {
-  if candidates.any(kept => keeps_up(kept.done, new.done)) { return }
-  candidates.retain(kept => not keeps_up(new.done, kept.done))
+fn Period.choices(self) -> List<Step?> {
+  if @booked is none { [:checking, :opening, :flattening, none] } else { [@booked] }
+}
+
+// Getting ahead at these could deprive one of the sessions, at its own step or by way of the next.
+fn steps_at_risk(periods: [Period]) -> List<Step> {
+  Step.all.filter(step => periods.any(period => {
+    period.reserved > 0 and period.booked is some(booked) and Int(step) <= Int(booked)
+  }))
+}
+
+// A plan that's no further on than another at any step can never overtake it, unless that one is
+// ahead at a step that's at risk.
+fn add_if_useful(edit candidates: List<Candidate>, take new: Candidate, at_risk: [Step]) {
+  if candidates.any(kept => keeps_up(kept.outcome, new.outcome, at_risk)) { return }
+  candidates.retain(kept => not keeps_up(new.outcome, kept.outcome, at_risk))
   candidates.push(new)
 }
 
-fn keeps_up(one: Progress, other: Progress) -> Bool {
-  one.checking >= other.checking
-    and one.opening >= other.opening
-    and one.flattening >= other.flattening
+fn keeps_up(one: Outcome, other: Outcome, at_risk: [Step]) -> Bool {
+  one.done.checking >= other.done.checking
+    and one.done.opening >= other.done.opening
+    and one.done.flattening >= other.done.flattening
+    and one.deprived <= other.deprived
+    and at_risk.all(step => one.done.at(step) == other.done.at(step))
 }
 
 // Drops the latest sessions first, which leaves the last slots free for surprises.
 fn Search.without_spare_sessions(self, take steps: List<Step?>) -> List<Step?> {
-  goal = @rank(@progress(steps))
+  goal = @rank(@outcome(steps))
   for at, period in reverse @periods {
     if period.booked is not none { continue }
     step = steps[at].take()
-    if @rank(@progress(steps)) > goal { steps[at] = step }
+    if @rank(@outcome(steps)) > goal { steps[at] = step }
   }
 
   steps
 }
 
-fn Search.progress(self, steps: [Step?]) -> Progress {
-  var done = no_progress
-  for at, choice in steps {
-    if choice is some(step) { done = @advance(done, at, step) }
-  }
-
-  done
+fn Search.outcome(self, steps: [Step?]) -> Outcome {
+  var outcome = Outcome {}
+  for at, choice in steps { outcome = @advance(outcome, at, choice) }
+  outcome
 }
 
-fn Search.advance(self, take done: Progress, at: Size, step: Step) -> Progress {
-  load = min(@forecast.waiting(step, @arrived[at], done), @periods[at].capacity.at(step))
-  done.at(step) += load
-  done
+// How a plan would end if it added nothing from that period on.
+fn Search.with_only_booked(self, take outcome: Outcome, from: Size) -> Outcome {
+  for at in from..@periods.size { outcome = @advance(outcome, at, @periods[at].booked) }
+  outcome
+}
+
+fn Search.advance(self, take outcome: Outcome, at: Size, choice: Step?) -> Outcome {
+  step = choice else return outcome
+  pile = @forecast.waiting(step, @arrived[at], outcome.done)
+  if pile < @periods[at].reserved { outcome.deprived += 1 }
+  outcome.done.at(step) += min(pile, @periods[at].capacity.at(step))
+  outcome
 }
 
 // Ranks whole plans, lowest first: by the most envelopes flattened, then by the fewest left
@@ -93,7 +121,9 @@ pub fn rank(forecast: Forecast, expected: Int, done: Progress) -> (Int, Int, Int
   (-done.flattening, checking + opening + flattening, 3 * checking + 2 * opening + flattening)
 }
 
-fn Search.rank(self, done: Progress) -> (Int, Int, Int) { rank(@forecast, @expected, done) }
+fn Search.rank(self, outcome: Outcome) -> (Int, (Int, Int, Int)) {
+  (outcome.deprived, rank(@forecast, @expected, outcome.done))
+}
 
 // Ranks partial plans, as if the table-hours to come could be divided freely among the steps: by
 // the envelopes that only lack of time would keep from the count, and then by the most hours to

@@ -4,8 +4,9 @@
 // sat earlier. So each plan is rehearsed, by staffing it just as booking it would. If it falls
 // behind, the planner tries again with the capacities that the rehearsal found.
 import ./answers { Answers, no_answers }
-import ./crew { Crew }
+import ./crew { Crew, table_capacity }
 import ./election { Election }
+import ./pairing { Pair, seated_ids }
 import ./planner { Period }
 import ./projection { Forecast, Load, no_progress, Progress, Shortfall, Turn }
 import ./room { Room }
@@ -34,6 +35,15 @@ data Rehearsal {
   done: Progress = no_progress,
   periods: List<Period> = [],
   has_spared_shifts: Bool = false,
+  costs_a_worker: Bool = false,
+}
+
+// What a search tries to leave to the sessions that are booked: their workers' hours, and enough
+// work for all their tables.
+table Spared     | has_hours: Bool | has_work: Bool {
+  neither        | false           | false
+  hours          | true            | false
+  hours_and_work | true            | true
 }
 
 pub fn propose(state: State, election: Election, now: Moment) -> Proposal {
@@ -43,15 +53,18 @@ pub fn propose(state: State, election: Election, now: Moment) -> Proposal {
     openings: openings_of(state, election, now),
   }
 
-  // A slot may cost a worker a shift that's already booked only if the plan is better for it.
   nothing = List.filled(diary.openings.size, Load { step: :checking, envelopes: 0 })
-  as_booked = diary.rehearse(nothing, spares_shifts: true)
-  var plans = [as_booked] + diary.search(as_booked.periods, spares_shifts: true)
+  as_booked = diary.rehearse(nothing, :hours)
+  var plans = [as_booked] + diary.search(as_booked.periods, :hours)
   if plans.any(plan => plan.has_spared_shifts) {
-    plans.append(diary.search(as_booked.periods, spares_shifts: false))
+    plans.append(diary.search(as_booked.periods, :neither))
   }
 
-  best = plans.min_by(plan => diary.rank(plan.done)) else panic("adding nothing is a plan")
+  if diary.best_of(plans).costs_a_worker {
+    plans.append(diary.search(as_booked.periods, :hours_and_work))
+  }
+
+  best = diary.best_of(plans)
   Proposal { additions: best.additions, still_needed: diary.forecast.shortfalls(best.done) }
 }
 
@@ -76,11 +89,17 @@ fn Diary.rank(self, done: Progress) -> (Int, Int, Int) {
   planner.rank(@forecast, @forecast.still_expected(), done)
 }
 
-fn Diary.search(self, periods: [Period], spares_shifts: Bool) -> List<Rehearsal> {
+// A plan may cost a booked session a worker only if it's better than all those that don't.
+fn Diary.best_of(self, plans: [Rehearsal]) -> Rehearsal {
+  plans.min_by(plan => (@rank(plan.done), plan.costs_a_worker))
+    else panic("adding nothing is a plan")
+}
+
+fn Diary.search(self, periods: [Period], spared: Spared) -> List<Rehearsal> {
   var plans = List<Rehearsal>()
   for _ in 0..max_rehearsals {
-    targets = @targets(if plans.last() is some(last) { last.periods } else { periods })
-    plan = @rehearse(targets, spares_shifts)
+    targets = @targets(if plans.last() is some(last) { last.periods } else { periods }, spared)
+    plan = @rehearse(targets, spared)
     has_kept_up = @rank(plan.done) <= @rank(total(targets))
     plans.push(plan)
     if has_kept_up { break }
@@ -90,7 +109,12 @@ fn Diary.search(self, periods: [Period], spares_shifts: Bool) -> List<Rehearsal>
 }
 
 // What the planner would have each period do. That's nothing for a slot that it doesn't need.
-fn Diary.targets(self, periods: [Period]) -> List<Load> {
+fn Diary.targets(self, found: [Period], spared: Spared) -> List<Load> {
+  periods = List.filled_by(found.size, at => Period {
+    ..found[at],
+    reserved: if spared.has_work { @work_to_keep_tables(@openings[at]) } else { 0 },
+  })
+
   var turns = List<Turn>()
   for at, choice in planner.choose_steps(@forecast, periods) {
     step = choice else :checking
@@ -101,12 +125,19 @@ fn Diary.targets(self, periods: [Period]) -> List<Load> {
   @forecast.loads(turns)
 }
 
+// With fewer envelopes than this, a session would lose its last table.
+fn Diary.work_to_keep_tables(self, opening: Opening) -> Size {
+  session = opening.booked else return 0
+  if session.status is :running or session.tables.is_empty() { return 0 }
+  (session.tables.size - 1) * table_capacity(@room.election, session.step, session.span) + 1
+}
+
 fn total(loads: [Load]) -> Progress {
   per_step(step => loads.sum(load => if load.step == step { Int(load.envelopes) } else { 0 }))
 }
 
 // This has to size and staff each session just as `schedule.revise` would.
-fn Diary.rehearse(self, targets: [Load], spares_shifts: Bool) -> Rehearsal {
+fn Diary.rehearse(self, targets: [Load], spared: Spared) -> Rehearsal {
   var room = copy @room, plan = Rehearsal {}
   has_limits = room.offers.any(offer => offer.limit is not none)
   for at, Opening { span, booked, answers } in @openings {
@@ -115,16 +146,18 @@ fn Diary.rehearse(self, targets: [Load], spares_shifts: Bool) -> Rehearsal {
     step = booked?.step else @step_for(span, targets[..at + 1], plan.done) else continue
     turn = Turn { step, starts_at: span.starts_at, capacity: plan.periods[at].capacity.at(step) }
     envelopes = @forecast.load(turn, plan.done).envelopes
+    if envelopes < @work_to_keep_tables(@openings[at]) { plan.costs_a_worker = true }
 
     // Without limits, it doesn't matter to later sessions who sits here.
     if has_limits and booked?.status != :running {
       tables = crew.book_tables(step, envelopes, booked?.tables else [])
-      if spares_shifts and booked is none and crew.would_lose_shifts(tables) {
+      if spared.has_hours and booked is none and crew.would_lose_shifts(tables) {
         plan.periods[at].capacity = per_step<Size>(_ => 0)
         plan.has_spared_shifts = true
         continue
       }
 
+      if loses_anyone(booked?.tables else [], tables) { plan.costs_a_worker = true }
       room.add_shifts(span, tables)
     }
 
@@ -133,6 +166,10 @@ fn Diary.rehearse(self, targets: [Load], spares_shifts: Bool) -> Rehearsal {
   }
 
   plan
+}
+
+fn loses_anyone(was: [Pair], tables: [Pair]) -> Bool {
+  not seated_ids(tables).has_all(seated_ids(was))
 }
 
 fn period_of(crew: Crew, span: Span, booked: Session?) -> Period {
