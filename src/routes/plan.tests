@@ -1,11 +1,12 @@
 import tasks
 import server/scenarios { Reply, TestClient, anonymous }
 import ../cases { answer, monday, one_table, rota, seating, tuesday, with_office }
+import ../election { Election }
 import ../limits { MaxHours }
 import ../samples { march, on_march, piles }
 import ../scenes {
-  book_morning, finish_session, log_in, open_mornings, receive, set_clock, sizes, start_session,
-  with_election, with_staff,
+  book_morning, finish_session, hire, log_in, offer_hours, open_mornings, receive, set_clock, sizes,
+  start_session, with_election, with_staff,
 }
 
 with scenarios
@@ -124,6 +125,33 @@ test "the plan takes a booked session's work if none would be finished otherwise
     open_mornings(manager, [3, 4, 5, 6])
     expect listed(manager.post("/plan", "")) == "03 checking 300, 04 opening 300, 06 flattening 300"
     expect manager.get("/sessions/{id}").int_at("envelopes") == 0
+  })
+}
+
+test "one plan finishes all that a last day with eight tables can, and a second adds nothing" {
+  (days, hours, checked_per_hour, envelopes) = each<(Int, List<(Int, Int)>, Int, Int)>(
+    (7, [(9, 12), (13, 17)], 150, 6_200),
+    (12, [(9, 12), (13, 17), (18, 20)], 120, 10_000),
+  )
+  var election = Election { ..samples.election(), tables: 8, counting_starts_at: march(20, 8) }
+  election.speeds.checking.per_table_hour = checked_per_hour
+  election.speeds.opening.per_table_hour = 300
+  election.speeds.flattening.per_table_hour = 200
+  with_office(election, workers: 0, envelopes, manager => {
+    last_day = 2 + days
+    for number in 0..16 {
+      worker = hire(manager, "worker-{number}", ["Red", "Blue"][number % 2])
+      first_day = if number < 2 { 3 } else { last_day }
+      offered = Span { starts_at: march(first_day, 0), ends_at: march(last_day, 24) }
+      expect offer_hours(worker, [offered]).status() == 200
+    }
+
+    slots = List.filled_by(days, at => hours.map(((from, to)) => on_march(3 + at, from, to)))
+    expect manager.put("/slots", json.encode(SlotList { slots: slots.join([]) })).status() == 200
+    (preview, plan) = (manager.get("/plan"), manager.post("/plan", ""))
+    expect plan.json_at("still_needed") == "[]" and listed(plan) == listed(preview)
+    expect manager.get("/projection").json_at("sessions_needed") == "[]"
+    expect manager.get("/plan").body == `{"sessions":[],"still_needed":[]}`
   })
 }
 
