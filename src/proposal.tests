@@ -1,5 +1,8 @@
+import random
 import ./limits { MaxHours }
+import ./person { Person }
 import ./samples { march, office, on_march }
+import ./spans { Hours }
 import ./state { Delivery }
 
 const now = march(1, 9)
@@ -162,5 +165,54 @@ test "a plan costs a booked session a worker only if it beats every plan that do
   if not keeps_every_seat(state, planned) {
     best = best_with_every_seat(state, state, state.slots.all().values())
     expect best is some(by_hand) and merit(planned) > by_hand
+  }
+}
+
+// Up to twelve days, whose slots are too many for the planner to try every plan. Extra workers come
+// for the last day or two, and a few sessions have been booked by hand.
+fn long_election(edit rng: random.Rng) -> State {
+  (days, hours) = (5 + rng.below(8), [(9, 12), (13, 17), (18, 20)])
+  var election = Election { ..samples.election(), tables: 8, counting_starts_at: march(20, 8) }
+  for step in Step.all {
+    election.speeds.at(step).per_table_hour = 100 + 50 * rng.below(5)
+    election.speeds.at(step).set_aside_per_thousand = 20 * rng.below(2)
+  }
+
+  var state = State { election }
+  state.ledger.receive(100 * days * (5 + rng.below(8)), earlier: 0)
+  state.deliveries.put("post", Delivery { due_at: march(7, 8), expected: 500 * rng.below(3) })
+  (last_day, extra_days) = (2 + days, rng.below(2))
+  for number in 0..16 {
+    (id, party) = ("worker {number}", ["Red", "Blue"][number % 2])
+    first_day = if number < 2 { 3 } else { last_day - extra_days }
+    state.people.insert(id, Person { name: id, role: :worker(party), is_approved: true })
+    state.hours.insert(id, Hours([Span { starts_at: march(first_day, 0), ends_at: march(20, 0) }]))
+  }
+
+  for day in 3..=last_day {
+    for (from, to) in hours { state.slots.put(march(day, from), on_march(day, from, to)) }
+  }
+
+  for _ in 0..rng.below(4) {
+    var booked = copy state
+    from = 24 * rng.below(days) + 9
+    book(edit booked, Step.all[rng.below(3)], from, from + 3) catch _ { continue }
+    state = booked
+  }
+
+  state
+}
+
+test "with no limits, booking a plan leaves a second one nothing to add" (seed: u32) {
+  set_time_limit(120s)
+  var rng = random.new(seed)
+  for _ in 0..3 {
+    var state = long_election(edit rng)
+    first = plan_for(state)
+    book_plan(edit state, first)
+    expect plan_for(state) == Proposal { additions: [], still_needed: first.still_needed }
+    for at, added in first.additions {
+      expect added.envelopes > 0 and state.sessions.get("{at}")?.envelopes == added.envelopes
+    }
   }
 }
