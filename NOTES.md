@@ -19,6 +19,7 @@ These were decided here. The owner may want other answers.
 12. Once a session has started, its workers change only by the manager's replacements, and each of those stays on record for good.
 13. A replacement changes no tray, and neither the size of its session nor any other seat there. A finished session never changes.
 14. A plan costs a booked session a worker, by taking its work or by using up their hours, only if it's better than the best that it finds without.
+15. With no limits on hours, a booked plan leaves a second one nothing to add.
 
 ## Other rules
 - A role and an affiliation are declared on joining and can't be changed. To correct one, or to replace a lost password, the manager removes the person and they join again.

@@ -10,7 +10,13 @@ const beam_width = 64
 
 // A free slot, or a session that's already `booked` for a step. A plan that leaves it a pile of
 // less than `reserved` deprives it, and is chosen only if every plan does.
-pub data Period { span: Span, capacity: PerStep<Size>, booked: Step? = none, reserved: Size = 0 }
+pub data Period {
+  span: Span,
+  capacity: PerStep<Size>,
+  booked: Step? = none,
+  reserved: Size = 0,
+  is_tentative: Bool = false,  // It's booked only in a draft, and is dropped if it isn't needed.
+}
 
 // `arrived` has, for each period, the envelopes that will have been delivered by its start.
 type Search { forecast: read Forecast, periods: [Period], arrived: List<Int>, expected: Int }
@@ -85,7 +91,7 @@ fn keeps_up(one: Outcome, other: Outcome, at_risk: [Step]) -> Bool {
 fn Search.without_spare_sessions(self, take steps: List<Step?>) -> List<Step?> {
   goal = @rank(@outcome(steps))
   for at, period in reverse @periods {
-    if period.booked is not none { continue }
+    if period.booked is not none and not period.is_tentative { continue }
     step = steps[at].take()
     if @rank(@outcome(steps)) > goal { steps[at] = step }
   }

@@ -36,6 +36,7 @@ data Rehearsal {
   periods: List<Period> = [],
   has_spared_shifts: Bool = false,
   costs_a_worker: Bool = false,
+  has_kept_up: Bool = false,  // with what the planner expected of it
 }
 
 // What a search tries to leave to the sessions that are booked: their workers' hours, and enough
@@ -60,11 +61,15 @@ pub fn propose(state: State, election: Election, now: Moment) -> Proposal {
     plans.append(diary.search(as_booked.periods, :neither))
   }
 
-  if diary.best_of(plans).costs_a_worker {
-    plans.append(diary.search(as_booked.periods, :hours_and_work))
+  var best = diary.completed(diary.best_of(plans), :hours)
+  if best.costs_a_worker {
+    draft = diary.best_of(diary.search(as_booked.periods, :hours_and_work))
+    sparing = diary.completed(draft, :hours_and_work)
+
+    // A second plan would be free to take work, so this has to end by looking as that one would.
+    best = diary.best_of([best, diary.completed(sparing, :hours)])
   }
 
-  best = diary.best_of(plans)
   Proposal { additions: best.additions, still_needed: diary.forecast.shortfalls(best.done) }
 }
 
@@ -99,13 +104,32 @@ fn Diary.search(self, periods: [Period], spared: Spared) -> List<Rehearsal> {
   var plans = List<Rehearsal>()
   for _ in 0..max_rehearsals {
     targets = @targets(if plans.last() is some(last) { last.periods } else { periods }, spared)
-    plan = @rehearse(targets, spared)
-    has_kept_up = @rank(plan.done) <= @rank(total(targets))
-    plans.push(plan)
-    if has_kept_up { break }
+    plans.push(@rehearse(targets, spared))
+    if plans.last()?.has_kept_up == true { break }
   }
 
   plans
+}
+
+// Among many slots, the planner can miss what it would find with fewer to choose from. So this asks
+// again as if the plan were booked, until that gains nothing or the limits hold a plan back.
+fn Diary.completed(self, take plan: Rehearsal, spared: Spared) -> Rehearsal {
+  while plan.has_kept_up {
+    targets = @targets(plan.periods_once_booked(), spared)
+    if @rank(total(targets)) >= @rank(plan.done) { break }
+    next = @rehearse(targets, spared)
+    if @rank(next.done) >= @rank(plan.done) { break }
+    plan = next
+  }
+
+  plan
+}
+
+fn Rehearsal.periods_once_booked(self) -> List<Period> {
+  @periods.map(period => match @additions.first_where(added => added.span == period.span) {
+    some(added) => Period { ..period, booked: added.step, is_tentative: true }
+    none => period
+  })
 }
 
 // What the planner would have each period do. That's nothing for a slot that it doesn't need.
@@ -165,6 +189,7 @@ fn Diary.rehearse(self, targets: [Load], spared: Spared) -> Rehearsal {
     if booked is none and envelopes > 0 { plan.additions.push(Addition { step, span, envelopes }) }
   }
 
+  plan.has_kept_up = @rank(plan.done) <= @rank(total(targets))
   plan
 }
 
