@@ -10,6 +10,9 @@ bob three sessions of three hours on 2099-03-03, and gave cat and dan none.
 
 The build of commit 5a32a2e wrote old_running.zip, before there were replacements. Its session of
 2027-01-09 is still running, with ann and bob, and cat and dan. eve and fay are free for it.
+
+The build of commit a37bb76 wrote old_observers.zip, when a removed observer's name wasn't kept. That
+same session has finished, with the observers olga and omar, and omar has since been removed.
 """
 import json
 import os
@@ -134,3 +137,15 @@ with server():
 
 with server():
     assert call(meg, "GET", path) == replaced
+
+restore("old_observers.zip")
+with server():
+    meg = log_in("meg")
+    finished = call(meg, "GET", path)
+    olga, omar = finished["observers"]
+    assert olga["name"] == "olga" and list(omar) == ["id"]
+    call(meg, "DELETE", f"/people/{olga['id']}", status=204)
+    assert call(meg, "GET", path) == finished
+
+with server():
+    assert call(meg, "GET", path) == finished

@@ -1,8 +1,12 @@
 import json
 import tasks
-import server/scenarios { anonymous }
-import ../samples
-import ../scenes { accredit, book_morning, id_of, log_in, receive, refusal, sign_up, with_staff }
+import server/scenarios { anonymous, kill, start, wait }
+import ../cases { one_table, with_office }
+import ../samples { march }
+import ../scenes {
+  accredit, book_morning, finish_session, id_of, log_in, receive, refusal, set_clock, sign_up,
+  start_session, with_staff,
+}
 
 with scenarios
 
@@ -39,6 +43,48 @@ test "places are for approved observers, who can see when a session is canceled"
     expect manager.post("{session}/cancel", "").status() == 200
     expect olga.get("/me/places").text_at("sessions.0.status") == "canceled"
     expect refusal(olga.put(place, "")) == "409 session_over"
+  })
+}
+
+test "a removed observer stays on the record of sessions that are over, and leaves the others" {
+  with_office(one_table(), workers: 2, envelopes: 1_200, manager => {
+    ids = [3, 4, 5, 6].map(day => book_morning(manager, day, :checking))
+    olga = accredit(manager, "olga")
+    olga_id = id_of(olga)
+    for id in ids { expect olga.put("/sessions/{id}/place", "").status() == 200 }
+    set_clock(march(3, 9))
+    expect start_session(manager, ids[0]).status() == 200
+    expect finish_session(manager, ids[0], 300, 0).status() == 200
+    expect manager.post("/sessions/{ids[1]}/cancel", "").status() == 200
+    set_clock(march(5, 18))
+    wait(3s)
+    over = ids[..3].map(id => manager.get("/sessions/{id}"))
+    expect over.map(it => it.text_at("status")) == ["finished", "canceled", "missed"]
+    expect over.all(it => it.json_at("observers") == `[{"id":"` + olga_id + `","name":"olga"}]`)
+
+    expect manager.delete("/people/{olga_id}").status() == 204
+    for _ in 0..2 {
+      for at, was in over { expect manager.get("/sessions/{ids[at]}").body == was.body }
+      planned = manager.get("/sessions/{ids[3]}")
+      expect planned.json_at("observers") == "[]" and planned.int_at("free_places") == 2
+      notices = anonymous().get("/sessions")
+      expect not notices.contains("olga") and not notices.contains(olga_id)
+      kill()
+      start([])
+    }
+  })
+}
+
+test "a removal that beats the job to a missed session leaves its observer there" {
+  with_office(one_table(), workers: 2, envelopes: 300, manager => {
+    session = "/sessions/{book_morning(manager, 3, :checking)}"
+    olga = accredit(manager, "olga")
+    person = "/people/{id_of(olga)}"
+    expect olga.put("{session}/place", "").status() == 200
+    observers = manager.get(session).json_at("observers")
+    set_clock(march(3, 12))
+    expect manager.delete(person).status() == 204
+    expect manager.get(session).json_at("observers") == observers
   })
 }
 
