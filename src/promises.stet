@@ -229,16 +229,30 @@ pub spec fn can_stand_in(state: State, stand_in: Worker, id: Str, session: Sessi
     and is_free(state, started_in(state), [], stand_in, id, session.span)
 }
 
-// Whichever change comes first after a planned session's end, it's missed and gains no observer.
+// Whichever change comes first after a planned session's end, it's missed, with the same observers.
 pub spec fn unstarted_are_missed(before: State, after: State, now: Moment) -> Bool {
   every id: Text {
     if before.sessions.row(id) is some(was) and was.status is :planned and was.span.ends_at <= now {
       after.sessions.row(id) is some(session)
         and session.status is :missed
-        and session.observers.size <= was.observers.size
+        and session.observers == was.observers
     }
   }
 }
+
+// Rule 16: a session's row has its workers' names, but only its observers' ids.
+pub spec fn observers_keep_their_names(before: State, after: State) -> Bool {
+  every id: Text, observer: Text {
+    if after.sessions.row(id) is some(session)
+        and not is_to_come(session)
+        and session.observers.has(observer)
+        and observer_name(before, observer) is some(name) {
+      observer_name(after, observer) == name
+    }
+  }
+}
+
+pub spec fn observer_name(state: State, id: Str) -> Text? { state.people.row(id)?.name }
 
 // Rule 5, for the sessions that haven't started.
 pub spec fn planned_tables_match_work(state: State) -> Bool {

@@ -183,6 +183,7 @@ pub State is saved_state.Stored {
 
       proved require if promises.hold(before) { promises.stand_ins_are_free(before, after) }
       proved require promises.keep_records(before, after, tx.now)
+      proved require promises.observers_keep_their_names(before, after)
       proved require promises.replacements_are_managers(before, after, by_manager)
       proved require promises.answers_are_own(before, after, tx.user_id)
     }

@@ -2,6 +2,7 @@
 import format
 import json { Json }
 import ../pairing { Worker }
+import ../promises
 import ../session { Outcome, Replacement, Session, Status }
 import ../state { State }
 import ../steps { Step }
@@ -85,6 +86,16 @@ pub fn notices(state: State, is_wanted: fn(Session) -> Bool) -> NoticeList {
 }
 
 pub fn detail(state: State, id: Str, session: Session) -> Detail {
+  // It names just those whom the promises keep on record.
+  claim result.pairs.size == session.tables.size
+    and every i, pair in session.tables { result.pairs[i] == [pair.first, pair.second] }
+
+  claim result.replacements == session.replacements
+  claim result.observers.size == session.observers.size and every i, holder in session.observers {
+    result.observers[i].id == holder
+      and result.observers[i].name == promises.observer_name(state, holder)
+  }
+
   Detail {
     notice: format.Flat { value: notice(state, id, session) },
     pairs: session.tables.map(pair => pair.workers()),
