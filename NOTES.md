@@ -20,6 +20,7 @@ These were decided here. The owner may want other answers.
 13. A replacement changes no tray, and neither the size of its session nor any other seat there. A finished session never changes.
 14. A plan costs a booked session a worker, by taking its work or by using up their hours, only if it's better than the best that it finds without.
 15. With no limits on hours, a booked plan leaves a second one nothing to add.
+16. A session that's over always names the same workers and observers.
 
 ## Other rules
 - A role and an affiliation are declared on joining and can't be changed. To correct one, or to replace a lost password, the manager removes the person and they join again.
@@ -38,7 +39,7 @@ These were decided here. The owner may want other answers.
 - A worker's later shifts, and their hours in all, are those that they hold as a session is staffed, before the sessions after it are revised.
 - A session that's cut down as it starts keeps its workers in the same order as any other, and stands down the confirmed ones that it drops.
 - `not_planned` comes before `not_seated`. An answer of "none" is taken for any session, and a refused answer leaves the earlier one. A declined session stays listed until its announced end, even if it's canceled.
-- A worker's limit and answers go when they're removed.
+- A worker's limit and answers go when they're removed. A removed observer loses their places at planned and running sessions, and their name is kept only if they have a place at one that's over.
 - A delivery feeds a session if it's due at or before the session's start, or has already been counted. One that's been counted can't be removed. One that's overdue is still expected until it's counted or removed.
 - A table's capacity, and the envelopes expected to pass a step, are rounded down.
 - One plan is better than another if it finishes more envelopes, then if it leaves fewer waiting, and then if those are further on.

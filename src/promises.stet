@@ -252,7 +252,9 @@ pub spec fn observers_keep_their_names(before: State, after: State) -> Bool {
   }
 }
 
-pub spec fn observer_name(state: State, id: Str) -> Text? { state.people.row(id)?.name }
+pub spec fn observer_name(state: State, id: Str) -> Text? {
+  state.former_observers.row(id) else state.people.row(id)?.name
+}
 
 // Rule 5, for the sessions that haven't started.
 pub spec fn planned_tables_match_work(state: State) -> Bool {

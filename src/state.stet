@@ -45,6 +45,9 @@ pub type State {
   pub slots: store.Table<Moment, Span> = store.Table(),     // by start
   pub sessions: store.Table<Text, Session, store.InMemory, SessionIndexes> = store.Table(),
   pub answers: store.Table<Text, Answers> = store.Table(),  // by session
+
+  // The name of each observer who was removed with a place at a session that's over, by their id.
+  pub former_observers: store.Table<Text, Text> = store.Table(),
 }
 
 pub State is store.Tables
@@ -84,6 +87,13 @@ pub fn State.set_answer(edit self, session_id: Str, worker_id: Str, answer: Answ
   @answers.put(session_id, given)
 }
 
+// It's none for an observer who was removed before these names were kept.
+pub fn State.observer_name(self, id: Str) -> Text? {
+  claim result == promises.observer_name(self, id)
+
+  @former_observers.get(id) else @people.get(id)?.name
+}
+
 // Sessions that are over go on recording who was at them.
 pub fn State.remove_person(edit self, id: Str) {
   claim @people.row(id) is none and @people.differs_only_at(old @people, id)
@@ -94,6 +104,10 @@ pub fn State.remove_person(edit self, id: Str) {
     only_loses_observers((old @sessions).row(key), @sessions.row(key))
   }
 
+  claim promises.observers_keep_their_names(old self, self)
+
+  is_on_record = @sessions.all().values().any(it => not it.holds_room() and it.observers.has(id))
+  if is_on_record and @observer_name(id) is some(name) { @former_observers.put(id, name) }
   @people.remove(id)
   @hours.remove(id)
   @limits.remove(id)

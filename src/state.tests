@@ -61,6 +61,19 @@ test "only a worker can answer for themselves, and their answers go when they're
   expect before.answer("s", "r1") is none
 }
 
+test "a removed observer's name is kept only if a session that's over has them" {
+  (is_over, kept) = each<(Bool, Str?)>((true, "olga"), (false, none))
+  var state = office(received: 400)
+  state.people.insert("o", Person { name: "olga", role: :observer, is_approved: true })
+  var session = schedule.book(edit state, "s", :checking, on_march(3, 9, 12), march(1, 9))
+  session.reserve("o", places: 2)
+  if is_over { session.cancel() } else { session.start(march(3, 9)) }
+  state.sessions.put("s", session)
+  state.remove_person("o")
+  expect state.observer_name("o") == kept
+  expect state.sessions.get("s")?.observers.has("o") == is_over
+}
+
 // Stores a session without asking whether the room is free.
 fn State.squeeze_in(edit self, id: Str, span: Span, announced_at: Moment) {
   session = Session.announce(:checking, span, samples.election(), announced_at) catch _ {

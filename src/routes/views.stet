@@ -26,7 +26,6 @@ pub Notice is Json
 pub data NoticeList { sessions: List<Notice> }
 pub NoticeList is Json
 
-// One who has been removed has no name.
 pub data Observer { id: Text, name: Text? }
 
 // What the manager sees. `pairs` has the two workers at each table.
@@ -102,7 +101,7 @@ pub fn detail(state: State, id: Str, session: Session) -> Detail {
     replacements: session.replacements,
     observers: session.observers.map(holder => Observer {
       id: holder,
-      name: state.people.get(holder)?.name,
+      name: state.observer_name(holder),
     }),
     started_at: session.started_at,
     outcome: session.outcome,
