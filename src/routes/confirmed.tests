@@ -4,7 +4,9 @@ import server/scenarios { TestClient, kill, start }
 import ../cases { answer, book, monday, one_table, rota, seating, set_limit, with_office }
 import ../election { Election }
 import ../samples { march }
-import ../scenes { count_delivery, expect_delivery, log_in, refusal, set_clock, start_session }
+import ../scenes {
+  count_delivery, expect_delivery, hire, log_in, receive, refusal, set_clock, start_session,
+}
 
 with scenarios
 
@@ -94,6 +96,20 @@ test "within each group, whole pairs come first" {
     confirm(confirmed, id)
     count_delivery(manager, delivery, 300)
     expect seating(manager, [id]) == kept
+  })
+}
+
+test "a session that grows splits a pair only if that fills another table" {
+  (joining, envelopes, seated) =
+    each<(Size, Int, Str)>((4, 900, "ann+bob gil+cat gus+dan"), (2, 600, "ann+gil bob+gus"))
+  with_office(Election { ..one_table(), tables: 3 }, workers: 2, envelopes: 300, manager => {
+    others = [("gil", "Green"), ("gus", "Green"), ("cat", "Red"), ("dan", "Blue")]
+    for (name, party) in others[..joining] { _ = hire(manager, name, party) }
+    id = book(manager, monday(9, 12))
+    confirm(["ann", "bob"], id)
+    _ = receive(manager, 600)
+    expect manager.get("/sessions/{id}").int_at("envelopes") == envelopes
+    expect seating(manager, [id]) == seated
   })
 }
 
