@@ -55,3 +55,46 @@ test "the room can staff all the capacity that it reports" (parties: List<Party>
   (room, morning) = (room_with(names.map(name => name[..])), on_march(3, 9, 12))
   expect room.crew(morning).most_tables() == room.crew(morning).book_tables(:checking, 900, []).size
 }
+
+fn are_partners(tables: [Pair], one: Worker, other: Worker) -> Bool {
+  tables.any(pair => pair.partner_of(one.id) == other)
+}
+
+// Tries every way of seating them all in mixed pairs. It's none if there's no way.
+fn most_kept_together(workers: [Worker], was: [Pair]) -> Int? {
+  first = workers.first() else return 0
+  workers
+    .filter(other => other.affiliation != first.affiliation)
+    .filter_map(partner => {
+      kept = try most_kept_together(workers[1..].filter(other => other != partner), was)
+      if are_partners(was, first, partner) { kept + 1 } else { kept }
+    })
+    .max()
+}
+
+type Tables = Int where 1 <= it <= 5
+type Number = Int where 0 <= it <= 11
+
+// Each round has so many tables' work, a worker who can't come, and one who has confirmed.
+test "no seating of the same workers keeps more pairs together" (
+  parties: [Party; 12],
+  rounds: [(Tables, Number, Number); 6],
+) {
+  names = List.filled_by(parties.size, i => "{parties[i]} {i}")
+  var room = room_with(names.map(name => name[..])), was = List<Pair>()
+  room.election.tables = 5
+  for (wanted, absent, confirmed) in rounds {
+    var answers = Answers {}
+    answers.set(names[confirmed], :confirmed)
+    answers.set(names[absent], :declined)
+    crew = room.crew(on_march(3, 9, 12), answers)
+    envelopes = 300 * min(wanted, crew.most_tables())
+    tables = crew.book_tables(:checking, envelopes, was)
+    expect was.count(pair => are_partners(tables, pair.first, pair.second))
+      == most_kept_together(tables.flat_map(pair => pair.workers()), was)
+
+    // Every change revises the schedule, so doing it again has to move nobody.
+    expect crew.book_tables(:checking, envelopes, tables) == tables
+    was = tables
+  }
+}
