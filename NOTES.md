@@ -31,7 +31,7 @@ These were decided here. The owner may want other answers.
 - An affiliation can't leave the election's list while an approved worker has it. In new settings, listed ones must differ by more than case, whitespace and invisible characters, and have something else in them.
 - An election that was saved with look-alike affiliations goes on treating them as different. Its settings, including `max_hours`, can't change until only one of them is listed, so the manager first has to remove the approved workers of the others.
 - Two unaffiliated workers aren't a mixed pair. If the manager lists "Unaffiliated", it's one affiliation like any other.
-- A worker is booked only if their hours cover the whole session. Two who both keep their seats stay together, unless splitting them fills another table. An answer of "confirmed" or "none" from someone who's seated moves nobody.
+- A worker is booked only if their hours cover the whole session. Of the pairs in which both keep their seats, only as many are split as it takes to fill the tables, from the last table back. An answer of "confirmed" or "none" from someone who's seated moves nobody.
 - A seated pair is whole if both are still free. Among those who have confirmed, pairs in which both have come first.
 - A plan may take some of a booked session's work for no gain, so long as everyone there keeps a seat.
 - A shift counts for the part of it that's inside the 24 hours. It counts in full even if its session started late or finished early, and so does a second one that's booked in the time that this freed.

@@ -97,10 +97,19 @@ fn keep_partners(chosen: [Pair], seated: [Pair]) -> List<Pair> {
     workers.push(pair.second)
   }
 
-  ranks = seat_ranks(seated, seated_ids(chosen), no_answers)
-  workers.sort_by(worker => (ranks.get(worker.id) else Rank { standing: :has_room }).key())
+  // The others pair off first, so that a whole pair is split only for those who are left over.
+  present = seated_ids(chosen)
+  whole = seated.filter(pair => present.has(pair.first.id) and present.has(pair.second.id))
+  sort_by_seat(edit workers, seated, present)
+  sort_by_seat(edit workers, whole + pair_up(workers[2 * whole.size..], chosen.size), present)
   proof pairing.any_seating_can_fill(chosen, workers)
   pair_up(workers, chosen.size)
+}
+
+// Whole pairs come first, and those who have no seat at these tables come last.
+fn sort_by_seat(edit workers: List<Worker>, tables: [Pair], present: Set<Str>) {
+  ranks = seat_ranks(tables, present, no_answers)
+  workers.sort_by(worker => (ranks.get(worker.id) else Rank { standing: :has_room }).key())
 }
 
 // Whether sitting at these tables would cost someone a later shift.

@@ -91,7 +91,7 @@ pub proof fn any_seating_can_fill(pairs: [Pair], workers: [Worker]) {
 }
 
 // Makes `wanted` pairs, or else as many as the workers allow. It goes no further down the list than
-// it has to, so pairs that are listed first stay together unless splitting one fills another table.
+// it has to, and splits a pair as soon as that fills another table, whoever is further down.
 pub fn pair_up(workers: [Worker], wanted: Size) -> List<Pair> {
   claim result.size <= wanted
   claim every tables in 0..=wanted {
