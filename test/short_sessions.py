@@ -5,14 +5,17 @@ That's the most work that a change can be, since each worker then has hundreds o
 """
 import json
 import os
+import resource
+import shutil
 import subprocess
 import time
 import urllib.error
 import urllib.request
 from concurrent.futures import ThreadPoolExecutor
+from contextlib import contextmanager
 from datetime import datetime, timedelta, timezone
 
-WORKERS, SLOTS = 1000, 500
+WORKERS, SLOTS, ENVELOPES = 1000, 500, 5_000_000
 PASSWORD = "meg password"
 FIRST_SLOT = datetime.now(timezone.utc).replace(microsecond=0) + timedelta(days=2)
 
@@ -35,17 +38,16 @@ def call(token, method, route, body=None, id=""):
     return json.loads(text) if text else None
 
 
-def start():
+@contextmanager
+def server():
     settings = {**os.environ, "MANAGER_NAME": "meg", "MANAGER_PASSWORD": PASSWORD}
-    server = subprocess.Popen([os.environ["PROGRAM"]], env=settings, stdout=subprocess.PIPE)
-    assert server.stdout.readline(), "the server didn't start"
-    return server
-
-
-def restart(server):
-    server.kill()
-    server.wait()
-    return start()
+    process = subprocess.Popen([os.environ["PROGRAM"]], env=settings, stdout=subprocess.PIPE)
+    try:
+        assert process.stdout.readline(), "the server didn't start"
+        yield
+    finally:
+        process.kill()
+        process.wait()
 
 
 def minute(n):
@@ -79,37 +81,57 @@ def hire(number):
     return worker
 
 
-def plan(minutes, max_hours):
-    set_room(100, max_hours)
-    call(manager, "PUT", "/slots", {"slots": [span(n * minutes, (n + 1) * minutes) for n in range(SLOTS)]})
-    assert len(call(manager, "POST", "/plan")["sessions"]) == SLOTS
-
-
 def most_tables():
     return max(session["tables"] for session in call(None, "GET", "/sessions")["sessions"])
 
 
+def count(received):
+    call(manager, "PUT", "/deliveries/:id/count", {"received": received}, id=delivery)
+
+
+def resize(minutes, max_hours):
+    """Plans sessions of that length and changes them all. Returns the server's CPU time."""
+    shutil.rmtree("data")
+    shutil.copytree("hired", "data")
+    before = resource.getrusage(resource.RUSAGE_CHILDREN).ru_utime
+    with server():
+        set_room(100, max_hours)
+        slots = [span(n * minutes, (n + 1) * minutes) for n in range(SLOTS)]
+        call(manager, "PUT", "/slots", {"slots": slots})
+        assert len(call(manager, "POST", "/plan")["sessions"]) == SLOTS
+
+        # Seats are hardest to give when most of the workers already have many later shifts.
+        for tables in (90, 100):
+            set_room(tables, max_hours)
+            assert most_tables() == tables
+        call(workers[0]["token"], "PUT", "/me/limit", {"max_hours": 1})
+        count(0)
+        count(ENVELOPES)
+        assert most_tables() == 100
+    seconds = resource.getrusage(resource.RUSAGE_CHILDREN).ru_utime - before
+    print(f"{seconds:6.2f} s  of CPU for sessions of {minutes} minutes, with a limit of {max_hours} hours")
+    return seconds
+
+
 os.umask(0o077)
-server = start()
-try:
+with server():
     manager = call(None, "POST", "/login", {"name": "meg", "password": PASSWORD})["token"]
-    set_room(100, 8)
+    set_room(100, None)
+    delivery = call(manager, "POST", "/deliveries", {"due_at": minute(0), "expected": ENVELOPES})["id"]
+    count(ENVELOPES)
 
-    # One address may sign up 600 people at once, and a restart resets that.
-    workers = []
-    for numbers in (range(WORKERS // 2), range(WORKERS // 2, WORKERS)):
-        with ThreadPoolExecutor(4) as pool:
-            workers += pool.map(hire, numbers)
-        server = restart(server)
+# One address may sign up 600 people at once, and a restart resets that.
+workers = []
+for numbers in (range(WORKERS // 2), range(WORKERS // 2, WORKERS)):
+    with server(), ThreadPoolExecutor(4) as pool:
+        workers += pool.map(hire, numbers)
+shutil.copytree("data", "hired")
 
-    delivery = call(manager, "POST", "/deliveries", {"due_at": minute(0), "expected": 5_000_000})["id"]
-    call(manager, "PUT", "/deliveries/:id/count", {"received": 5_000_000}, id=delivery)
+# No change is refused. A faster machine could hide one that would be, so they also have to cost
+# about what they do with long sessions. The limit of 5 hours is only just enough for the work.
+usual = resize(minutes=60, max_hours=8)
+for minutes, max_hours in ((4, 8), (5, 5), (1, 24)):
+    assert resize(minutes, max_hours) < 2.5 * usual
 
-    plan(minutes=4, max_hours=8)
-    for tables in (90, 100):
-        set_room(tables, 8)
-        assert most_tables() == tables
-finally:
-    server.kill()
-    for (method, route), seconds in slowest.items():
-        print(f"{seconds:6.2f} s  {method} {route}")
+for (method, route), seconds in slowest.items():
+    print(f"{seconds:6.2f} s  {method} {route}")
