@@ -54,4 +54,5 @@ These were decided here. The owner may want other answers.
 - A session's count may be over its plan, but not over what's in its tray. A recount corrects a wrong count, or returns set-aside envelopes to a pile, and replaces the earlier figures. It has to add up to the envelopes received, and there's no tray for "missing".
 - A delivery's count may carry a recount, which has to add up using the new count. Both take effect, or neither does. A running session is the first reason to refuse it, then the quota of envelopes, and then the total.
 - New settings are refused if a planned session would then have too little notice or end after counting starts, or if reserved places or running tables wouldn't fit. A session goes on showing the notice period that it was announced with.
+- No change that's within the quotas is refused for the work of resizing the sessions.
 - The quotas are 500 sessions (including canceled ones), 500 slots, 1,000 deliveries, a billion envelopes, 1,000 workers with hours, 200 spans of hours each, 100 affiliations, 100 tables and 200 observer places. Notice is from an hour to a year, and a speed from 1 to 100,000 an hour.

@@ -63,11 +63,16 @@ pub fn main() {
   system.private_file_modes()  // so that this machine's other users can't read what it saves
   host = settings.host("HOST") else "127.0.0.1"
   port = settings.port("PORT") else 8080
+
+  // With every quota used up and slots of minutes, revising the schedule takes up to about 3 s, and
+  // a plan under limits about 10 s. No change may be refused for that, even on a slower machine.
+  change_cpu = 30s
   http_config = http.Config {
     max_body: 131_072,
     logged_params: ["id"],
     staff_role: manager_role,
-    cpu: 5s,  // Any write revises the schedule, which takes up to 2 s with every quota used up.
+    cpu: change_cpu,
+    max_background_slice: change_cpu,
   }
 
   // Check the settings first, since opening the data may upgrade it, and that can't be undone.

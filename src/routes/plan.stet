@@ -17,13 +17,8 @@ pub fn add_routes(edit router: http.Router<Text>) {
 
   // allow(mass-assignment): the sender chooses both ends of a Span.
   router.write("PUT /slots", set_slots)
-
-  // Where limits bind, a plan is rehearsed up to ten times. With every quota used up that takes
-  // under 3 s, or about 10 s if the slots are only minutes long.
-  router.with(http.Options { cpu: 30s }, group => {
-    group.read("GET /plan", preview)
-    group.write("POST /plan", book)
-  })
+  router.read("GET /plan", preview)
+  router.write("POST /plan", book)
 }
 
 type Slots = List<Span> where it.size <= 500
