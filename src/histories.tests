@@ -47,6 +47,7 @@ type Action =
   | confirm_seats(session: Pick, seats: [Pick; 2])
   | reserve(observer: Pick, session: Pick)
   | release(observer: Pick, session: Pick)
+  | remove_and_readmit(observer: Pick)
   | set_speed(Step, per_table_hour: Batch, set_aside: Share)
   | set_room(tables: Few, places: Few, notice: Few)
   | pass_time(hours: Few)
@@ -283,6 +284,12 @@ fn History.act(edit self, action: Action) {
     }
     :reserve(observer, session) => @set_place(observer, session, is_wanted: true)
     :release(observer, session) => @set_place(observer, session, is_wanted: false)
+    :remove_and_readmit(observer) => {
+      name = observer_names[observer % 3]
+      reply = @manager.delete("/people/{id_of(@clients[name])}")
+      @follow(reply, office => office.remove_observer(name))
+      @clients[name] = accredit(@manager, name)
+    }
     :set_speed(step, rate, share) => @change_settings(settings => {
       settings.speeds.at(step) = Speed { per_table_hour: rate + 1, set_aside_per_thousand: share }
     })
@@ -319,6 +326,7 @@ fn History.compare(edit self) {
       == "{booking.id} {booking.status} {booking.envelopes} {booking.tables} {places}"
     if booking.is_to_come() and booking.tables > 0 { @check_seating(i) }
     if booking.status is :running | :finished { @check_record(@office.bookings[i]) }
+    if not booking.observers.is_empty() { @check_observers(booking) }
   }
 
   @check_rota()
@@ -362,6 +370,12 @@ fn History.check_record(self, booking: Booking) {
   })
 
   expect shown == booking.replacements and @seated_at(booking.id) == booking.seated
+}
+
+fn History.check_observers(self, booking: Booking) {
+  detail = @manager.get("/sessions/{booking.id}")
+  names = List.filled_by(detail.int_at("observers.size"), i => detail.text_at("observers.{i}.name"))
+  expect names.sorted() == booking.observers.sorted()
 }
 
 fn History.check_rota(self) {

@@ -302,6 +302,12 @@ pub fn Office.set_place(edit self, at: Int, observer: Str, is_wanted: Bool) {
   if @bookings[at].observers.size > @settings.observer_places { fail Refused.no_place }
 }
 
+pub fn Office.remove_observer(edit self, observer: Str) {
+  for edit booking in @bookings {
+    if booking.is_to_come() { booking.observers.retain(holder => holder != observer) }
+  }
+}
+
 pub fn Office.answer(edit self, at: Int, name: Str, word: Str) {
   edit booking = @bookings[at]
   if word != "none" and booking.status is not :planned { fail Refused.not_planned }
