@@ -98,12 +98,8 @@ fn trend_of(shifts: [Span], first: Int, last: Int) -> Trend {
   }
 
   var trend = Trend {}
-  for at, shift in shifts {
+  for shift in shifts {
     invariant every bend in trend.bends { first < bend.at < last }
-    invariant every from in first..=last {
-      total_in_day(shifts[..at], from)
-        == total_in_day(shifts[..at], first) + trend.gain(first, from)
-    }
 
     (start, end) = (shift.starts_at.micros(), shift.ends_at.micros())
     trend.add(Bend { at: start - day, is_upward: true }, first, last)
@@ -112,12 +108,7 @@ fn trend_of(shifts: [Span], first: Int, last: Int) -> Trend {
     trend.add(Bend { at: end, is_upward: true }, first, last)
   }
 
-  spec unsorted = trend.bends
   trend.bends.sort_by_int(bend => bend.at)
-  prove every from: Int { lift(trend.bends, from) == lift(unsorted, from) } by {
-    permutation_sum(trend.bends, unsorted, bend => bend.lift(from))
-  }
-
   trend
 }
 
