@@ -8,6 +8,10 @@ import ./steps { PerStep, Step }
 // How many partial plans the search keeps. It finds the best plan unless it has to drop some.
 const beam_width = 64
 
+// Far fewer plans can be ruled out while a step is at risk, so a short search then keeps more: this
+// many, shared among its periods.
+const plans_kept_at_risk = 8_192
+
 // A free slot, or a session that's already `booked` for a step. A plan that leaves it a pile of
 // less than `reserved` deprives it, and is chosen only if every plan does.
 pub data Period {
@@ -52,7 +56,8 @@ fn Search.choose_in_order(self) -> List<Step?> {
       (outcome.deprived, in_the_end.deprived, @prospects(outcome.done, table_hours))
     })
 
-    next.truncate(beam_width)
+    share = if at_risk.is_empty() { 0 } else { plans_kept_at_risk / @periods.size }
+    next.truncate(max(beam_width, share))
     beam = next
   }
 

@@ -146,13 +146,12 @@ type Sacks = Int where 0 <= it <= 6
 type SlotNumber = Int where 0 <= it <= 6
 
 // A limit of 24 hours never binds, but has the plan go by who sits where.
-test "a plan costs a booked session a worker only if it beats every plan that doesn't" (
+fn check_cost(
   lengths: [Length; 7],
   bookings: [(SlotNumber, Step); 3],
   sacks: [Sacks; 3],
   has_limit: Bool,
 ) {
-  set_time_limit(120s)
   var state = limited_office(130 * sacks.sum(), if has_limit { 24 } else { none }, [])
   state.ledger.process(:checking, 130 * (sacks[1] + sacks[2]), 0)
   state.ledger.process(:opening, 130 * sacks[2], 0)
@@ -166,6 +165,20 @@ test "a plan costs a booked session a worker only if it beats every plan that do
     best = best_with_every_seat(state, state, state.slots.all().values())
     expect best is some(by_hand) and merit(planned) > by_hand
   }
+}
+
+test "a plan costs a booked session a worker only if it beats every plan that doesn't" (
+  lengths: [Length; 7],
+  bookings: [(SlotNumber, Step); 3],
+  sacks: [Sacks; 3],
+  has_limit: Bool,
+) {
+  set_time_limit(120s)
+  check_cost(lengths, bookings, sacks, has_limit)
+}
+
+test "that's so where the plan has to take a session's pile and then make it up again" {
+  check_cost([1, 1, 3, 2, 2, 1, 1], [(0, :flattening); 3], [5, 4, 5], has_limit: false)
 }
 
 // Up to twelve days, whose slots are too many for the planner to try every plan. Extra workers come
