@@ -161,7 +161,7 @@ pub spec fn is_announced(state: State, session: Session, now: Moment) -> Bool {
     and session.replacements.is_empty()
 }
 
-// Rules 12 and 13: a session that has started also keeps its size, its workers change only by a
+// Rule 12: a session that has started also keeps its size, its workers change only by a
 // replacement that's added to its record, and one that's over never changes.
 spec fn keeps_record(was: Session, session: Session, now: Moment) -> Bool {
   session.has_notice_of(was) and match was.status {
@@ -198,7 +198,7 @@ spec fn hands_over(was: Pair, pair: Pair, entry: Replacement) -> Bool {
     or (was.second == entry.worker and pair.second == entry.stand_in and pair.first == was.first)
 }
 
-// Rules 12 and 13: a replacement is the manager's, and changes no tray.
+// Rule 12: a replacement is the manager's, and changes no tray.
 pub spec fn replacements_are_managers(before: State, after: State, by_manager: Bool) -> Bool {
   every id: Text {
     if new_stand_in(before, after, id) is not none { by_manager and after.ledger == before.ledger }
@@ -240,7 +240,7 @@ pub spec fn unstarted_are_missed(before: State, after: State, now: Moment) -> Bo
   }
 }
 
-// Rule 16: a session's row has its workers' names, but only its observers' ids.
+// Rule 12: a session's row has its workers' names, but only its observers' ids.
 pub spec fn observers_keep_their_names(before: State, after: State) -> Bool {
   every id: Text, observer: Text {
     if after.sessions.row(id) is some(session)
