@@ -2,15 +2,15 @@
 // as the model does, and show exactly the model's trays, sizes, seats, rota and places.
 import json
 import server/scenarios { Reply, TestClient, anonymous, kill, start, wait }
-import ./cases { answer, set_limit }
 import ./election { Election, Speed }
 import ./limits { MaxHours }
 import ./model { Booking, Helper, Office, Post, Refused, time }
-import ./samples { on_march, piles }
-import ./scenes {
-  accredit, count_with_trays, finish_session, hire, id_of, offer_hours, refusal,
-  request_replacement, request_session, set_clock, start_session, with_election,
+import ./requests {
+  accredit, answer, book, count_with_trays, finish_session, hire, id_of, offer_hours, refusal,
+  request_replacement, request_session, set_limit, start_session,
 }
+import ./samples { on_march, piles }
+import ./scenes { set_clock, with_election }
 import ./steps { Step }
 import ./trays { Trays }
 

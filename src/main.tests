@@ -4,13 +4,13 @@ import server/access_test { Customer }
 import server/request_search
 import server/scenarios { anonymous, as_user, checkpoint, kill, start }
 import server/two_worlds
-import ./cases { answer, set_limit }
-import ./samples { march, piles }
-import ./scenes {
-  accredit, book_morning, change_password, count_delivery, expect_delivery, finish_session, hire,
-  id_of, log_in, offer_hours, open_mornings, receive, request_replacement, set_clock, sizes,
-  start_session, with_election, with_staff,
+import ./requests {
+  accredit, answer, book_morning, change_password, count_delivery, expect_delivery, finish_session,
+  hire, id_of, log_in, offer_hours, open_mornings, receive, request_replacement, set_limit, sizes,
+  start_session,
 }
+import ./samples { march, piles }
+import ./scenes { set_clock, with_election, with_office }
 import ./spans { Span }
 
 with scenarios
@@ -86,8 +86,7 @@ test "no sequence of requests breaks a rule" (seed: request_search.Seed) {
 
 test "whatever fails, a count and the revision that follows it are saved together, once" {
   set_time_limit(5m)
-  with_staff(manager => {
-    _ = receive(manager, 400)
+  with_office(envelopes: 400, manager => {
     session = book_morning(manager, 3, :checking)
     _ = book_morning(manager, 4, :opening)
     set_clock(march(3, 9))
@@ -110,7 +109,7 @@ type DailyPost = Int where 0 <= it <= 900
 
 test "if the post comes as expected, every session finds its envelopes" (post: [DailyPost; 5]) {
   set_time_limit(5m)
-  with_staff(manager => {
+  with_office(manager => {
     deliveries = List.filled_by(post.size, i => expect_delivery(manager, march(3 + i, 8), post[i]))
     open_mornings(manager, [3, 4, 5, 6, 7, 8, 9])
     planned = manager.post("/plan", "")
@@ -166,7 +165,7 @@ test "a span of one microsecond is still a span after a restart" {
 test "outsiders can't tell which observer has a place" {
   set_time_limit(5m)
   two_worlds.run(
-    scene => with_staff(_ => scene()),
+    scene => with_office(_ => scene()),
     worlds => {
       manager = log_in("meg")
       _ = receive(manager, 100)
@@ -174,7 +173,7 @@ test "outsiders can't tell which observer has a place" {
       (olga, otto) = (accredit(manager, "olga"), accredit(manager, "otto"))
       _ = worlds.secretly_either(
         owner: olga,
-        outsiders: [accredit(manager, "owen"), log_in("rita"), anonymous()],
+        outsiders: [accredit(manager, "owen"), log_in("ann"), anonymous()],
         () => olga.put(place, ""),
         () => otto.put(place, ""),
       )
@@ -182,40 +181,40 @@ test "outsiders can't tell which observer has a place" {
   )
 }
 
-// Bea sits with whichever of them stays, so she and the other workers aren't outsiders.
+// Bob sits with whichever of them stays, so he and the other workers aren't outsiders.
 test "outsiders can't tell which worker has withdrawn, or which is seated" {
   set_time_limit(5m)
   two_worlds.run(
-    scene => with_staff(_ => scene()),
+    scene => with_office(_ => scene()),
     worlds => {
-      (manager, rita, rob) = (log_in("meg"), log_in("rita"), log_in("rob"))
+      (manager, ann, cat) = (log_in("meg"), log_in("ann"), log_in("cat"))
       _ = receive(manager, 100)
       _ = book_morning(manager, 3, :checking)
       _ = worlds.secretly_either(
-        owner: rita,
+        owner: ann,
         outsiders: [accredit(manager, "olga"), anonymous()],
-        () => offer_hours(rita, []),
-        () => offer_hours(rob, []),
+        () => offer_hours(ann, []),
+        () => offer_hours(cat, []),
       )
     },
   )
 }
 
-// Rita and bea have the only table, so none of these secrets changes a seat.
+// Ann and bob have the only table, so none of these secrets changes a seat.
 test "nobody but the manager can tell another worker's limit or answers" {
   set_time_limit(5m)
   secret = each(0..3)
   two_worlds.run(
-    scene => with_staff(_ => scene()),
+    scene => with_office(_ => scene()),
     worlds => {
-      (manager, rita, rob) = (log_in("meg"), log_in("rita"), log_in("rob"))
+      (manager, ann, cat) = (log_in("meg"), log_in("ann"), log_in("cat"))
       _ = receive(manager, 100)
       id = book_morning(manager, 3, :checking)
-      outsiders = [log_in("bea"), accredit(manager, "olga"), anonymous()]
+      outsiders = [log_in("bob"), accredit(manager, "olga"), anonymous()]
       _ = match secret {
-        0 => worlds.secretly(owner: rita, outsiders, () => answer(rita, id, "confirmed"))
-        1 => worlds.secretly(owner: rob, outsiders, () => answer(rob, id, "declined"))
-        else => worlds.secretly(owner: rita, outsiders, () => set_limit(rita, "7"))
+        0 => worlds.secretly(owner: ann, outsiders, () => answer(ann, id, "confirmed"))
+        1 => worlds.secretly(owner: cat, outsiders, () => answer(cat, id, "declined"))
+        else => worlds.secretly(owner: ann, outsiders, () => set_limit(ann, "7"))
       }
     },
   )

@@ -1,7 +1,6 @@
 import server/scenarios { TestClient, anonymous, as_user, kill, power_loss, start }
-import ./scenes {
-  book_morning, change_password, hire, log_in, receive, refusal, request_login, with_election,
-}
+import ./requests { book_morning, change_password, hire, log_in, receive, refusal, request_login }
+import ./scenes { with_election }
 
 with scenarios
 

@@ -1,5 +1,6 @@
-// Values that many tests start from.
+// Values and stored data that many tests start from. Nothing here runs the server.
 import ./election { Election, Speed }
+import ./limits { MaxHours }
 import ./person { Person }
 import ./spans { Hours, Span }
 import ./state { State }
@@ -19,6 +20,14 @@ pub fn election() -> Election {
       flattening: Speed { per_table_hour: 300 },
     },
   }
+}
+
+// The room has one table, which does 100 envelopes an hour at every step.
+pub fn one_table(max_hours: MaxHours? = none) -> Election {
+  var election = Election { ..election(), tables: 1, max_hours }
+  election.speeds.opening.per_table_hour = 100
+  election.speeds.flattening.per_table_hour = 100
+  election
 }
 
 // An hour of a day in March 2027, in UTC.
@@ -41,6 +50,11 @@ pub fn piles(
 pub fn on_march(day: Int, from_hour: Int, to_hour: Int) -> Span {
   Span { starts_at: march(day, from_hour), ends_at: march(day, to_hour) }
 }
+
+// These are March 8 and 9, the last two days before the count.
+pub fn monday(from_hour: Int, to_hour: Int) -> Span { on_march(8, from_hour, to_hour) }
+
+pub fn tuesday(from_hour: Int, to_hour: Int) -> Span { on_march(9, from_hour, to_hour) }
 
 // The sample election, with two Red workers and two Blue ones who are free until counting day.
 pub fn office(received: Envelopes) -> State {

@@ -1,12 +1,13 @@
 import json
 import tasks
 import server/scenarios { TestClient, kill, start }
-import ../cases { answer, book, monday, one_table, rota, seating, set_limit, with_office }
 import ../election { Election }
-import ../samples { march }
-import ../scenes {
-  count_delivery, expect_delivery, hire, log_in, receive, refusal, set_clock, start_session,
+import ../requests {
+  answer, book, count_delivery, expect_delivery, hire, log_in, receive, refusal, rota, seating,
+  set_limit, start_session,
 }
+import ../samples { march, monday, one_table }
+import ../scenes { set_clock, with_office }
 
 with scenarios
 

@@ -1,6 +1,7 @@
 import server/scenarios
+import ../requests { receive, refusal }
 import ../samples { piles }
-import ../scenes { receive, refusal, with_election }
+import ../scenes { with_election }
 
 with scenarios
 

@@ -1,10 +1,11 @@
 import tasks
 import server/scenarios
-import ../samples { march, on_march, piles }
-import ../scenes {
+import ../requests {
   book_morning, count_with_trays, expect_delivery, finish_session, hire, receive, refusal,
-  request_session, set_clock, sizes, start_session, with_election, with_staff,
+  request_session, sizes, start_session,
 }
+import ../samples { march, on_march, piles }
+import ../scenes { set_clock, with_election, with_office }
 
 with scenarios
 
@@ -87,7 +88,7 @@ test "a count's trays have to be whole" {
 }
 
 test "a count with trays that races a start either comes first or is refused" {
-  with_staff(manager => {
+  with_office(manager => {
     delivery = receive(manager, 400)
     session = book_morning(manager, 3, :checking)
     set_clock(march(3, 9))

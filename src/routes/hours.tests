@@ -1,6 +1,7 @@
 import server/scenarios
+import ../requests { hire, let_in, offer_hours, refusal, sign_up }
 import ../samples { on_march }
-import ../scenes { hire, let_in, offer_hours, refusal, sign_up, with_election }
+import ../scenes { with_election }
 
 with scenarios
 

@@ -1,13 +1,11 @@
 import tasks
 import server/scenarios { TestClient, anonymous, kill, start }
-import ../cases {
-  book, monday, one_table, rota, seating, set_election, set_limit, tuesday, with_office,
+import ../requests {
+  accredit, book, finish_session, log_in, refusal, request_session, rota, seating, set_election,
+  set_limit, sign_up, sizes, start_session,
 }
-import ../samples { march }
-import ../scenes {
-  accredit, finish_session, log_in, refusal, request_session, set_clock, sign_up, sizes,
-  start_session,
-}
+import ../samples { march, monday, one_table, tuesday }
+import ../scenes { set_clock, with_office }
 import ../spans { Span }
 
 with scenarios
@@ -53,7 +51,7 @@ test "the lower limit decides who is free, and changes no session that has start
 }
 
 test "a limit is a whole number from 1 to 24, or none" {
-  with_office(one_table(max_hours: 6), workers: 1, envelopes: 0, manager => {
+  with_office(one_table(max_hours: 6), workers: 1, manager => {
     ann = log_in("ann")
     settings = json.encode(one_table(max_hours: 6))
     for (hours, status) in [("0", 400), ("25", 400), ("2.5", 400), ("1", 200), ("24", 200)] {
@@ -71,7 +69,7 @@ test "a limit is a whole number from 1 to 24, or none" {
 }
 
 test "only an approved worker has a limit" {
-  with_office(one_table(), workers: 0, envelopes: 0, manager => {
+  with_office(one_table(), workers: 0, manager => {
     expect refusal(set_limit(sign_up("ann", "Red"), "3")) == "403 not_approved"
     for client in [accredit(manager, "olga"), manager] {
       expect refusal(set_limit(client, "3")) == "403 wrong_role"

@@ -1,11 +1,12 @@
 import server/scenarios
+import ../requests { book_morning, count_delivery, expect_delivery, sizes }
 import ../samples { march, piles }
-import ../scenes { book_morning, count_delivery, expect_delivery, sizes, with_staff }
+import ../scenes { with_office }
 
 with scenarios
 
 test "real counts revise the projection, and show which step needs another session" {
-  with_staff(manager => {
+  with_office(manager => {
     delivery = expect_delivery(manager, march(1, 8), 500)
     for at, step in Step.all { _ = book_morning(manager, 3 + at, step) }
     expected = manager.get("/projection")

@@ -1,10 +1,10 @@
 // Changing a password.
 import tasks
 import server/scenarios { anonymous, as_user, kill, power_loss, start }
-import ../scenes {
+import ../requests {
   accredit, book_morning, change_password, hire, log_in, receive, refusal, request_login, sign_up,
-  with_election, with_staff,
 }
+import ../scenes { with_election, with_office }
 
 with scenarios
 
@@ -49,8 +49,7 @@ test "a worker who changes their password keeps their id, approval, hours and sh
 }
 
 test "an observer keeps their places, and someone who isn't approved can change theirs too" {
-  with_staff(manager => {
-    _ = receive(manager, 300)
+  with_office(envelopes: 300, manager => {
     olga = accredit(manager, "olga")
     expect olga.put("/sessions/{book_morning(manager, 3, :checking)}/place", "").status() == 200
     places = olga.get("/me/places").body

@@ -1,7 +1,8 @@
 import json
 import server/scenarios { anonymous }
+import ../requests { id_of, let_in, refusal, sign_up }
 import ../samples
-import ../scenes { id_of, let_in, refusal, sign_up, with_election }
+import ../scenes { with_election }
 
 with scenarios
 

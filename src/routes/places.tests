@@ -1,18 +1,16 @@
 import json
 import tasks
 import server/scenarios { anonymous, kill, start, wait }
-import ../cases { one_table, with_office }
-import ../samples { march }
-import ../scenes {
-  accredit, book_morning, finish_session, id_of, log_in, receive, refusal, set_clock, sign_up,
-  start_session, with_staff,
+import ../requests {
+  accredit, book_morning, finish_session, id_of, log_in, refusal, sign_up, start_session,
 }
+import ../samples { march, one_table }
+import ../scenes { set_clock, with_office }
 
 with scenarios
 
 test "an observer holds one place, until they release it or are removed" {
-  with_staff(manager => {
-    _ = receive(manager, 100)
+  with_office(envelopes: 100, manager => {
     session = "/sessions/{book_morning(manager, 3, :checking)}"
     place = "{session}/place"
     (olga, otto) = (accredit(manager, "olga"), accredit(manager, "otto"))
@@ -31,11 +29,10 @@ test "an observer holds one place, until they release it or are removed" {
 }
 
 test "places are for approved observers, who can see when a session is canceled" {
-  with_staff(manager => {
-    _ = receive(manager, 100)
+  with_office(envelopes: 100, manager => {
     session = "/sessions/{book_morning(manager, 3, :checking)}"
     place = "{session}/place"
-    expect refusal(log_in("rita").put(place, "")) == "403 wrong_role"
+    expect refusal(log_in("ann").put(place, "")) == "403 wrong_role"
     expect refusal(sign_up("otto").put(place, "")) == "403 not_approved"
 
     olga = accredit(manager, "olga")
@@ -89,8 +86,7 @@ test "a removal that beats the job to a missed session leaves its observer there
 }
 
 test "of three observers who ask for two places at once, one is refused" {
-  with_staff(manager => {
-    _ = receive(manager, 100)
+  with_office(envelopes: 100, manager => {
     place = "/sessions/{book_morning(manager, 3, :checking)}/place"
     observers = ["olga", "otto", "owen"].map(name => accredit(manager, name))
     statuses =

@@ -1,19 +1,18 @@
 import tasks
 import server/scenarios { Reply, TestClient, anonymous }
-import ../cases { answer, monday, one_table, rota, seating, tuesday, with_office }
 import ../election { Election }
 import ../limits { MaxHours }
-import ../samples { march, on_march, piles }
-import ../scenes {
-  book_morning, finish_session, hire, log_in, offer_hours, open_mornings, receive, set_clock, sizes,
-  start_session, with_election, with_staff,
+import ../requests {
+  answer, book_morning, finish_session, hire, log_in, offer_hours, open_mornings, receive, rota,
+  seating, sizes, start_session,
 }
+import ../samples { march, monday, on_march, one_table, piles, tuesday }
+import ../scenes { set_clock, with_election, with_office }
 
 with scenarios
 
 test "the plan books what's needed, and adds sessions when a count falls short" {
-  with_staff(manager => {
-    _ = receive(manager, 500)
+  with_office(envelopes: 500, manager => {
     open_mornings(manager, [2, 3, 4, 5, 6, 7, 8, 9])
     expect manager.get("/plan").int_at("sessions.size") == 3 and sizes() == ""
 
@@ -35,8 +34,7 @@ test "the plan books what's needed, and adds sessions when a count falls short" 
 }
 
 test "the plan says what won't fit before the count" {
-  with_staff(manager => {
-    _ = receive(manager, 500)
+  with_office(envelopes: 500, manager => {
     open_mornings(manager, [8, 9, 10])
     expect manager.post("/plan", "").json_at("still_needed")
       == `[{"step":"flattening","envelopes":500}]`
@@ -44,7 +42,7 @@ test "the plan says what won't fit before the count" {
 }
 
 test "the last slot finishes envelopes, though checking would set more of them aside" {
-  with_staff(manager => {
+  with_office(manager => {
     var settings = samples.election()
     settings.speeds.checking.set_aside_per_thousand = 50
     expect manager.put("/election", json.encode(settings)).status() == 200
@@ -156,8 +154,7 @@ test "one plan finishes all that a last day with eight tables can, and a second 
 }
 
 test "two plans at once book each session once" {
-  with_staff(manager => {
-    _ = receive(manager, 500)
+  with_office(envelopes: 500, manager => {
     open_mornings(manager, [3, 4, 5, 6, 7, 8])
     counts = simulate(only: [], () => tasks.map_index(2, _ => {
       manager.post("/plan", "").int_at("sessions.size")

@@ -2,15 +2,13 @@
 import json
 import tasks
 import server/scenarios { TestClient, anonymous, kill, start }
-import ../cases {
-  answer, book, monday, one_table, rota, seating, set_election, set_limit, tuesday, with_office,
-}
 import ../election { Election }
-import ../samples { march }
-import ../scenes {
-  accredit, finish_session, hire, id_of, log_in, offer_hours, refusal, request_replacement,
-  set_clock, sign_up, sizes, start_session,
+import ../requests {
+  accredit, answer, book, finish_session, hire, id_of, log_in, offer_hours, refusal,
+  request_replacement, rota, seating, set_election, set_limit, sign_up, sizes, start_session,
 }
+import ../samples { march, monday, one_table, tuesday }
+import ../scenes { set_clock, with_office }
 import ../spans { Span }
 
 with scenarios

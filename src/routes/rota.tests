@@ -1,9 +1,10 @@
 import server/scenarios
-import ../cases { answer, book, monday, one_table, rota, seating, set_limit, tuesday, with_office }
-import ../samples { march }
-import ../scenes {
-  accredit, hire, id_of, let_in, log_in, set_clock, sign_up, start_session, with_server,
+import ../requests {
+  accredit, answer, book, hire, id_of, let_in, log_in, rota, seating, set_limit, sign_up,
+  start_session,
 }
+import ../samples { march, monday, one_table, tuesday }
+import ../scenes { set_clock, with_office, with_server }
 import ../spans { Span }
 
 with scenarios
@@ -22,7 +23,7 @@ test "new seats even out the hours, but nobody is moved to" {
 }
 
 test "the rota has every approved worker in order of joining, and is only for the manager" {
-  with_office(one_table(), workers: 0, envelopes: 0, manager => {
+  with_office(one_table(), workers: 0, manager => {
     (zoe, ann) = (sign_up("zoe", "Red"), hire(manager, "ann", "Blue"))
     (_, olga) = (sign_up("una", "Red"), accredit(manager, "olga"))
     let_in(manager, zoe)

@@ -2,17 +2,17 @@
 import json
 import tasks
 import server/scenarios
-import ../samples { march, on_march, piles }
-import ../scenes {
+import ../requests {
   book_morning, count_delivery, expect_delivery, finish_session, log_in, offer_hours, open_mornings,
-  receive, refusal, request_session, set_clock, sizes, start_session, with_staff,
+  receive, refusal, request_session, sizes, start_session,
 }
+import ../samples { march, on_march, piles }
+import ../scenes { set_clock, with_office }
 
 with scenarios
 
 test "a session's count moves the envelopes and resizes the next session" {
-  with_staff(manager => {
-    _ = receive(manager, 400)
+  with_office(envelopes: 400, manager => {
     (first, second) = (book_morning(manager, 3, :checking), book_morning(manager, 4, :opening))
     expect refusal(start_session(manager, first)) == "409 too_early"
     expect refusal(finish_session(manager, first, 1, 0)) == "409 not_running"
@@ -32,7 +32,7 @@ test "a session's count moves the envelopes and resizes the next session" {
 }
 
 test "a session starts only on envelopes that have really come" {
-  with_staff(manager => {
+  with_office(manager => {
     ids = [100, 400].map(expected => expect_delivery(manager, march(3, 8), expected))
     session = book_morning(manager, 3, :checking)
     expect sizes() == "planned 500/2"
@@ -47,8 +47,7 @@ test "a session starts only on envelopes that have really come" {
 }
 
 test "a session that starts just as the one before is missed takes over its envelopes" {
-  with_staff(manager => {
-    _ = receive(manager, 700)
+  with_office(envelopes: 700, manager => {
     _ = book_morning(manager, 3, :checking)
     second = request_session(manager, :checking, on_march(3, 12, 15)).text_at("id")
     expect sizes() == "planned 600/2, planned 100/1"
@@ -60,7 +59,7 @@ test "a session that starts just as the one before is missed takes over its enve
 }
 
 test "a running session's envelopes can't be counted away" {
-  with_staff(manager => {
+  with_office(manager => {
     delivery = receive(manager, 400)
     session = book_morning(manager, 3, :checking)
     set_clock(march(3, 9))
@@ -72,8 +71,7 @@ test "a running session's envelopes can't be counted away" {
 }
 
 test "a count that's sent twice at once moves the envelopes once" {
-  with_staff(manager => {
-    _ = receive(manager, 400)
+  with_office(envelopes: 400, manager => {
     session = book_morning(manager, 3, :checking)
     set_clock(march(3, 9))
     expect start_session(manager, session).status() == 200
@@ -87,8 +85,7 @@ test "a count that's sent twice at once moves the envelopes once" {
 }
 
 test "if the clock is set back, nothing can be booked ahead of the running session" {
-  with_staff(manager => {
-    _ = receive(manager, 400)
+  with_office(envelopes: 400, manager => {
     session = book_morning(manager, 5, :checking)
     open_mornings(manager, [3, 4, 6])
     set_clock(march(5, 9))
@@ -102,26 +99,26 @@ test "if the clock is set back, nothing can be booked ahead of the running sessi
 }
 
 test "a start that races a withdrawal and a corrected count has workers and envelopes" {
-  with_staff(manager => {
+  with_office(manager => {
     delivery = receive(manager, 400)
     session = book_morning(manager, 3, :checking)
-    bea = log_in("bea")
+    bob = log_in("bob")
     set_clock(march(3, 9))
     statuses = simulate(only: [], () => tasks.map_index(3, i => match i {
       0 => start_session(manager, session).status()
-      1 => offer_hours(bea, []).status()
+      1 => offer_hours(bob, []).status()
       else => manager.put("/deliveries/{delivery}/count", `{"received":350}`).status()
     }))
 
     // The start keeps whatever it found, and the count is refused only if it's then too low.
-    has_bea = manager.get("/sessions/{session}").contains(`"name":"bea"`)
+    has_bob = manager.get("/sessions/{session}").contains(`"name":"bob"`)
     waiting = manager.get("/trays").int_at("trays.waiting.checking")
     expect [
       ([200, 200, 409], "running 400/2", true, 400),
       ([200, 200, 200], "running 350/2", true, 350),
       ([200, 200, 200], "running 300/1", false, 350),
     ].any(((codes, size, is_seated, pile)) => {
-      statuses == codes and sizes() == size and has_bea == is_seated and waiting == pile
+      statuses == codes and sizes() == size and has_bob == is_seated and waiting == pile
     })
   })
 }

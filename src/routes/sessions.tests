@@ -1,15 +1,15 @@
 import tasks
 import server/scenarios { anonymous, becomes_true, move_clock }
+import ../requests { book_morning, hire, offer_hours, receive, refusal, request_session, sizes }
 import ../samples { on_march }
-import ../scenes {
-  book_morning, hire, offer_hours, receive, refusal, request_session, sizes, with_election,
-  with_staff,
-}
+import ../scenes { with_election, with_office }
 
 with scenarios
 
 test "a booked session is public, but its workers' names aren't" {
-  with_staff(manager => {
+  with_election(manager => {
+    for name in ["rita", "rob"] { _ = hire(manager, name, "Red") }
+    for name in ["bea", "ben"] { _ = hire(manager, name, "Blue") }
     _ = receive(manager, 400)
     id = book_morning(manager, 3, :checking)
     _ = book_morning(manager, 4, :opening)
@@ -22,8 +22,7 @@ test "a booked session is public, but its workers' names aren't" {
 }
 
 test "a booking is refused with its reason" {
-  with_staff(manager => {
-    _ = receive(manager, 400)
+  with_office(envelopes: 400, manager => {
     _ = book_morning(manager, 3, :checking)
     expect refusal(request_session(manager, :checking, on_march(2, 9, 12))) == "409 short_notice"
     expect refusal(request_session(manager, :opening, on_march(10, 7, 9))) == "409 after_counting"
@@ -52,8 +51,7 @@ test "a worker who withdraws is replaced, if a mixed pair can be made" {
 }
 
 test "a session that's canceled or missed takes its work from those after it" {
-  with_staff(manager => {
-    _ = receive(manager, 400)
+  with_office(envelopes: 400, manager => {
     first = book_morning(manager, 3, :checking)
     _ = book_morning(manager, 5, :opening)
     expect manager.post("/sessions/{first}/cancel", "").status() == 200
@@ -67,8 +65,7 @@ test "a session that's canceled or missed takes its work from those after it" {
 }
 
 test "of two bookings of the room at once, one succeeds" {
-  with_staff(manager => {
-    _ = receive(manager, 4_000)
+  with_office(envelopes: 4_000, manager => {
     statuses = simulate(only: [], () => tasks.map_index(2, i => {
       request_session(manager, :checking, on_march(3, 9 + i, 12)).status()
     }))
@@ -78,8 +75,7 @@ test "of two bookings of the room at once, one succeeds" {
 }
 
 test "new settings resize a session, but can't put it inside its notice period or after the count" {
-  with_staff(manager => {
-    _ = receive(manager, 400)
+  with_office(envelopes: 400, manager => {
     _ = book_morning(manager, 3, :checking)
     settings = json.encode(samples.election())
     longer_notice = settings.replace(`"notice_hours":24`, `"notice_hours":48`)

@@ -1,7 +1,9 @@
 import server/scenarios
-import ../cases { answer, book, monday, one_table, seating, tuesday, with_office }
-import ../samples { march }
-import ../scenes { accredit, log_in, refusal, set_clock, sign_up, sizes, start_session }
+import ../requests {
+  accredit, answer, book, log_in, refusal, seating, sign_up, sizes, start_session,
+}
+import ../samples { march, monday, one_table, tuesday }
+import ../scenes { set_clock, with_office }
 
 with scenarios
 
