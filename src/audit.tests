@@ -2,8 +2,7 @@
 // rule were weakened. state.tests checks that every change is audited.
 import ./pairing { Worker }
 import ./person { Person }
-import ./samples { march, office, on_march }
-import ./schedule
+import ./samples { book_in, march, morning, office, on_march, squeeze_in }
 import ./session { Outcome }
 import ./spans { Hours, Span }
 import ./state { Delivery }
@@ -35,18 +34,12 @@ fn broken_as(role: Int, before: State, now: Moment, make_edit: fn(edit State)) -
 // An office that plans to check its 400 envelopes on the morning of the 3rd, in the session "s".
 fn planned_office() -> State {
   var state = office(received: 400)
-  state.book_morning("s", :checking, 3)
+  book_in(edit state, "s", :checking, morning(3))
   state
 }
 
 fn broken_by(make_edit: fn(edit State)) -> Text? {
   broken_in(planned_office(), march(2, 9), make_edit)
-}
-
-fn State.book_morning(edit self, id: Str, step: Step, day: Int) {
-  _ = schedule.book(edit self, id, step, on_march(day, 9, 12), march(1, 9)) catch _ {
-    panic("it can be booked")
-  }
 }
 
 fn State.change(edit self, id: Str, make_edit: fn(edit Session) fails session.Refusal) {
@@ -61,21 +54,15 @@ fn State.reseat(edit self, envelopes: Size, tables: [Size]) {
   @change("s", session => session.resize(envelopes, tables.map(at => session.tables[at])))
 }
 
-fn State.add_session(edit self, span: Span, announced_at: Moment) {
-  session = Session.announce(:opening, span, samples.election(), announced_at) catch _ {
-    panic("it's in time")
-  }
-
-  @sessions.insert("new", session)
-}
-
 expect broken_by(state => state.reseat(400, [1, 0])) is none
-expect broken_by(state => state.add_session(on_march(3, 12, 13), march(2, 9))) is none
+
+expect broken_by(state => squeeze_in(edit state, "new", :opening, on_march(3, 12, 13), march(2, 9)))
+  is none
 
 test "a session can't be planned beyond its envelopes" {
   expect broken_by(state => state.reseat(401, [0, 1])) == supply_rule
   expect broken_by(state => {
-    state.add_session(on_march(4, 9, 12), march(2, 9))
+    squeeze_in(edit state, "new", :opening, on_march(4, 9, 12), march(2, 9))
     state.change("new", session => session.resize(401, []))
   }) == supply_rule
 }
@@ -84,7 +71,7 @@ test "a session can count on a delivery only if it's due by the start, and hasn'
   var before = office(received: 0)
   post = Delivery { due_at: march(3, 8), expected: 400 }
   before.deliveries.put("post", post)
-  before.book_morning("s", :checking, 3)
+  book_in(edit before, "s", :checking, morning(3))
 
   (changed, rule) = each<(Delivery, Str?)>(
     (Delivery { ..post, due_at: march(3, 9) }, none),
@@ -97,8 +84,8 @@ test "a session can count on a delivery only if it's due by the start, and hasn'
 
 test "two sessions can't count on the same envelopes" {
   var before = office(received: 700)
-  before.book_morning("first", :checking, 3)
-  before.book_morning("second", :checking, 4)
+  book_in(edit before, "first", :checking, morning(3))
+  book_in(edit before, "second", :checking, morning(4))
   expect broken_in(before, march(2, 9), state => state.add_envelope("second")) == supply_rule
 }
 
@@ -107,7 +94,7 @@ test "a session can't count on envelopes that will be set aside, or on part of o
   election.speeds.checking.set_aside_per_thousand = 100
   election.speeds.opening.set_aside_per_thousand = 250
   before.election = election
-  for at, step in Step.all { before.book_morning(step.name, step, 3 + at) }
+  for at, step in Step.all { book_in(edit before, step.name, step, morning(3 + at)) }
   expect before.sessions.get("opening")?.envelopes == 360
   expect before.sessions.get("flattening")?.envelopes == 270
 
@@ -118,8 +105,8 @@ test "a session can't count on envelopes that will be set aside, or on part of o
 
 test "a session can't count on one that comes after it, or that's canceled" {
   var before = planned_office()
-  before.add_session(on_march(3, 8, 9), march(1, 9))
-  before.book_morning("next", :opening, 4)
+  squeeze_in(edit before, "new", :opening, on_march(3, 8, 9), march(1, 9))
+  book_in(edit before, "next", :opening, morning(4))
   expect broken_in(before, march(2, 9), state => state.add_envelope("new")) == supply_rule
   expect broken_in(before, march(2, 9), state => state.change("s", session => session.cancel()))
     == supply_rule
@@ -149,12 +136,15 @@ test "a worker can't sit twice, outside their hours, unapproved or under another
 }
 
 test "a notice or a start can't be given a false time" {
-  expect broken_by(state => state.add_session(on_march(3, 8, 9), march(1, 9))) == notice_rule
+  expect broken_by(state => squeeze_in(edit state, "new", :opening, on_march(3, 8, 9), march(1, 9)))
+    == notice_rule
   expect broken_by(state => state.change("s", session => session.start(march(3, 9)))) == notice_rule
 }
 
 test "the room can't be overbooked with sessions or tables" {
-  expect broken_by(state => state.add_session(on_march(3, 11, 13), march(2, 9))) == room_rule
+  expect broken_by(
+    state => squeeze_in(edit state, "new", :opening, on_march(3, 11, 13), march(2, 9))
+  ) == room_rule
   expect broken_by(state => state.election = Election { ..samples.election(), tables: 2 }) is none
   expect broken_by(state => state.election = Election { ..samples.election(), tables: 1 })
     == room_rule
@@ -169,8 +159,8 @@ test "a session can't have more observers than the room has places" {
 
 test "a session can't start while another is running" {
   var before = office(received: 700)
-  before.book_morning("first", :checking, 3)
-  before.book_morning("second", :checking, 4)
+  book_in(edit before, "first", :checking, morning(3))
+  book_in(edit before, "second", :checking, morning(4))
   before.change("first", session => session.start(march(3, 9)))
   expect broken_in(before, march(4, 9), state => {
     state.change("second", session => session.start(march(4, 9)))
@@ -214,12 +204,12 @@ test "a session can't be planned or started over either limit" {
 
 test "a shift that has started counts toward a limit, but can't break one by itself" {
   var before = office(received: 1_200)
-  before.book_morning("s", :checking, 3)
+  book_in(edit before, "s", :checking, morning(3))
   before.change("s", session => session.start(march(3, 9)))
   expect broken_in(before, march(3, 10), state => state.limits.put("r1", 1)) is none
 
   (hour, rule) = each<(Int, Str?)>((9, none), (8, limit_rule))
-  _ = schedule.book(edit before, "next", :checking, on_march(4, hour, hour + 3), march(1, 9))
+  book_in(edit before, "next", :checking, on_march(4, hour, hour + 3))
   expect broken_in(before, march(3, 10), state => state.limits.put("r1", 3)) == rule
 }
 

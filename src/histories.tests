@@ -6,7 +6,7 @@ import ./election { Election, Speed }
 import ./limits { MaxHours }
 import ./model { Booking, Helper, Office, Post, Refused, time }
 import ./requests {
-  accredit, answer, book, count_with_trays, finish_session, hire, id_of, offer_hours, refusal,
+  accredit, answer, count_with_trays, finish_session, hire, id_of, offer_hours, open_slots, refusal,
   request_replacement, request_session, set_limit, start_session,
 }
 import ./samples { on_march, piles }
@@ -455,7 +455,7 @@ fn opening_history(manager: TestClient) -> History {
 
   for name in observer_names { history.clients[name] = accredit(manager, name) }
   slots = List.filled_by(8, i => on_march(1, 12 + 3 * i, 14 + 3 * i))
-  expect manager.put("/slots", json.object().put("slots", slots).finish()).status() == 200
+  open_slots(manager, slots)
 
   history.expect_post(8, 400)
   history.count_post(0, 350)

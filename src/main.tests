@@ -5,11 +5,11 @@ import server/request_search
 import server/scenarios { anonymous, as_user, checkpoint, kill, start }
 import server/two_worlds
 import ./requests {
-  accredit, answer, book_morning, change_password, count_delivery, expect_delivery, finish_session,
+  accredit, answer, book_session, change_password, count_delivery, expect_delivery, finish_session,
   hire, id_of, log_in, offer_hours, open_mornings, receive, request_replacement, set_limit, sizes,
   start_session,
 }
-import ./samples { march, piles }
+import ./samples { march, morning, piles }
 import ./scenes { set_clock, with_election, with_office }
 import ./spans { Span }
 
@@ -26,8 +26,8 @@ fn set_up_people(name: Str) -> Customer {
   _ = expect_delivery(manager, march(6, 8), 100)
 
   day = if Moment.from_ms(checkpoint().at) < march(3, 0) { 3 } else { 6 }
-  first = book_morning(manager, day, :checking)
-  second = book_morning(manager, day + 1, :opening)
+  first = book_session(manager, :checking, morning(day))
+  second = book_session(manager, :opening, morning(day + 1))
   expect observer.put("/sessions/{second}/place", "").status() == 200
   for word in ["declined", "none"] { expect answer(worker, second, word).status() == 200 }
   expect set_limit(worker, "8").status() == 200
@@ -87,8 +87,8 @@ test "no sequence of requests breaks a rule" (seed: request_search.Seed) {
 test "whatever fails, a count and the revision that follows it are saved together, once" {
   set_time_limit(5m)
   with_office(envelopes: 400, manager => {
-    session = book_morning(manager, 3, :checking)
-    _ = book_morning(manager, 4, :opening)
+    session = book_session(manager, :checking, morning(3))
+    _ = book_session(manager, :opening, morning(4))
     set_clock(march(3, 9))
     expect start_session(manager, session).status() == 200
 
@@ -169,7 +169,7 @@ test "outsiders can't tell which observer has a place" {
     worlds => {
       manager = log_in("meg")
       _ = receive(manager, 100)
-      place = "/sessions/{book_morning(manager, 3, :checking)}/place"
+      place = "/sessions/{book_session(manager, :checking, morning(3))}/place"
       (olga, otto) = (accredit(manager, "olga"), accredit(manager, "otto"))
       _ = worlds.secretly_either(
         owner: olga,
@@ -189,7 +189,7 @@ test "outsiders can't tell which worker has withdrawn, or which is seated" {
     worlds => {
       (manager, ann, cat) = (log_in("meg"), log_in("ann"), log_in("cat"))
       _ = receive(manager, 100)
-      _ = book_morning(manager, 3, :checking)
+      _ = book_session(manager, :checking, morning(3))
       _ = worlds.secretly_either(
         owner: ann,
         outsiders: [accredit(manager, "olga"), anonymous()],
@@ -209,7 +209,7 @@ test "nobody but the manager can tell another worker's limit or answers" {
     worlds => {
       (manager, ann, cat) = (log_in("meg"), log_in("ann"), log_in("cat"))
       _ = receive(manager, 100)
-      id = book_morning(manager, 3, :checking)
+      id = book_session(manager, :checking, morning(3))
       outsiders = [log_in("bob"), accredit(manager, "olga"), anonymous()]
       _ = match secret {
         0 => worlds.secretly(owner: ann, outsiders, () => answer(ann, id, "confirmed"))

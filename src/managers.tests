@@ -1,5 +1,6 @@
 import server/scenarios { TestClient, anonymous, as_user, kill, power_loss, start }
-import ./requests { book_morning, change_password, hire, log_in, receive, refusal, request_login }
+import ./requests { book_session, change_password, hire, log_in, receive, refusal, request_login }
+import ./samples { morning }
 import ./scenes { with_election }
 
 with scenarios
@@ -12,7 +13,7 @@ test "a new manager replaces the earlier one, who can't be brought back" {
   with_election(meg => {
     (ann, _) = (hire(meg, "ann", "Red"), hire(meg, "bob", "Blue"))
     _ = receive(meg, 300)
-    session = book_morning(meg, 3, :checking)
+    session = book_session(meg, :checking, morning(3))
     paths = ["/election", "/people", "/trays", "/sessions", "/sessions/{session}"]
     shown = paths.map(path => meg.get(path).body)
 

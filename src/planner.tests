@@ -87,6 +87,9 @@ test "no plan for a week finishes more, and every session is needed" (week: Week
   check_week(week, Outset {})
 }
 
-test "that's so whatever is in the trays or set aside" (week: Week, outset: Outset) {
+test "no plan for a week finishes more, whatever is in the trays or set aside" (
+  week: Week,
+  outset: Outset,
+) {
   check_week(week, outset)
 }

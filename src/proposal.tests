@@ -1,7 +1,7 @@
 import random
 import ./limits { MaxHours }
 import ./person { Person }
-import ./samples { march, office, on_march }
+import ./samples { book_in, march, morning, office, on_march }
 import ./spans { Hours }
 import ./state { Delivery }
 
@@ -27,10 +27,6 @@ fn listed(plan: Proposal) -> Text {
   each_one.join(", ")
 }
 
-fn book(edit state: State, step: Step, from: Int, to: Int) {
-  _ = schedule.book(edit state, "booked {from}", step, on_march(3, from, to), now)
-}
-
 test "a slot with no work uses up nobody's hours" {
   var state = limited_office(0, 3, [(9, 12), (13, 16)])
   state.deliveries.put("post", Delivery { due_at: march(3, 13), expected: 600 })
@@ -54,11 +50,11 @@ test "it shares the hours that there are among the steps" {
 
 test "it takes a booked session's workers only if that gets more done" {
   var state = limited_office(600, 3, [(9, 12), (40, 43), (64, 67)])
-  book(edit state, :checking, 13, 16)
+  book_in(edit state, "s", :checking, on_march(3, 13, 16))
   expect listed(plan_for(state)) == "40 opening 600, 64 flattening 600"
 
   state = limited_office(600, 3, [(9, 12), (40, 43), (64, 67)])
-  book(edit state, :checking, 13, 14)
+  book_in(edit state, "s", :checking, on_march(3, 13, 14))
   expect listed(plan_for(state)) == "9 checking 600, 40 opening 600, 64 flattening 600"
 }
 
@@ -74,9 +70,10 @@ fn fill_diary(edit state: State, times: Times) {
   var hour = 0
   for (gap, length, step) in times {
     hour += gap + length
-    state.slots.put(march(3, hour - length), on_march(3, hour - length, hour))
+    slot = on_march(3, hour - length, hour)
+    state.slots.put(slot.starts_at, slot)
     var booked = copy state
-    book(edit booked, step else continue, hour - length, hour) catch _ { continue }
+    book_in(edit booked, "booked {hour - length}", step else continue, slot) catch _ { continue }
     state = booked
   }
 }
@@ -135,7 +132,7 @@ fn best_with_every_seat(before: State, state: State, slots: [Span]) -> (Int, Int
   var best = best_with_every_seat(before, state, slots[1..])
   for step in Step.all {
     var booked = copy state
-    _ = schedule.book(edit booked, "{slot.starts_at}", step, slot, now) catch _ { continue }
+    book_in(edit booked, "{slot.starts_at}", step, slot) catch _ { continue }
     best = [best, best_with_every_seat(before, booked, slots[1..])].filter_map(it => it).max()
   }
 
@@ -177,7 +174,7 @@ test "a plan costs a booked session a worker only if it beats every plan that do
   check_cost(lengths, bookings, sacks, has_limit)
 }
 
-test "that's so where the plan has to take a session's pile and then make it up again" {
+test "a plan doesn't cost a session a worker where it could take its pile and make that up again" {
   check_cost([1, 1, 3, 2, 2, 1, 1], [(0, :flattening); 3], [5, 4, 5], has_limit: false)
 }
 
@@ -208,8 +205,8 @@ fn long_election(edit rng: random.Rng) -> State {
 
   for _ in 0..rng.below(4) {
     var booked = copy state
-    from = 24 * rng.below(days) + 9
-    book(edit booked, Step.all[rng.below(3)], from, from + 3) catch _ { continue }
+    day = 3 + rng.below(days)
+    book_in(edit booked, "booked {day}", Step.all[rng.below(3)], morning(day)) catch _ { continue }
     state = booked
   }
 

@@ -3,7 +3,7 @@
 import json
 import server/scenarios { Reply, TestClient, anonymous, as_user }
 import ./election { Election }
-import ./samples { march, on_march }
+import ./samples { march, morning, on_march }
 import ./spans { Span }
 import ./steps { Step }
 import ./trays { Trays }
@@ -64,10 +64,16 @@ pub fn set_election(manager: TestClient, election: Election) {
   expect manager.put("/election", json.encode(election)).status() == 200
 }
 
-// Makes 09:00 to 12:00 on these days in March the room's slots.
+pub fn request_slots(manager: TestClient, slots: List<Span>) -> Reply {
+  manager.put("/slots", json.object().put("slots", slots).finish())
+}
+
+pub fn open_slots(manager: TestClient, slots: List<Span>) {
+  expect request_slots(manager, slots).status() == 200
+}
+
 pub fn open_mornings(manager: TestClient, days: [Int]) {
-  slots = days.map(day => on_march(day, 9, 12))
-  expect manager.put("/slots", json.object().put("slots", slots).finish()).status() == 200
+  open_slots(manager, days.map(day => morning(day)))
 }
 
 // Returns the delivery's id.
@@ -100,14 +106,9 @@ pub fn request_session(manager: TestClient, step: Step, span: Span) -> Reply {
   manager.post("/sessions", times.put("step", step.name).finish())
 }
 
-// Books a session for checking, and returns its id.
-pub fn book(manager: TestClient, span: Span) -> Text {
-  request_session(manager, :checking, span).text_at("id")
-}
-
-// Books 09:00 to 12:00 on a day in March, and returns the session's id.
-pub fn book_morning(manager: TestClient, day: Int, step: Step) -> Text {
-  request_session(manager, step, on_march(day, 9, 12)).text_at("id")
+// Returns the session's id.
+pub fn book_session(manager: TestClient, step: Step, span: Span) -> Text {
+  request_session(manager, step, span).text_at("id")
 }
 
 pub fn start_session(manager: TestClient, id: Str) -> Reply {

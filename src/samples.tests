@@ -2,9 +2,11 @@
 import ./election { Election, Speed }
 import ./limits { MaxHours }
 import ./person { Person }
+import ./schedule
+import ./session { Session }
 import ./spans { Hours, Span }
 import ./state { State }
-import ./steps { PerStep }
+import ./steps { PerStep, Step }
 import ./trays { Envelopes, Trays }
 
 pub fn election() -> Election {
@@ -51,6 +53,8 @@ pub fn on_march(day: Int, from_hour: Int, to_hour: Int) -> Span {
   Span { starts_at: march(day, from_hour), ends_at: march(day, to_hour) }
 }
 
+pub fn morning(day: Int) -> Span { on_march(day, 9, 12) }
+
 // These are March 8 and 9, the last two days before the count.
 pub fn monday(from_hour: Int, to_hour: Int) -> Span { on_march(8, from_hour, to_hour) }
 
@@ -66,4 +70,16 @@ pub fn office(received: Envelopes) -> State {
   }
 
   state
+}
+
+// Books a session as the server's clock begins.
+pub fn book_in(edit state: State, id: Str, step: Step, span: Span) {
+  _ = schedule.book(edit state, id, step, span, march(1, 9))
+}
+
+// Stores an empty session, without asking whether the room is free.
+pub fn squeeze_in(edit state: State, id: Str, step: Step, span: Span, announced_at: Moment) {
+  session = Session.announce(step, span, election(), announced_at) catch _ { panic("it's in time") }
+
+  state.sessions.insert(id, session)
 }

@@ -1,14 +1,9 @@
 import server/saved_state
 import ./audit
-import ./samples { march, office, on_march }
+import ./samples { book_in, march, morning, office, on_march }
 import ./session { Outcome }
 import ./spans { Hours }
 import ./state { Delivery }
-
-// Books 09:00 to 12:00 on that day, under the day as its id.
-fn book_morning(edit state: State, day: Int, step: Step) {
-  _ = book(edit state, "{day}", step, on_march(day, 9, 12), march(1, 9))
-}
 
 // The envelopes and the tables of each session to come.
 fn sizes(state: State) -> Text {
@@ -17,19 +12,19 @@ fn sizes(state: State) -> Text {
 
 test "a session is booked only where there's a free room, a pair and work" {
   var state = office(received: 400)
-  book_morning(edit state, 4, :checking)
-  expect book_morning(edit state, 4, :opening) fails :room_taken
-  expect book_morning(edit state, 3, :opening) fails :no_work
-  expect book_morning(edit state, 5, :checking) fails :no_work
+  book_in(edit state, "4", :checking, morning(4))
+  expect book_in(edit state, "same", :opening, morning(4)) fails :room_taken
+  expect book_in(edit state, "3", :opening, morning(3)) fails :no_work
+  expect book_in(edit state, "5", :checking, morning(5)) fails :no_work
 
   for id in ["b1", "b2"] { state.remove_person(id) }
-  expect book_morning(edit state, 6, :opening) fails :no_pair
+  expect book_in(edit state, "6", :opening, morning(6)) fails :no_pair
 }
 
 test "a change upstream resizes every session after it" {
   var state = office(received: 0)
   state.deliveries.put("post", Delivery { due_at: march(2, 8), expected: 700 })
-  for at, step in Step.all { book_morning(edit state, 3 + at, step) }
+  for at, step in Step.all { book_in(edit state, "{at}", step, morning(3 + at)) }
   expect sizes(state) == "600/2 600/1 600/1"
 
   for (expected, revised) in [(0, "0/0 0/0 0/0"), (301, "301/2 301/1 301/1")] {
@@ -45,8 +40,8 @@ test "a change upstream resizes every session after it" {
 
 test "later sessions stop counting on one that was missed" {
   var state = office(received: 400)
-  book_morning(edit state, 3, :checking)
-  book_morning(edit state, 4, :opening)
+  book_in(edit state, "3", :checking, morning(3))
+  book_in(edit state, "4", :opening, morning(4))
   revise(edit state, march(3, 12))
   expect state.sessions.get("3")?.status == :missed and sizes(state) == "0/0"
 }
@@ -102,7 +97,7 @@ fn apply(edit state: State, event: Event, id: Str, day: Int) {
 
 test "no run of events leaves a schedule that fails the audit" (events: List<Event>) {
   var state = office(received: 900), day = 1
-  for at, step in Step.all { book_morning(edit state, 2 + at, step) }
+  for at, step in Step.all { book_in(edit state, "{at}", step, morning(2 + at)) }
   for at, event in events {
     if event is :next_day(_) { day += 1 }
     revise(edit state, march(day, 9))

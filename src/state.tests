@@ -1,5 +1,5 @@
 import ./election { Affiliation, Affiliations }
-import ./samples { march, office, on_march }
+import ./samples { book_in, march, morning, office, on_march, squeeze_in }
 
 // Returns the rule that an edit breaks, once the schedule has been revised as it is in any change.
 fn broken_by(who: Str, role: Int, before: State, make_edit: fn(edit State)) -> Text? {
@@ -48,7 +48,7 @@ test "only a worker can change their own limit, which goes when they're removed"
 test "only a worker can answer for themselves, and their answers go when they're removed" {
   rule = "only a worker answers for themselves"
   var before = office(received: 400)
-  _ = schedule.book(edit before, "s", :checking, on_march(3, 9, 12), march(1, 9))
+  book_in(edit before, "s", :checking, morning(3))
   expect broken_by("r1", 0, before, state => state.set_answer("s", "r1", :declined)) is none
   expect broken_by("r1", 0, before, state => state.set_answer("s", "b1", :declined)) == rule
 
@@ -65,7 +65,7 @@ test "a removed observer's name is kept only if a session that's over has them" 
   (is_over, kept) = each<(Bool, Str?)>((true, "olga"), (false, none))
   var state = office(received: 400)
   state.people.insert("o", Person { name: "olga", role: :observer, is_approved: true })
-  var session = schedule.book(edit state, "s", :checking, on_march(3, 9, 12), march(1, 9))
+  var session = schedule.book(edit state, "s", :checking, morning(3), march(1, 9))
   session.reserve("o", places: 2)
   if is_over { session.cancel() } else { session.start(march(3, 9)) }
   state.sessions.put("s", session)
@@ -74,21 +74,16 @@ test "a removed observer's name is kept only if a session that's over has them" 
   expect state.sessions.get("s")?.observers.has("o") == is_over
 }
 
-// Stores a session without asking whether the room is free.
-fn State.squeeze_in(edit self, id: Str, span: Span, announced_at: Moment) {
-  session = Session.announce(:checking, span, samples.election(), announced_at) catch _ {
-    panic("it's in time")
-  }
-
-  @sessions.insert(id, session)
-}
-
 test "every change is audited" {
-  expect broken_by_manager(state => state.squeeze_in("s", on_march(3, 9, 12), march(1, 9))) is none
-  expect broken_by_manager(state => state.squeeze_in("s", on_march(2, 8, 12), march(1, 8)))
-    == "no session starts before its notice period ends"
+  expect broken_by_manager(state => squeeze_in(edit state, "s", :checking, morning(3), march(1, 9)))
+    is none
+  expect broken_by_manager(
+    state => squeeze_in(edit state, "s", :checking, on_march(2, 8, 12), march(1, 8))
+  ) == "no session starts before its notice period ends"
   expect broken_by_manager(state => {
-    for id in ["s", "t"] { state.squeeze_in(id, on_march(3, 9, 12), march(1, 9)) }
+    for id in ["s", "t"] {
+      squeeze_in(edit state, id, :checking, morning(3), march(1, 9))
+    }
   }) == "the room isn't overbooked"
 }
 

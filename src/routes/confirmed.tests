@@ -3,8 +3,8 @@ import tasks
 import server/scenarios { TestClient, kill, start }
 import ../election { Election }
 import ../requests {
-  answer, book, count_delivery, expect_delivery, hire, log_in, receive, refusal, rota, seating,
-  set_limit, start_session,
+  answer, book_session, count_delivery, expect_delivery, hire, log_in, receive, refusal, rota,
+  seating, set_limit, start_session,
 }
 import ../samples { march, monday, one_table }
 import ../scenes { set_clock, with_office }
@@ -35,7 +35,7 @@ fn confirm(names: [Str], id: Str) {
 // All four are seated at two tables. The scene is given the session's id and the delivery's.
 fn with_two_tables(scene: fn(TestClient, Text, Text)) {
   with_office(Election { ..one_table(), tables: 2 }, workers: 4, envelopes: 600, manager => {
-    id = book(manager, monday(9, 12))
+    id = book_session(manager, :checking, monday(9, 12))
     expect seating(manager, [id]) == "ann+bob cat+dan"
     scene(manager, id, manager.get("/deliveries").text_at("deliveries.0.id"))
   })
@@ -74,7 +74,7 @@ test "confirmed workers keep their seats longest, and are stood down if they los
 
 test "declining a confirmed seat isn't being stood down" {
   with_office(one_table(), workers: 4, envelopes: 5_000, manager => {
-    (id, ann) = (book(manager, monday(9, 12)), log_in("ann"))
+    (id, ann) = (book_session(manager, :checking, monday(9, 12)), log_in("ann"))
     expect answer(ann, id, "confirmed").json_at("shifts.0.confirmed") == "true"
     expect answer(ann, id, "declined").status() == 200
     expect standings() == "out seated seated out"
@@ -106,7 +106,7 @@ test "a session that grows splits a pair only if that fills another table" {
   with_office(Election { ..one_table(), tables: 3 }, workers: 2, envelopes: 300, manager => {
     others = [("gil", "Green"), ("gus", "Green"), ("cat", "Red"), ("dan", "Blue")]
     for (name, party) in others[..joining] { _ = hire(manager, name, party) }
-    id = book(manager, monday(9, 12))
+    id = book_session(manager, :checking, monday(9, 12))
     confirm(["ann", "bob"], id)
     _ = receive(manager, 600)
     expect manager.get("/sessions/{id}").int_at("envelopes") == envelopes

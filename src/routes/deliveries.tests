@@ -1,10 +1,10 @@
 import tasks
 import server/scenarios
 import ../requests {
-  book_morning, count_with_trays, expect_delivery, finish_session, hire, receive, refusal,
-  request_session, sizes, start_session,
+  book_session, count_with_trays, expect_delivery, finish_session, hire, receive, refusal,
+  set_election, sizes, start_session,
 }
-import ../samples { march, on_march, piles }
+import ../samples { march, morning, on_march, piles }
 import ../scenes { set_clock, with_election, with_office }
 
 with scenarios
@@ -41,11 +41,11 @@ test "a count and the trays are corrected together, or not at all" {
   with_election(manager => {
     var settings = samples.election()
     settings.speeds.opening.per_table_hour = 300
-    expect manager.put("/election", json.encode(settings)).status() == 200
+    set_election(manager, settings)
     _ = (hire(manager, "ann", "Red"), hire(manager, "bob", "Blue"))
     first = receive(manager, 300)
-    checking = book_morning(manager, 3, :checking)
-    opening = request_session(manager, :opening, on_march(3, 13, 14)).text_at("id")
+    checking = book_session(manager, :checking, morning(3))
+    opening = book_session(manager, :opening, on_march(3, 13, 14))
     set_clock(march(3, 9))
     expect start_session(manager, checking).status() == 200
     expect finish_session(manager, checking, 295, 5).status() == 200
@@ -90,7 +90,7 @@ test "a count's trays have to be whole" {
 test "a count with trays that races a start either comes first or is refused" {
   with_office(manager => {
     delivery = receive(manager, 400)
-    session = book_morning(manager, 3, :checking)
+    session = book_session(manager, :checking, morning(3))
     set_clock(march(3, 9))
     statuses = simulate(only: [], () => tasks.map_index(2, i => if i == 0 {
       start_session(manager, session).status()

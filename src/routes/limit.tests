@@ -1,8 +1,8 @@
 import tasks
 import server/scenarios { TestClient, anonymous, kill, start }
 import ../requests {
-  accredit, book, finish_session, log_in, refusal, request_session, rota, seating, set_election,
-  set_limit, sign_up, sizes, start_session,
+  accredit, book_session, finish_session, log_in, refusal, request_session, rota, seating,
+  set_election, set_limit, sign_up, sizes, start_session,
 }
 import ../samples { march, monday, one_table, tuesday }
 import ../scenes { set_clock, with_office }
@@ -16,14 +16,14 @@ fn still_to_check(manager: TestClient) -> Int {
 
 test "the lower limit decides who is free, and changes no session that has started" {
   with_office(one_table(max_hours: 6), workers: 2, envelopes: 5_000, manager => {
-    first = book(manager, monday(9, 12))
-    _ = book(manager, monday(13, 16))
+    first = book_session(manager, :checking, monday(9, 12))
+    _ = book_session(manager, :checking, monday(13, 16))
     too_soon = Span { starts_at: march(9, 9) - 1m, ends_at: march(9, 12) - 1m }
     for span in [monday(17, 20), too_soon] {
       expect refusal(request_session(manager, :checking, span)) == "409 no_pair"
     }
 
-    _ = book(manager, tuesday(9, 12))
+    _ = book_session(manager, :checking, tuesday(9, 12))
     all_staffed = "planned 300/1, planned 300/1, planned 300/1"
     expect sizes() == all_staffed and still_to_check(manager) == 4_100
 
@@ -80,14 +80,18 @@ test "only an approved worker has a limit" {
 
 test "a seat goes first to those whom it wouldn't cost a later shift" {
   with_office(one_table(max_hours: 3), workers: 4, envelopes: 5_000, manager => {
-    ids = [tuesday(13, 16), monday(15, 16), monday(9, 12)].map(span => book(manager, span))
+    ids = [tuesday(13, 16), monday(15, 16), monday(9, 12)].map(
+      span => book_session(manager, :checking, span)
+    )
     expect seating(manager, ids) == "ann+bob, cat+dan, ann+bob"
   })
 }
 
 test "a limit can be lowered while its worker's session runs" {
   with_office(one_table(), workers: 4, envelopes: 5_000, manager => {
-    ids = [monday(9, 12), monday(13, 16), monday(17, 18)].map(span => book(manager, span))
+    ids = [monday(9, 12), monday(13, 16), monday(17, 18)].map(
+      span => book_session(manager, :checking, span)
+    )
     set_clock(march(8, 9))
     expect start_session(manager, ids[0]).status() == 200
     expect set_limit(log_in("ann"), "1").status() == 200

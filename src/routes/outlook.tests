@@ -1,6 +1,6 @@
 import server/scenarios
-import ../requests { book_morning, count_delivery, expect_delivery, sizes }
-import ../samples { march, piles }
+import ../requests { book_session, count_delivery, expect_delivery, sizes }
+import ../samples { march, morning, piles }
 import ../scenes { with_office }
 
 with scenarios
@@ -8,7 +8,7 @@ with scenarios
 test "real counts revise the projection, and show which step needs another session" {
   with_office(manager => {
     delivery = expect_delivery(manager, march(1, 8), 500)
-    for at, step in Step.all { _ = book_morning(manager, 3 + at, step) }
+    for at, step in Step.all { _ = book_session(manager, step, morning(3 + at)) }
     expected = manager.get("/projection")
     expect expected.int_at("overdue") == 500 and expected.json_at("sessions_needed") == "[]"
     expect expected.json_at("sessions.1.waiting") == `{"checking":0,"opening":500,"flattening":0}`

@@ -2,8 +2,9 @@
 import tasks
 import server/scenarios { anonymous, as_user, kill, power_loss, start }
 import ../requests {
-  accredit, book_morning, change_password, hire, log_in, receive, refusal, request_login, sign_up,
+  accredit, book_session, change_password, hire, log_in, receive, refusal, request_login, sign_up,
 }
+import ../samples { morning }
 import ../scenes { with_election, with_office }
 
 with scenarios
@@ -32,7 +33,7 @@ test "a worker who changes their password keeps their id, approval, hours and sh
   with_election(manager => {
     (ann, bob) = (hire(manager, "ann", "Red"), hire(manager, "bob", "Blue"))
     _ = receive(manager, 300)
-    _ = book_morning(manager, 3, :checking)
+    _ = book_session(manager, :checking, morning(3))
     expect ann.get("/me/shifts").int_at("shifts.size") == 1
     paths = ["/me", "/me/hours", "/me/shifts"]
     shown = paths.map(path => ann.get(path).body)
@@ -51,7 +52,8 @@ test "a worker who changes their password keeps their id, approval, hours and sh
 test "an observer keeps their places, and someone who isn't approved can change theirs too" {
   with_office(envelopes: 300, manager => {
     olga = accredit(manager, "olga")
-    expect olga.put("/sessions/{book_morning(manager, 3, :checking)}/place", "").status() == 200
+    expect olga.put("/sessions/{book_session(manager, :checking, morning(3))}/place", "").status()
+      == 200
     places = olga.get("/me/places").body
     renewed = as_user("olga").with_login(change_password(olga, "olga password", "another password"))
     expect renewed.get("/me/places").body == places

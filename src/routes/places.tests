@@ -2,16 +2,16 @@ import json
 import tasks
 import server/scenarios { anonymous, kill, start, wait }
 import ../requests {
-  accredit, book_morning, finish_session, id_of, log_in, refusal, sign_up, start_session,
+  accredit, book_session, finish_session, id_of, log_in, refusal, sign_up, start_session,
 }
-import ../samples { march, one_table }
+import ../samples { march, morning, one_table }
 import ../scenes { set_clock, with_office }
 
 with scenarios
 
 test "an observer holds one place, until they release it or are removed" {
   with_office(envelopes: 100, manager => {
-    session = "/sessions/{book_morning(manager, 3, :checking)}"
+    session = "/sessions/{book_session(manager, :checking, morning(3))}"
     place = "{session}/place"
     (olga, otto) = (accredit(manager, "olga"), accredit(manager, "otto"))
     for _ in 0..2 { expect olga.put(place, "").int_at("free_places") == 1 }
@@ -30,7 +30,7 @@ test "an observer holds one place, until they release it or are removed" {
 
 test "places are for approved observers, who can see when a session is canceled" {
   with_office(envelopes: 100, manager => {
-    session = "/sessions/{book_morning(manager, 3, :checking)}"
+    session = "/sessions/{book_session(manager, :checking, morning(3))}"
     place = "{session}/place"
     expect refusal(log_in("ann").put(place, "")) == "403 wrong_role"
     expect refusal(sign_up("otto").put(place, "")) == "403 not_approved"
@@ -45,7 +45,7 @@ test "places are for approved observers, who can see when a session is canceled"
 
 test "a removed observer stays on the record of sessions that are over, and leaves the others" {
   with_office(one_table(), workers: 2, envelopes: 1_200, manager => {
-    ids = [3, 4, 5, 6].map(day => book_morning(manager, day, :checking))
+    ids = [3, 4, 5, 6].map(day => book_session(manager, :checking, morning(day)))
     olga = accredit(manager, "olga")
     olga_id = id_of(olga)
     for id in ids { expect olga.put("/sessions/{id}/place", "").status() == 200 }
@@ -74,7 +74,7 @@ test "a removed observer stays on the record of sessions that are over, and leav
 
 test "a removal that beats the job to a missed session leaves its observer there" {
   with_office(one_table(), workers: 2, envelopes: 300, manager => {
-    session = "/sessions/{book_morning(manager, 3, :checking)}"
+    session = "/sessions/{book_session(manager, :checking, morning(3))}"
     olga = accredit(manager, "olga")
     person = "/people/{id_of(olga)}"
     expect olga.put("{session}/place", "").status() == 200
@@ -87,7 +87,7 @@ test "a removal that beats the job to a missed session leaves its observer there
 
 test "of three observers who ask for two places at once, one is refused" {
   with_office(envelopes: 100, manager => {
-    place = "/sessions/{book_morning(manager, 3, :checking)}/place"
+    place = "/sessions/{book_session(manager, :checking, morning(3))}/place"
     observers = ["olga", "otto", "owen"].map(name => accredit(manager, name))
     statuses =
       simulate(only: [], () => tasks.map_index(3, i => observers[i].put(place, "").status()))

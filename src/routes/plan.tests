@@ -3,10 +3,10 @@ import server/scenarios { Reply, TestClient, anonymous }
 import ../election { Election }
 import ../limits { MaxHours }
 import ../requests {
-  answer, book_morning, finish_session, hire, log_in, offer_hours, open_mornings, receive, rota,
-  seating, sizes, start_session,
+  answer, book_session, finish_session, hire, log_in, offer_hours, open_mornings, open_slots,
+  receive, request_slots, rota, seating, set_election, sizes, start_session,
 }
-import ../samples { march, monday, on_march, one_table, piles, tuesday }
+import ../samples { march, monday, morning, on_march, one_table, piles, tuesday }
 import ../scenes { set_clock, with_election, with_office }
 
 with scenarios
@@ -45,7 +45,7 @@ test "the last slot finishes envelopes, though checking would set more of them a
   with_office(manager => {
     var settings = samples.election()
     settings.speeds.checking.set_aside_per_thousand = 50
-    expect manager.put("/election", json.encode(settings)).status() == 200
+    set_election(manager, settings)
     _ = receive(manager, 625)
     expect manager.put("/trays", json.encode(piles(600, 0, 25))).status() == 200
     open_mornings(manager, [9])
@@ -69,7 +69,7 @@ test "the plan passes over slots that the limits leave unstaffed" {
   election.speeds.flattening.per_table_hour = 300
   with_office(election, workers: 2, envelopes: 300, manager => {
     slots = [monday(9, 12), monday(13, 14), monday(15, 16), tuesday(13, 14), tuesday(15, 16)]
-    expect manager.put("/slots", json.object().put("slots", slots).finish()).status() == 200
+    open_slots(manager, slots)
     for plan in [manager.get("/plan"), manager.post("/plan", "")] {
       expect plan.int_at("sessions.size") == 3 and plan.json_at("still_needed") == "[]"
       for at, slot in [slots[0], slots[3], slots[4]] {
@@ -96,7 +96,7 @@ fn listed(plan: Reply) -> Text {
 // Ann and bob have confirmed that they'll check all 300 on the 5th. The scene is given its id.
 fn with_confirmed_session(max_hours: MaxHours?, scene: fn(TestClient, Text)) {
   with_office(one_table(max_hours), workers: 2, envelopes: 300, manager => {
-    id = book_morning(manager, 5, :checking)
+    id = book_session(manager, :checking, morning(5))
     for name in ["ann", "bob"] { expect answer(log_in(name), id, "confirmed").status() == 200 }
     scene(manager, id)
   })
@@ -145,7 +145,7 @@ test "one plan finishes all that a last day with eight tables can, and a second 
     }
 
     slots = List.filled_by(days, at => hours.map(((from, to)) => on_march(3 + at, from, to)))
-    expect manager.put("/slots", json.encode(SlotList { slots: slots.join([]) })).status() == 200
+    open_slots(manager, slots.join([]))
     (preview, plan) = (manager.get("/plan"), manager.post("/plan", ""))
     expect plan.json_at("still_needed") == "[]" and listed(plan) == listed(preview)
     expect manager.get("/projection").json_at("sessions_needed") == "[]"
@@ -168,8 +168,8 @@ test "new slots replace the old ones, unless they overlap" {
   with_election(manager => {
     open_mornings(manager, [3, 4])
     open_mornings(manager, [5])
-    overlapping = SlotList { slots: [on_march(3, 11, 13), on_march(4, 9, 10), on_march(3, 9, 12)] }
-    expect manager.put("/slots", json.encode(overlapping)).status() == 400
+    overlapping = [on_march(3, 11, 13), on_march(4, 9, 10), on_march(3, 9, 12)]
+    expect request_slots(manager, overlapping).status() == 400
     expect anonymous().get("/slots").body == json.encode(SlotList { slots: [on_march(5, 9, 12)] })
   })
 }

@@ -4,7 +4,7 @@ import tasks
 import server/scenarios { TestClient, anonymous, kill, start }
 import ../election { Election }
 import ../requests {
-  accredit, answer, book, finish_session, hire, id_of, log_in, offer_hours, refusal,
+  accredit, answer, book_session, finish_session, hire, id_of, log_in, offer_hours, refusal,
   request_replacement, rota, seating, set_election, set_limit, sign_up, sizes, start_session,
 }
 import ../samples { march, monday, one_table, tuesday }
@@ -15,11 +15,12 @@ with scenarios
 
 fn two_tables() -> Election { Election { ..one_table(), tables: 2 } }
 
-// The ticket's office, before Monday's start. The scene is given that session's id.
+// Ann, bob, cat and dan are booked at two tables on Monday morning, and eve and fay are spare. The
+// scene is given that session's id.
 fn with_monday_booked(scene: fn(TestClient, Text)) {
   with_office(two_tables(), workers: 4, envelopes: 5_000, manager => {
     for (name, party) in [("eve", "Red"), ("fay", "Blue")] { _ = hire(manager, name, party) }
-    scene(manager, book(manager, monday(9, 12)))
+    scene(manager, book_session(manager, :checking, monday(9, 12)))
   })
 }
 
@@ -148,7 +149,7 @@ test "a removed worker can be replaced, and stays on record, as does a removed s
 
 test "a replacement leaves a planned session as it was, and can't be made there" {
   with_monday_booked((manager, id) => {
-    next = book(manager, tuesday(9, 12))
+    next = book_session(manager, :checking, tuesday(9, 12))
     expect seating(manager, [next]) == "eve+fay ann+bob"
     start_monday(manager, id)
     expect try_replacing(manager, id, "ann", "eve") == "200"
@@ -238,7 +239,7 @@ test "a stand-in has to have offered the whole session, and not have declined it
 
 test "the whole shift has to fit both of the stand-in's limits, with what they've worked" {
   with_monday_booked((manager, id) => {
-    earlier = book(manager, monday(6, 8))
+    earlier = book_session(manager, :checking, monday(6, 8))
     set_clock(march(8, 6))
     expect start_session(manager, earlier).status() == 200
     expect seating(manager, [earlier]) == "eve+fay ann+bob"
@@ -261,7 +262,7 @@ test "the whole shift has to fit both of the stand-in's limits, with what they'v
 test "a stand-in loses a later shift that no longer fits, and the replaced worker can have it" {
   with_monday_booked((manager, id) => {
     set_election(manager, Election { ..two_tables(), max_hours: 3 })
-    later = book(manager, monday(14, 17))
+    later = book_session(manager, :checking, monday(14, 17))
     expect seating(manager, [later]) == "eve+fay"
     expect answer(log_in("eve"), later, "confirmed").status() == 200
     start_monday(manager, id)

@@ -1,6 +1,6 @@
 import server/scenarios
 import ../requests {
-  accredit, answer, book, hire, id_of, let_in, log_in, rota, seating, set_limit, sign_up,
+  accredit, answer, book_session, hire, id_of, let_in, log_in, rota, seating, set_limit, sign_up,
   start_session,
 }
 import ../samples { march, monday, one_table, tuesday }
@@ -12,12 +12,12 @@ with scenarios
 test "new seats even out the hours, but nobody is moved to" {
   with_office(one_table(), workers: 4, envelopes: 5_000, manager => {
     spans = [monday(9, 12), monday(13, 14), monday(15, 16), monday(17, 20)]
-    ids = spans.map(span => book(manager, span))
+    ids = spans.map(span => book_session(manager, :checking, span))
     expect seating(manager, ids) == "ann+bob, cat+dan, cat+dan, cat+dan"
     expect rota(manager, "minutes_booked") == ["180", "180", "300", "300"]
 
     _ = hire(manager, "eve", "Red")
-    expect seating(manager, ids + [book(manager, tuesday(9, 12))])
+    expect seating(manager, ids + [book_session(manager, :checking, tuesday(9, 12))])
       == "ann+bob, cat+dan, cat+dan, cat+dan, eve+bob"
   })
 }
@@ -44,7 +44,10 @@ test "there's a rota before there's an election" {
 test "minutes are added up before they're rounded down, and lists are in order of time" {
   with_office(one_table(), workers: 2, envelopes: 5_000, manager => {
     ids = [17, 9, 13].map(hour => {
-      book(manager, Span { starts_at: march(8, hour), ends_at: march(8, hour + 1) + 50s })
+      book_session(manager, :checking, Span {
+        starts_at: march(8, hour),
+        ends_at: march(8, hour + 1) + 50s,
+      })
     })
 
     (third, first, second) = (ids[0], ids[1], ids[2])

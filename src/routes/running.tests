@@ -3,17 +3,18 @@ import json
 import tasks
 import server/scenarios
 import ../requests {
-  book_morning, count_delivery, expect_delivery, finish_session, log_in, offer_hours, open_mornings,
+  book_session, count_delivery, expect_delivery, finish_session, log_in, offer_hours, open_mornings,
   receive, refusal, request_session, sizes, start_session,
 }
-import ../samples { march, on_march, piles }
+import ../samples { march, morning, on_march, piles }
 import ../scenes { set_clock, with_office }
 
 with scenarios
 
 test "a session's count moves the envelopes and resizes the next session" {
   with_office(envelopes: 400, manager => {
-    (first, second) = (book_morning(manager, 3, :checking), book_morning(manager, 4, :opening))
+    (first, second) =
+      (book_session(manager, :checking, morning(3)), book_session(manager, :opening, morning(4)))
     expect refusal(start_session(manager, first)) == "409 too_early"
     expect refusal(finish_session(manager, first, 1, 0)) == "409 not_running"
 
@@ -34,7 +35,7 @@ test "a session's count moves the envelopes and resizes the next session" {
 test "a session starts only on envelopes that have really come" {
   with_office(manager => {
     ids = [100, 400].map(expected => expect_delivery(manager, march(3, 8), expected))
-    session = book_morning(manager, 3, :checking)
+    session = book_session(manager, :checking, morning(3))
     expect sizes() == "planned 500/2"
 
     set_clock(march(3, 9))
@@ -48,8 +49,8 @@ test "a session starts only on envelopes that have really come" {
 
 test "a session that starts just as the one before is missed takes over its envelopes" {
   with_office(envelopes: 700, manager => {
-    _ = book_morning(manager, 3, :checking)
-    second = request_session(manager, :checking, on_march(3, 12, 15)).text_at("id")
+    _ = book_session(manager, :checking, morning(3))
+    second = book_session(manager, :checking, on_march(3, 12, 15))
     expect sizes() == "planned 600/2, planned 100/1"
 
     set_clock(march(3, 12))  // The job that notices missed sessions hasn't run yet.
@@ -61,7 +62,7 @@ test "a session that starts just as the one before is missed takes over its enve
 test "a running session's envelopes can't be counted away" {
   with_office(manager => {
     delivery = receive(manager, 400)
-    session = book_morning(manager, 3, :checking)
+    session = book_session(manager, :checking, morning(3))
     set_clock(march(3, 9))
     expect start_session(manager, session).status() == 200
     expect refusal(manager.put("/trays", json.encode(piles(300, 100, 0)))) == "409 session_running"
@@ -72,7 +73,7 @@ test "a running session's envelopes can't be counted away" {
 
 test "a count that's sent twice at once moves the envelopes once" {
   with_office(envelopes: 400, manager => {
-    session = book_morning(manager, 3, :checking)
+    session = book_session(manager, :checking, morning(3))
     set_clock(march(3, 9))
     expect start_session(manager, session).status() == 200
     statuses = simulate(only: [], () => tasks.map_index(2, _ => {
@@ -86,7 +87,7 @@ test "a count that's sent twice at once moves the envelopes once" {
 
 test "if the clock is set back, nothing can be booked ahead of the running session" {
   with_office(envelopes: 400, manager => {
-    session = book_morning(manager, 5, :checking)
+    session = book_session(manager, :checking, morning(5))
     open_mornings(manager, [3, 4, 6])
     set_clock(march(5, 9))
     expect start_session(manager, session).status() == 200
@@ -101,7 +102,7 @@ test "if the clock is set back, nothing can be booked ahead of the running sessi
 test "a start that races a withdrawal and a corrected count has workers and envelopes" {
   with_office(manager => {
     delivery = receive(manager, 400)
-    session = book_morning(manager, 3, :checking)
+    session = book_session(manager, :checking, morning(3))
     bob = log_in("bob")
     set_clock(march(3, 9))
     statuses = simulate(only: [], () => tasks.map_index(3, i => match i {

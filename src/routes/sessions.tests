@@ -1,7 +1,7 @@
 import tasks
 import server/scenarios { anonymous, becomes_true, move_clock }
-import ../requests { book_morning, hire, offer_hours, receive, refusal, request_session, sizes }
-import ../samples { on_march }
+import ../requests { book_session, hire, offer_hours, receive, refusal, request_session, sizes }
+import ../samples { morning, on_march }
 import ../scenes { with_election, with_office }
 
 with scenarios
@@ -11,8 +11,8 @@ test "a booked session is public, but its workers' names aren't" {
     for name in ["rita", "rob"] { _ = hire(manager, name, "Red") }
     for name in ["bea", "ben"] { _ = hire(manager, name, "Blue") }
     _ = receive(manager, 400)
-    id = book_morning(manager, 3, :checking)
-    _ = book_morning(manager, 4, :opening)
+    id = book_session(manager, :checking, morning(3))
+    _ = book_session(manager, :opening, morning(4))
     expect sizes() == "planned 400/2, planned 400/1"
     expect not anonymous().get("/sessions").contains("rita")
 
@@ -23,7 +23,7 @@ test "a booked session is public, but its workers' names aren't" {
 
 test "a booking is refused with its reason" {
   with_office(envelopes: 400, manager => {
-    _ = book_morning(manager, 3, :checking)
+    _ = book_session(manager, :checking, morning(3))
     expect refusal(request_session(manager, :checking, on_march(2, 9, 12))) == "409 short_notice"
     expect refusal(request_session(manager, :opening, on_march(10, 7, 9))) == "409 after_counting"
     expect refusal(request_session(manager, :opening, on_march(3, 11, 13))) == "409 room_taken"
@@ -38,7 +38,7 @@ test "a worker who withdraws is replaced, if a mixed pair can be made" {
       (hire(manager, "ann", "Red"), hire(manager, "bo", "Blue"), hire(manager, "cy", "Green"))
     _ = hire(manager, "di", "Red")
     _ = receive(manager, 100)
-    _ = book_morning(manager, 3, :checking)
+    _ = book_session(manager, :checking, morning(3))
     expect ann.get("/me/shifts").text_at("shifts.0.partner") == "bo"
 
     expect offer_hours(bo, [on_march(3, 9, 11)]).status() == 200
@@ -52,12 +52,12 @@ test "a worker who withdraws is replaced, if a mixed pair can be made" {
 
 test "a session that's canceled or missed takes its work from those after it" {
   with_office(envelopes: 400, manager => {
-    first = book_morning(manager, 3, :checking)
-    _ = book_morning(manager, 5, :opening)
+    first = book_session(manager, :checking, morning(3))
+    _ = book_session(manager, :opening, morning(5))
     expect manager.post("/sessions/{first}/cancel", "").status() == 200
     expect sizes() == "canceled 0/0, planned 0/0"
 
-    _ = book_morning(manager, 4, :checking)
+    _ = book_session(manager, :checking, morning(4))
     expect sizes() == "canceled 0/0, planned 400/2, planned 400/1"
     move_clock(76h)
     expect becomes_true(5s, () => sizes() == "canceled 0/0, missed 0/0, planned 0/0")
@@ -76,7 +76,7 @@ test "of two bookings of the room at once, one succeeds" {
 
 test "new settings resize a session, but can't put it inside its notice period or after the count" {
   with_office(envelopes: 400, manager => {
-    _ = book_morning(manager, 3, :checking)
+    _ = book_session(manager, :checking, morning(3))
     settings = json.encode(samples.election())
     longer_notice = settings.replace(`"notice_hours":24`, `"notice_hours":48`)
     expect refusal(manager.put("/election", longer_notice)) == "409 short_notice"

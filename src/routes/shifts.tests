@@ -1,6 +1,6 @@
 import server/scenarios
 import ../requests {
-  accredit, answer, book, log_in, refusal, seating, sign_up, sizes, start_session,
+  accredit, answer, book_session, log_in, refusal, seating, sign_up, sizes, start_session,
 }
 import ../samples { march, monday, one_table, tuesday }
 import ../scenes { set_clock, with_office }
@@ -9,7 +9,7 @@ with scenarios
 
 test "declining keeps a worker out of one session, until they withdraw it" {
   with_office(one_table(), workers: 4, envelopes: 5_000, manager => {
-    (id, ann) = (book(manager, monday(9, 12)), log_in("ann"))
+    (id, ann) = (book_session(manager, :checking, monday(9, 12)), log_in("ann"))
     hours = ann.get("/me/hours").body
     expect seating(manager, [id]) == "ann+bob"
     declined = answer(ann, id, "declined")
@@ -29,7 +29,7 @@ test "declining keeps a worker out of one session, until they withdraw it" {
 
 test "an answer needs an approved worker, a session and a known word" {
   with_office(one_table(), workers: 2, envelopes: 5_000, manager => {
-    (id, ann) = (book(manager, monday(9, 12)), log_in("ann"))
+    (id, ann) = (book_session(manager, :checking, monday(9, 12)), log_in("ann"))
     expect answer(ann, "unknown", "declined").status() == 404
     for word in ["maybe", "withdrawn", "stood_down"] {
       expect answer(ann, id, word).status() == 400
@@ -44,7 +44,9 @@ test "an answer needs an approved worker, a session and a known word" {
 
 test "whoever takes a declined seat may have to give up a later one" {
   with_office(one_table(max_hours: 3), workers: 4, envelopes: 5_000, manager => {
-    ids = [tuesday(13, 16), monday(15, 16), monday(9, 12)].map(span => book(manager, span))
+    ids = [tuesday(13, 16), monday(15, 16), monday(9, 12)].map(
+      span => book_session(manager, :checking, span)
+    )
     expect answer(log_in("ann"), ids[2], "declined").status() == 200
     expect seating(manager, ids) == "ann+bob, dan+ann, bob+cat"
   })
@@ -52,7 +54,10 @@ test "whoever takes a declined seat may have to give up a later one" {
 
 test "declined sessions are listed in order of time, until their announced end" {
   with_office(one_table(), workers: 4, envelopes: 5_000, manager => {
-    (later, sooner) = (book(manager, tuesday(9, 12)), book(manager, monday(9, 12)))
+    (later, sooner) = (
+      book_session(manager, :checking, tuesday(9, 12)),
+      book_session(manager, :checking, monday(9, 12)),
+    )
     ann = log_in("ann")
     for id in [later, sooner] { expect answer(ann, id, "declined").status() == 200 }
     set_clock(march(8, 11))
