@@ -115,6 +115,10 @@ pub fn start_session(manager: TestClient, id: Str) -> Reply {
   manager.post("/sessions/{id}/start", "")
 }
 
+pub fn cancel_session(manager: TestClient, id: Str) {
+  expect manager.post("/sessions/{id}/cancel", "").status() == 200
+}
+
 pub fn request_replacement(client: TestClient, id: Str, worker_id: Str, stand_in_id: Str) -> Reply {
   body = json.object().put("worker", worker_id).put("stand_in", stand_in_id)
   client.post("/sessions/{id}/replace", body.finish())

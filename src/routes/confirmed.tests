@@ -3,8 +3,8 @@ import tasks
 import server/scenarios { TestClient, kill, start }
 import ../election { Election }
 import ../requests {
-  answer, book_session, count_delivery, expect_delivery, hire, log_in, receive, refusal, rota,
-  seating, set_limit, start_session,
+  answer, book_session, cancel_session, count_delivery, expect_delivery, hire, log_in, receive,
+  refusal, rota, seating, set_limit, start_session,
 }
 import ../samples { march, monday, one_table }
 import ../scenes { set_clock, with_office }
@@ -63,7 +63,7 @@ test "confirmed workers keep their seats longest, and are stood down if they los
     expect standings() == "seated seated seated seated"
 
     confirm(["dan"], id)
-    expect manager.post("/sessions/{id}/cancel", "").status() == 200
+    cancel_session(manager, id)
     expect refusal(answer(log_in("dan"), id, "confirmed")) == "409 not_planned"
     set_clock(march(8, 12) - 1m)
     expect standings() == "out out out stood_down" and rota(manager, "stood_down")[3] == listed

@@ -1,13 +1,21 @@
-// Changing a password.
+// Logging out, and changing a password.
 import tasks
 import server/scenarios { anonymous, as_user, kill, power_loss, start }
 import ../requests {
   accredit, book_session, change_password, hire, log_in, receive, refusal, request_login, sign_up,
 }
 import ../samples { morning }
-import ../scenes { with_election, with_office }
+import ../scenes { with_election, with_office, with_server }
 
 with scenarios
+
+test "logging out ends just the token that it's sent with" {
+  with_server(() => {
+    (first, second) = (log_in("meg"), log_in("meg"))
+    expect second.post("/logout", "").status() == 204
+    expect [first, second].map(client => client.get("/trays").status()) == [200, 401]
+  })
+}
 
 test "a new password ends every earlier token, and a restart doesn't bring the old one back" {
   with_election(first => {

@@ -2,7 +2,8 @@ import json
 import tasks
 import server/scenarios { anonymous, kill, start, wait }
 import ../requests {
-  accredit, book_session, finish_session, id_of, log_in, refusal, sign_up, start_session,
+  accredit, book_session, cancel_session, finish_session, id_of, log_in, refusal, sign_up,
+  start_session,
 }
 import ../samples { march, morning, one_table }
 import ../scenes { set_clock, with_office }
@@ -52,7 +53,7 @@ test "a removed observer stays on the record of sessions that are over, and leav
     set_clock(march(3, 9))
     expect start_session(manager, ids[0]).status() == 200
     expect finish_session(manager, ids[0], 300, 0).status() == 200
-    expect manager.post("/sessions/{ids[1]}/cancel", "").status() == 200
+    cancel_session(manager, ids[1])
     set_clock(march(5, 18))
     wait(3s)
     over = ids[..3].map(id => manager.get("/sessions/{id}"))
@@ -69,6 +70,28 @@ test "a removed observer stays on the record of sessions that are over, and leav
       kill()
       start([])
     }
+  })
+}
+
+test "a finished session names those who held a place at its end, under the ids that they had" {
+  with_office(one_table(), workers: 2, envelopes: 300, manager => {
+    id = book_session(manager, :checking, morning(3))
+    (session, place) = ("/sessions/{id}", "/sessions/{id}/place")
+    (olga, omar) = (accredit(manager, "olga"), accredit(manager, "omar"))
+    for observer in [olga, omar] { expect observer.put(place, "").status() == 200 }
+    set_clock(march(3, 9))
+    expect start_session(manager, id).status() == 200
+    expect omar.delete(place).status() == 204
+
+    earlier_id = id_of(olga)
+    only_olga = `[{"id":"` + earlier_id + `","name":"olga"}]`
+    expect finish_session(manager, id, 300, 0).json_at("observers") == only_olga
+    expect refusal(olga.delete(place)) == "409 session_over"
+
+    expect manager.delete("/people/{earlier_id}").status() == 204
+    rejoined = accredit(manager, "olga")
+    expect id_of(rejoined) != earlier_id and rejoined.get("/me/places").json_at("sessions") == "[]"
+    expect manager.get(session).json_at("observers") == only_olga
   })
 }
 

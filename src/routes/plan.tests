@@ -3,8 +3,9 @@ import server/scenarios { Reply, TestClient, anonymous }
 import ../election { Election }
 import ../limits { MaxHours }
 import ../requests {
-  answer, book_session, finish_session, hire, log_in, offer_hours, open_mornings, open_slots,
-  receive, request_slots, rota, seating, set_election, sizes, start_session,
+  answer, book_session, cancel_session, finish_session, hire, log_in, offer_hours, open_mornings,
+  open_slots, receive, refusal, request_session, request_slots, rota, seating, set_election, sizes,
+  start_session,
 }
 import ../samples { march, monday, morning, on_march, one_table, piles, tuesday }
 import ../scenes { set_clock, with_election, with_office }
@@ -123,6 +124,97 @@ test "the plan takes a booked session's work if none would be finished otherwise
     open_mornings(manager, [3, 4, 5, 6])
     expect listed(manager.post("/plan", "")) == "03 checking 300, 04 opening 300, 06 flattening 300"
     expect manager.get("/sessions/{id}").int_at("envelopes") == 0
+  })
+}
+
+test "the plan may take some of a booked session's work, if everyone there keeps a seat" {
+  with_office(one_table(), workers: 2, envelopes: 400, manager => {
+    id = book_session(manager, :checking, morning(5))
+    for name in ["ann", "bob"] { expect answer(log_in(name), id, "confirmed").status() == 200 }
+    expect sizes() == "planned 300/1"
+    open_slots(manager, [morning(3), on_march(6, 9, 13), on_march(7, 9, 13)])
+
+    plan = manager.post("/plan", "")
+    expect listed(plan) == "03 checking 300, 06 opening 400, 07 flattening 400"
+    expect plan.json_at("still_needed") == "[]"
+    expect manager.get("/sessions/{id}").int_at("envelopes") == 100
+    expect rota(manager, "stood_down") == ["[]", "[]"]
+    for name in ["ann", "bob"] {
+      own = log_in(name).get("/me/shifts")
+      expect own.text_at("shifts.1.session.id") == id
+      expect own.json_at("shifts.1.confirmed") == "true"
+    }
+  })
+}
+
+test "the plan counts on a running session's work, and leaves that session as it is" {
+  with_office(one_table(), workers: 2, envelopes: 300, manager => {
+    id = book_session(manager, :checking, morning(3))
+    set_clock(march(3, 9))
+    expect start_session(manager, id).status() == 200
+    open_mornings(manager, [5, 6, 7])
+
+    plan = manager.post("/plan", "")
+    expect listed(plan) == "05 opening 300, 06 flattening 300"
+    expect plan.json_at("still_needed") == "[]"
+    expect sizes() == "running 300/1, planned 300/1, planned 300/1"
+  })
+}
+
+// A plan has booked the first three of five mornings, and ann has emptied them all by declining
+// the first. The scene is given their ids.
+fn with_emptied_plan(scene: fn(TestClient, List<Text>)) {
+  with_office(one_table(), workers: 2, envelopes: 300, manager => {
+    open_mornings(manager, [3, 4, 5, 6, 7])
+    plan = manager.post("/plan", "")
+    expect listed(plan) == "03 checking 300, 04 opening 300, 05 flattening 300"
+    ids = List.filled_by(3, at => plan.text_at("sessions.{at}.id"))
+    expect answer(log_in("ann"), ids[0], "declined").status() == 200
+    expect sizes() == "planned 0/0, planned 0/0, planned 0/0"
+    scene(manager, ids)
+  })
+}
+
+test "empty sessions keep the plan out of their slots until they're canceled" {
+  with_emptied_plan((manager, ids) => {
+    preview = manager.get("/plan")
+    expect listed(preview) == "06 checking 300, 07 opening 300"
+    expect preview.json_at("still_needed") == `[{"step":"flattening","envelopes":300}]`
+
+    for id in ids[1..] { cancel_session(manager, id) }
+    expect listed(manager.post("/plan", "")) == "04 checking 300, 05 opening 300, 06 flattening 300"
+  })
+}
+
+test "the plan may book a worker in the hours of a canceled session that they declined" {
+  with_emptied_plan((manager, ids) => {
+    cancel_session(manager, ids[0])
+    plan = manager.post("/plan", "")
+    expect listed(plan) == "03 checking 300" and plan.json_at("still_needed") == "[]"
+
+    own = log_in("ann").get("/me/shifts")
+    shifts = List.filled_by(own.int_at("shifts.size"), at => own.text_at("shifts.{at}.session.id"))
+    expect shifts == [plan.text_at("sessions.0.id"), ids[1], ids[2]]
+    expect own.json_at("declined") == json.encode([ids[0]])
+  })
+}
+
+test "canceled sessions use up the quota, and a plan that would go over it books nothing" {
+  set_time_limit(120s)
+  with_office(one_table(), workers: 2, envelopes: 300, manager => {
+    open_mornings(manager, [3, 4, 5])
+    for _ in 0..498 {
+      cancel_session(manager, book_session(manager, :checking, morning(3)))
+    }
+
+    preview = manager.get("/plan")
+    expect preview.int_at("sessions.size") == 3 and preview.json_at("still_needed") == "[]"
+    expect refusal(manager.post("/plan", "")) == "409 over_quota"
+    expect anonymous().get("/sessions").int_at("sessions.size") == 498
+
+    expect request_session(manager, :checking, morning(3)).status() == 201
+    expect request_session(manager, :opening, morning(4)).status() == 201
+    expect refusal(request_session(manager, :flattening, morning(5))) == "409 over_quota"
   })
 }
 

@@ -1,6 +1,8 @@
 import tasks
 import server/scenarios { anonymous, becomes_true, move_clock }
-import ../requests { book_session, hire, offer_hours, receive, refusal, request_session, sizes }
+import ../requests {
+  book_session, cancel_session, hire, offer_hours, receive, refusal, request_session, sizes,
+}
 import ../samples { morning, on_march }
 import ../scenes { with_election, with_office }
 
@@ -54,7 +56,7 @@ test "a session that's canceled or missed takes its work from those after it" {
   with_office(envelopes: 400, manager => {
     first = book_session(manager, :checking, morning(3))
     _ = book_session(manager, :opening, morning(5))
-    expect manager.post("/sessions/{first}/cancel", "").status() == 200
+    cancel_session(manager, first)
     expect sizes() == "canceled 0/0, planned 0/0"
 
     _ = book_session(manager, :checking, morning(4))

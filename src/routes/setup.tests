@@ -1,7 +1,8 @@
 import json
 import server/scenarios { anonymous, kill, start }
 import ../election { Election }
-import ../samples
+import ../requests { log_in, refusal, request_session }
+import ../samples { morning }
 import ../scenes { with_election, with_server }
 
 with scenarios
@@ -10,6 +11,20 @@ test "there's no election until the manager sets one up" {
   with_server(() => {
     expect anonymous().put("/election", json.encode(samples.election())).status() == 401
     expect anonymous().get("/election").status() == 404
+  })
+}
+
+test "nothing can be planned, projected or booked until there's an election" {
+  with_server(() => {
+    manager = log_in("meg")
+    for reply in [
+      manager.get("/plan"),
+      manager.post("/plan", ""),
+      manager.get("/projection"),
+      request_session(manager, :checking, morning(3)),
+    ] {
+      expect refusal(reply) == "409 no_election"
+    }
   })
 }
 
@@ -55,6 +70,21 @@ test "look-alike affiliations are refused as Red and red are" {
 
     expect manager.put("/election", settings_with(["Red Party", "Red Party 2"])).status() == 200
     expect anonymous().get("/election").json_at("affiliations") == `["Red Party","Red Party 2"]`
+  })
+}
+
+test "Turkish names that differ in case are different, but Straße and STRASSE are the same" {
+  with_election(manager => {
+    expect manager.put("/election", settings_with(["İyi Parti", "İYİ PARTİ"])).status() == 200
+    expect manager.put("/election", settings_with(["Straße", "STRASSE"])).status() == 400
+  })
+}
+
+test "an affiliation has at most 100 bytes, however few letters that is" {
+  with_election(manager => {
+    longest = "\u{e9}".repeat(50)
+    expect manager.put("/election", settings_with(["Red", longest])).status() == 200
+    expect manager.put("/election", settings_with(["Red", "{longest}x"])).status() == 400
   })
 }
 
