@@ -12,6 +12,7 @@ import server/jobs
 import server/members
 import server/saved_state
 import ./managers
+import ./revision
 import ./routes/accounts
 import ./routes/counts
 import ./routes/deliveries
@@ -25,7 +26,6 @@ import ./routes/rota
 import ./routes/sessions
 import ./routes/setup
 import ./routes/shifts
-import ./schedule
 import ./state { database, manager_role }
 
 fn add_routes(edit router: http.Router<Text>) {
@@ -51,7 +51,7 @@ fn notice_missed_sessions() {
   jobs.when_due(
     database,
     state => state.sessions.times(it => it.lapses),
-    (state, tx, _) => schedule.revise(edit state, tx.now),
+    (state, tx, _) => revision.revise(edit state, tx.now),
   )
 }
 

@@ -1,6 +1,8 @@
 import random
+import ./booking
 import ./limits { MaxHours }
 import ./person { Person }
+import ./revision
 import ./samples { book_in, march, morning, office, on_march }
 import ./spans { Hours }
 import ./state { Delivery }
@@ -80,10 +82,10 @@ fn fill_diary(edit state: State, times: Times) {
 
 fn book_plan(edit state: State, plan: Proposal) {
   for at, added in plan.additions {
-    schedule.announce(edit state, "{at}", added.step, added.span, now)
+    booking.announce(edit state, "{at}", added.step, added.span, now)
   }
 
-  schedule.revise(edit state, now)
+  revision.revise(edit state, now)
 }
 
 fn work_planned(state: State) -> Progress {

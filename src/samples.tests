@@ -1,8 +1,8 @@
 // Values and stored data that many tests start from. Nothing here runs the server.
+import ./booking
 import ./election { Election, Speed }
 import ./limits { MaxHours }
 import ./person { Person }
-import ./schedule
 import ./session { Session }
 import ./spans { Hours, Span }
 import ./state { State }
@@ -74,7 +74,7 @@ pub fn office(received: Envelopes) -> State {
 
 // Books a session as the server's clock begins.
 pub fn book_in(edit state: State, id: Str, step: Step, span: Span) {
-  _ = schedule.book(edit state, id, step, span, march(1, 9))
+  _ = booking.book(edit state, id, step, span, march(1, 9))
 }
 
 // Stores an empty session, without asking whether the room is free.

@@ -7,6 +7,7 @@ import ./election { Election }
 import ./limits { MaxHours }
 import ./person { Person }
 import ./promises
+import ./revision
 import ./schedule
 import ./session { Session }
 import ./spans { Hours, Span }
@@ -145,7 +146,7 @@ pub State is saved_state.Stored {
 
   // Nearly every change can alter the projection, so no route is trusted to remember it.
   fn add_to_change(_before: State, edit after: State, edit tx: Tx) {
-    schedule.revise(edit after, tx.now)
+    revision.revise(edit after, tx.now)
   }
 
   fn rules(before: State, after: State, edit tx: Tx) {

@@ -1,3 +1,4 @@
+import ./booking
 import ./election { Affiliation, Affiliations }
 import ./samples { book_in, march, morning, office, on_march, squeeze_in }
 
@@ -65,7 +66,7 @@ test "a removed observer's name is kept only if a session that's over has them" 
   (is_over, kept) = each<(Bool, Str?)>((true, "olga"), (false, none))
   var state = office(received: 400)
   state.people.insert("o", Person { name: "olga", role: :observer, is_approved: true })
-  var session = schedule.book(edit state, "s", :checking, morning(3), march(1, 9))
+  var session = booking.book(edit state, "s", :checking, morning(3), march(1, 9))
   session.reserve("o", places: 2)
   if is_over { session.cancel() } else { session.start(march(3, 9)) }
   state.sessions.put("s", session)

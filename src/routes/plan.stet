@@ -3,9 +3,10 @@ import error
 import json { Json }
 import server/http { Anyone, Request, Response, Staff }
 import server/verbs { Verbs }
+import ../booking
 import ../projection { Shortfall }
 import ../proposal { Proposal }
-import ../schedule
+import ../revision
 import ../spans { Span }
 import ../state { database, State }
 import ../steps { Step }
@@ -69,16 +70,16 @@ fn preview(_: Staff<Text>, request: Request) -> PlanView {
 
 fn book(manager: Staff<Text>, request: Request) -> Response {
   database.write(request, manager, (state, tx) => {
-    schedule.revise(edit state, tx.now)  // A session may have been missed a moment ago.
+    revision.revise(edit state, tx.now)  // A session may have been missed a moment ago.
     plan = proposal_for(state, tx.now)
     sessions.check_quota(state, adding: plan.additions.size)
     var booked = view(plan)
     spec revised = state
     for at, addition in plan.additions {
-      invariant schedule.only_announces(revised, state, tx.now)
+      invariant booking.only_announces(revised, state, tx.now)
 
       id = tx.new_id()
-      schedule.announce(edit state, id, addition.step, addition.span, tx.now) catch _ {
+      booking.announce(edit state, id, addition.step, addition.span, tx.now) catch _ {
         panic("a proposal uses only slots that can be booked")
       }
 

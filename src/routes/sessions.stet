@@ -3,11 +3,12 @@ import error
 import json { Json }
 import server/http { Anyone, Created, Reply, Request, Response, SignedIn, Staff }
 import server/verbs { Verbs }
-import ../access
-import ../schedule
+import ../booking
+import ../revision
 import ../session { Outcome, Session }
 import ../spans { Span }
 import ../stand_ins
+import ../starting
 import ../state { database, State }
 import ../steps { Step }
 import ../trays { Envelopes }
@@ -35,7 +36,7 @@ pub fn check_quota(state: State, adding: Size) {
 // Looks up a session to change it. The schedule is revised first, since this session or an earlier
 // one may have been missed a moment ago, and the job that notices may not have run.
 pub inline fn find_current(edit state: State, id: Str, now: Moment) -> Session {
-  schedule.revise(edit state, now)
+  revision.revise(edit state, now)
   error.found(state.sessions.get(id))
 }
 
@@ -53,12 +54,12 @@ data Booking { step: Step, starts_at: Moment, ends_at: Moment }
 
 Booking is Json
 
-fn book(manager: Staff<Text>, request: Request, booking: Booking) -> Response {
-  span = Span { starts_at: booking.starts_at, ends_at: booking.ends_at }
+fn book(manager: Staff<Text>, request: Request, wanted: Booking) -> Response {
+  span = Span { starts_at: wanted.starts_at, ends_at: wanted.ends_at }
   database.write(request, manager, (state, tx) => {
     check_quota(state, adding: 1)
     id = tx.new_id()
-    session = schedule.book(edit state, id, booking.step, span, tx.now) catch e {
+    session = booking.book(edit state, id, wanted.step, span, tx.now) catch e {
       fail refusals.of_session(e)
     }
 
@@ -78,7 +79,7 @@ fn cancel(manager: Staff<Text>, request: Request, id: Str) -> Response {
 fn start(manager: Staff<Text>, request: Request, id: Str) -> Response {
   database.write(request, manager, (state, tx) => {
     planned = find_current(edit state, id, tx.now)
-    session = schedule.started(state, id, planned, tx.now) catch e { fail refusals.of_session(e) }
+    session = starting.started(state, id, planned, tx.now) catch e { fail refusals.of_session(e) }
     state.sessions.put(id, session)
     http.json_of(200, views.detail(state, id, session))
   })

@@ -3,6 +3,7 @@ import error
 import server/http { Anyone, Request, Response, Staff }
 import server/verbs { Verbs }
 import ../election { Election }
+import ../revision
 import ../schedule
 import ../session { timing_refusal }
 import ../state { database, State }
@@ -24,7 +25,7 @@ fn set_up(manager: Staff<Text>, request: Request, wanted: Election) -> Response 
       fail error.with_field(refusal, "affiliations")
     }
 
-    schedule.revise(edit state, tx.now)  // A session may have been missed a moment ago.
+    revision.revise(edit state, tx.now)  // A session may have been missed a moment ago.
     if state.election is some(current) { check_change(state, current, wanted) }
     state.election = wanted
     http.json_of(200, wanted)

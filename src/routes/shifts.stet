@@ -4,6 +4,7 @@ import server/http { Request, Response, SignedIn }
 import server/verbs { Verbs }
 import ../access
 import ../answers { Answer }
+import ../revision
 import ../schedule
 import ../state { database, State }
 import ./refusals
@@ -73,7 +74,7 @@ fn take_answer(caller: SignedIn<Text>, request: Request, id: Str, given: Given) 
     }
 
     state.set_answer(id, tx.user_id, stored(given.answer))
-    schedule.revise(edit state, tx.now)  // The reply shows what the answer led to.
+    revision.revise(edit state, tx.now)  // The reply shows what the answer led to.
     http.json_of(200, shifts_of(state, tx.user_id, tx.now))
   })
 }

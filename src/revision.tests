@@ -1,24 +1,18 @@
 import server/saved_state
 import ./audit
+import ./booking
 import ./samples { book_in, march, morning, office, on_march }
 import ./session { Outcome }
 import ./spans { Hours }
+import ./starting
 import ./state { Delivery }
+import ./steps { Step }
 
 // The envelopes and the tables of each session to come.
 fn sizes(state: State) -> Text {
-  upcoming(state).map(((_, session)) => "{session.envelopes}/{session.tables.size}").join(" ")
-}
-
-test "a session is booked only where there's a free room, a pair and work" {
-  var state = office(received: 400)
-  book_in(edit state, "4", :checking, morning(4))
-  expect book_in(edit state, "same", :opening, morning(4)) fails :room_taken
-  expect book_in(edit state, "3", :opening, morning(3)) fails :no_work
-  expect book_in(edit state, "5", :checking, morning(5)) fails :no_work
-
-  for id in ["b1", "b2"] { state.remove_person(id) }
-  expect book_in(edit state, "6", :opening, morning(6)) fails :no_pair
+  schedule.upcoming(state)
+    .map(((_, session)) => "{session.envelopes}/{session.tables.size}")
+    .join(" ")
 }
 
 test "a change upstream resizes every session after it" {
@@ -64,7 +58,7 @@ type Event =
 fn apply(edit state: State, event: Event, id: Str, day: Int) {
   match event {
     :booking(step, days_later) =>
-      _ = book(edit state, id, step, on_march(day + days_later, 9, 12), march(day, 9))
+      _ = booking.book(edit state, id, step, on_march(day + days_later, 9, 12), march(day, 9))
     :post_expected(days_later, expected) =>
       state.deliveries.put("post", Delivery { due_at: march(day + days_later, 8), expected })
     :post_counted(envelopes) => {
@@ -78,19 +72,20 @@ fn apply(edit state: State, event: Event, id: Str, day: Int) {
       state.limits.put(limited, hours + 1)
     }
     :declines_next(worker) => if ["r1", "r2", "b1", "b2"].get(worker) is some(leaver)
-        and upcoming(state).first_where(it => it.1.status is :planned) is some((next, _)) {
+        and schedule.upcoming(state).first_where(it => it.1.status is :planned) is some((next, _)) {
       state.set_answer(next, leaver, :declined)
     }
     :more_set_aside(step, share) => if edit state.election is some(election) {
       election.speeds.at(step).set_aside_per_thousand = share
     }
-    :session_ends(passed, set_aside) => if upcoming(state).first() is some((first, session)) {
+    :session_ends(passed, set_aside) => if schedule.upcoming(state).first()
+        is some((first, session)) {
       _ = state.sessions.update(first, ended => ended.finish(Outcome { passed, set_aside }))
       state.ledger.process(session.step, passed, set_aside)
     }
     :next_day(starts_session) => if starts_session
-        and upcoming(state).first() is some((first, session)) {
-      state.sessions.put(first, started(state, first, session, march(day, 9)))
+        and schedule.upcoming(state).first() is some((first, session)) {
+      state.sessions.put(first, starting.started(state, first, session, march(day, 9)))
     }
   }
 }
