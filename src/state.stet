@@ -1,4 +1,6 @@
-// The stored data, and the rules that every change to it has to pass.
+// The stored tables, and the simplest ways to read and write them.
+part state/guards, state/removal
+
 import server/saved_state { Tx }
 import server/store
 import ./answers { Answer, Answers, no_answers }
@@ -93,171 +95,4 @@ pub fn State.observer_name(self, id: Str) -> Text? {
   claim result == promises.observer_name(self, id)
 
   @former_observers.get(id) else @people.get(id)?.name
-}
-
-// Sessions that are over go on recording who was at them.
-pub fn State.remove_person(edit self, id: Str) {
-  claim @people.row(id) is none and @people.differs_only_at(old @people, id)
-  claim @hours.row(id) is none and @hours.differs_only_at(old @hours, id)
-  claim @limits.row(id) is none and @limits.differs_only_at(old @limits, id)
-  claim only_loses_answers(old self, self, id)
-  claim every key: Text {
-    only_loses_observers((old @sessions).row(key), @sessions.row(key))
-  }
-
-  claim promises.observers_keep_their_names(old self, self)
-
-  is_on_record = @sessions.all().values().any(it => not it.holds_room() and it.observers.has(id))
-  if is_on_record and @observer_name(id) is some(name) { @former_observers.put(id, name) }
-  @people.remove(id)
-  @hours.remove(id)
-  @limits.remove(id)
-  for session_id in @answers.all().keys() { @set_answer(session_id, id, none) }
-
-  for (session_id, session) in schedule.upcoming(self) {
-    invariant every key: Text {
-      only_loses_observers((old @sessions).row(key), @sessions.row(key))
-    }
-
-    if session.observers.has(id) { _ = @sessions.update(session_id, held => held.release(id)) }
-  }
-}
-
-spec fn only_loses_answers(before: State, after: State, leaver: Str) -> Bool {
-  every id: Text, worker: Text {
-    worker == leaver
-      or promises.answer_of(after, id, worker) == promises.answer_of(before, id, worker)
-  }
-}
-
-spec fn only_loses_observers(earlier: Session?, later: Session?) -> Bool {
-  was = earlier else return later is none
-  later is some(session)
-    and session.has_booking_of(was)
-    and session.status == was.status
-    and session.envelopes == was.envelopes
-    and session.tables == was.tables
-    and session.observers.size <= was.observers.size
-    and (was.holds_room() or session == was)
-}
-
-pub State is saved_state.Stored {
-  keeps_members = true
-
-  // Nearly every change can alter the projection, so no route is trusted to remember it.
-  fn add_to_change(_before: State, edit after: State, edit tx: Tx) {
-    revision.revise(edit after, tx.now)
-  }
-
-  fn rules(before: State, after: State, edit tx: Tx) {
-    claim audit.guard_schedule called
-
-    by_manager = tx.role >= manager_role
-    is_untouched = after.election == before.election and after.ledger == before.ledger
-    kept_by_manager = tx.keeps_rule(
-      "only the manager changes the election or the counts",
-      by_manager or is_untouched,
-    )
-    proved require kept_by_manager
-
-    // With no election, nothing would be revised or audited.
-    stays_set_up = before.election is none or after.election is not none
-    kept_stays_set_up = tx.keeps_rule("the election stays set up", stays_set_up)
-    proved require kept_stays_set_up
-
-    counted = after.deliveries.total_change(before.deliveries, delivery => delivery.received else 0)
-    adds_up = counted == after.ledger.received - before.ledger.received
-    kept_adds_up = tx.keeps_rule("the deliveries' counts add up to the envelopes received", adds_up)
-    proved require kept_adds_up
-
-    own_hours = after.hours.all_changes(before.hours, (worker, _, _) => {
-      worker == tx.user_id or not after.people.has(worker)
-    })
-
-    kept_own_hours = tx.keeps_rule("only a worker changes their own hours", own_hours)
-    proved require kept_own_hours
-
-    own_limit = after.limits.all_changes(before.limits, (worker, _, _) => {
-      worker == tx.user_id or not after.people.has(worker)
-    })
-
-    kept_own_limit = tx.keeps_rule("only a worker changes their own limit", own_limit)
-    proved require kept_own_limit
-    guard_answers(before, after, edit tx)
-    guard_affiliations(before, after, edit tx)
-    audit.guard_schedule(before, after, edit tx)
-
-    // These never run. The audit is what stops a change to data that didn't keep them before.
-    if not tx.skips_proof {
-      proved require if promises.hold(before) { promises.hold(after) }
-      proved require if promises.hold(before) { promises.starts_are_staffed(before, after) }
-      proved require if promises.hold(before) { promises.starts_leave_no_work(before, after) }
-      proved require if promises.hold(before) {
-        promises.unstarted_are_missed(before, after, tx.now)
-      }
-
-      proved require if promises.hold(before) { promises.stand_ins_are_free(before, after) }
-      proved require promises.keep_records(before, after, tx.now)
-      proved require promises.observers_keep_their_names(before, after)
-      proved require promises.replacements_are_managers(before, after, by_manager)
-      proved require promises.answers_are_own(before, after, tx.user_id)
-    }
-  }
-}
-
-fn guard_answers(before: State, after: State, edit tx: Tx) {
-  are_own = after.answers.all_changes(before.answers, (_, earlier, later) => {
-    (was, now) = (earlier else no_answers, later else no_answers)
-    [was, now].all(either => either.by_worker.all((worker, _) => {
-      worker == tx.user_id
-        or not after.people.has(worker)
-        or can_follow_from_seats(was.of(worker), now.of(worker))
-    }))
-  })
-
-  tx.guard_rule("only a worker answers for themselves", are_own)
-}
-
-// Another's change can stand a worker down, and seat them again, but can't speak for them.
-table can_follow_from_seats(was: Answer?, now: Answer?) -> Bool {
-  :confirmed  | :confirmed or :stood_down or none => true
-  :stood_down | :stood_down or none               => true
-  :declined   | :declined                         => true
-  none        | none                              => true
-  _           | _                                 => false
-}
-
-// A pair is mixed if its affiliations are spelled differently. That means something only while each
-// is the one that the manager approved, and is on a list that has no two spellings of one name.
-fn guard_affiliations(before: State, after: State, edit tx: Tx) {
-  as_declared = after.people.all_changes(before.people, (_, earlier, later) => {
-    person = later else return true
-    is_new_approval = person.is_approved and earlier?.is_approved != true
-    (earlier is none or earlier?.role == person.role)
-      and (tx.role >= manager_role or not is_new_approval)
-  })
-
-  kept_as_declared =
-    tx.keeps_rule("a role never changes, and only the manager approves it", as_declared)
-  proved require kept_as_declared
-
-  are_listed = after.people.all_changes(before.people, (_, _, later) => {
-    person = later else return true
-    not person.is_approved or person.role is not :worker(affiliation) or after.lists(affiliation)
-  })
-
-  stay_listed = before.election is not some(was) or was.affiliations.all(affiliation => {
-    after.lists(affiliation)
-      or after.people.count_by(it => it.approved_affiliation, affiliation) == 0
-  })
-
-  kept_listed =
-    tx.keeps_rule("an approved worker's affiliation is listed", are_listed and stay_listed)
-  proved require kept_listed
-
-  are_told_apart = after.election == before.election
-    or after.election is not some(wanted)
-    or wanted.tells_affiliations_apart()
-  kept_told_apart = tx.keeps_rule("new settings list no look-alike affiliations", are_told_apart)
-  proved require kept_told_apart
 }
