@@ -112,12 +112,6 @@ fn sort_by_seat(edit workers: List<Worker>, tables: [Pair], present: Set<Str>) {
   workers.sort_by(worker => (ranks.get(worker.id) else Rank { standing: :has_room }).key())
 }
 
-// Whether sitting at these tables would cost someone a later shift.
-pub fn Crew.would_lose_shifts(self, tables: [Pair]) -> Bool {
-  ids = seated_ids(tables)
-  @free.any(offer => ids.has(offer.worker.id) and not offer.has_room_for(@span))
-}
-
 // The order in which seats are given. Nobody who's seated is moved just to even out the hours.
 type Standing =
   | both_confirmed

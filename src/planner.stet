@@ -12,13 +12,14 @@ const beam_width = 64
 // many, shared among its periods.
 const plans_kept_at_risk = 8_192
 
-// A free slot, or a session that's already `booked` for a step. A plan that leaves it a pile of
-// less than `reserved` deprives it, and is chosen only if every plan does.
+// A free slot, or a session that's already `booked` for a step. A plan *deprives* a booked session
+// if it costs it a worker, as it does by leaving it a pile below `deprived_below`. The planner
+// deprives as few as it can, even if that gets less done.
 pub data Period {
   span: Span,
   capacity: PerStep<Size>,
   booked: Step? = none,
-  reserved: Size = 0,
+  deprived_below: Size = 0,
   is_tentative: Bool = false,  // It's booked only in a draft, and is dropped if it isn't needed.
 }
 
@@ -26,9 +27,9 @@ pub data Period {
 type Search { forecast: read Forecast, periods: [Period], arrived: List<Int>, expected: Int }
 
 // What a plan gets done, and how many sessions it deprives.
-data Outcome { done: Progress = no_progress, deprived: Int = 0 }
+data Score { done: Progress = no_progress, deprived: Int = 0 }
 
-data Candidate { steps: List<Step?> = [], outcome: Outcome = Outcome {} }
+data Candidate { steps: List<Step?> = [], score: Score = Score {} }
 
 // Returns each period's step, or none for a slot that isn't needed. They have to be in time order.
 pub fn choose_steps(forecast: Forecast, periods: [Period]) -> List<Step?> {
@@ -43,17 +44,17 @@ fn Search.choose_in_order(self) -> List<Step?> {
     later = @periods[at + 1..]
     at_risk = steps_at_risk(later)
     var next = List<Candidate>()
-    for Candidate { steps, outcome } in beam {
+    for Candidate { steps, score } in beam {
       for choice in period.choices() {
-        extended = Candidate { steps: steps + [choice], outcome: @advance(outcome, at, choice) }
+        extended = Candidate { steps: steps + [choice], score: @advance(score, at, choice) }
         add_if_useful(edit next, extended, at_risk)
       }
     }
 
     table_hours = later.sum(it => @table_hours(it))
-    next.sort_by((Candidate { outcome, .. }) => {
-      in_the_end = if at_risk.is_empty() { outcome } else { @with_only_booked(outcome, at + 1) }
-      (outcome.deprived, in_the_end.deprived, @prospects(outcome.done, table_hours))
+    next.sort_by((Candidate { score, .. }) => {
+      in_the_end = if at_risk.is_empty() { score } else { @with_only_booked(score, at + 1) }
+      (score.deprived, in_the_end.deprived, @prospects(score.done, table_hours))
     })
 
     share = if at_risk.is_empty() { 0 } else { plans_kept_at_risk / @periods.size }
@@ -61,7 +62,7 @@ fn Search.choose_in_order(self) -> List<Step?> {
     beam = next
   }
 
-  best = beam.min_by(candidate => @rank(candidate.outcome)) else panic("a plan is always kept")
+  best = beam.min_by(candidate => @rank(candidate.score)) else panic("a plan is always kept")
   best.steps
 }
 
@@ -72,19 +73,19 @@ fn Period.choices(self) -> List<Step?> {
 // Getting ahead at these could deprive one of the sessions, at its own step or by way of the next.
 fn steps_at_risk(periods: [Period]) -> List<Step> {
   Step.all.filter(step => periods.any(period => {
-    period.reserved > 0 and period.booked is some(booked) and Int(step) <= Int(booked)
+    period.deprived_below > 0 and period.booked is some(booked) and Int(step) <= Int(booked)
   }))
 }
 
 // A plan that's no further on than another at any step can never overtake it, unless that one is
 // ahead at a step that's at risk.
 fn add_if_useful(edit candidates: List<Candidate>, take new: Candidate, at_risk: [Step]) {
-  if candidates.any(kept => keeps_up(kept.outcome, new.outcome, at_risk)) { return }
-  candidates.retain(kept => not keeps_up(new.outcome, kept.outcome, at_risk))
+  if candidates.any(kept => keeps_up(kept.score, new.score, at_risk)) { return }
+  candidates.retain(kept => not keeps_up(new.score, kept.score, at_risk))
   candidates.push(new)
 }
 
-fn keeps_up(one: Outcome, other: Outcome, at_risk: [Step]) -> Bool {
+fn keeps_up(one: Score, other: Score, at_risk: [Step]) -> Bool {
   one.done.checking >= other.done.checking
     and one.done.opening >= other.done.opening
     and one.done.flattening >= other.done.flattening
@@ -94,34 +95,34 @@ fn keeps_up(one: Outcome, other: Outcome, at_risk: [Step]) -> Bool {
 
 // Drops the latest sessions first, which leaves the last slots free for surprises.
 fn Search.without_spare_sessions(self, take steps: List<Step?>) -> List<Step?> {
-  goal = @rank(@outcome(steps))
+  goal = @rank(@score(steps))
   for at, period in reverse @periods {
     if period.booked is not none and not period.is_tentative { continue }
     step = steps[at].take()
-    if @rank(@outcome(steps)) > goal { steps[at] = step }
+    if @rank(@score(steps)) > goal { steps[at] = step }
   }
 
   steps
 }
 
-fn Search.outcome(self, steps: [Step?]) -> Outcome {
-  var outcome = Outcome {}
-  for at, choice in steps { outcome = @advance(outcome, at, choice) }
-  outcome
+fn Search.score(self, steps: [Step?]) -> Score {
+  var score = Score {}
+  for at, choice in steps { score = @advance(score, at, choice) }
+  score
 }
 
 // How a plan would end if it added nothing from that period on.
-fn Search.with_only_booked(self, take outcome: Outcome, from: Size) -> Outcome {
-  for at in from..@periods.size { outcome = @advance(outcome, at, @periods[at].booked) }
-  outcome
+fn Search.with_only_booked(self, take score: Score, from: Size) -> Score {
+  for at in from..@periods.size { score = @advance(score, at, @periods[at].booked) }
+  score
 }
 
-fn Search.advance(self, take outcome: Outcome, at: Size, choice: Step?) -> Outcome {
-  step = choice else return outcome
-  pile = @forecast.waiting(step, @arrived[at], outcome.done)
-  if pile < @periods[at].reserved { outcome.deprived += 1 }
-  outcome.done.at(step) += min(pile, @periods[at].capacity.at(step))
-  outcome
+fn Search.advance(self, take score: Score, at: Size, choice: Step?) -> Score {
+  step = choice else return score
+  pile = @forecast.waiting(step, @arrived[at], score.done)
+  if pile < @periods[at].deprived_below { score.deprived += 1 }
+  score.done.at(step) += min(pile, @periods[at].capacity.at(step))
+  score
 }
 
 // Ranks whole plans, lowest first: by the most envelopes flattened, then by the fewest left
@@ -132,8 +133,8 @@ pub fn rank(forecast: Forecast, expected: Int, done: Progress) -> (Int, Int, Int
   (-done.flattening, checking + opening + flattening, 3 * checking + 2 * opening + flattening)
 }
 
-fn Search.rank(self, outcome: Outcome) -> (Int, (Int, Int, Int)) {
-  (outcome.deprived, rank(@forecast, @expected, outcome.done))
+fn Search.rank(self, score: Score) -> (Int, (Int, Int, Int)) {
+  (score.deprived, rank(@forecast, @expected, score.done))
 }
 
 // Ranks partial plans, as if the table-hours to come could be divided freely among the steps: by

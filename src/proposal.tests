@@ -4,8 +4,10 @@ import ./limits { MaxHours }
 import ./person { Person }
 import ./revision
 import ./samples { book_in, march, morning, office, on_march }
-import ./spans { Hours }
+import ./schedule
+import ./spans { Hours, Span }
 import ./state { Delivery }
+import ./steps { per_step, Step }
 
 const now = march(1, 9)
 
@@ -89,7 +91,8 @@ fn book_plan(edit state: State, plan: Proposal) {
 }
 
 fn work_planned(state: State) -> Progress {
-  total(schedule.upcoming(state).map(((_, it)) => Load { step: it.step, envelopes: it.envelopes }))
+  sessions = schedule.upcoming(state)
+  per_step(step => sessions.sum(((_, it)) => if it.step == step { Int(it.envelopes) } else { 0 }))
 }
 
 test "booking a plan gives just what it said" (

@@ -1,8 +1,9 @@
 // Keeps the planned sessions' sizes and tables in step with everything else that's stored.
+import ./allotment { Allotter }
 import ./answers { follows }
 import ./election { Election }
 import ./pairing { sits }
-import ./projection { Forecast, is_sized, Load, no_progress, processed, Turn }
+import ./projection { Forecast, is_sized, Load, processed, Turn }
 import ./promises
 import ./proofs/staffing
 import ./proofs/supply
@@ -140,8 +141,7 @@ data Revision {
   loads: ProofOnly<List<Load>>,
 }
 
-// Each session's pile and workers depend on the sessions before it. A running one stays as it is.
-// src/proposal.stet rehearses a plan by these same steps.
+// A running session stays as it is.
 fn staff_in_order(
   state: State,
   election: Election,
@@ -175,17 +175,17 @@ fn staff_in_order(
     }
   }
 
-  var room = schedule.room_of(state, election)
-  var done = no_progress
+  var allotter = Allotter { forecast, room: schedule.room_of(state, election) }
   var resized = List<(Text, Session)>()
   spec var turns = List<Turn>()
   spec var loads = List<Load>()
   for at, (id, session) in sessions {
+    invariant allotter.forecast == forecast and allotter.seats_workers
     invariant resized.size == at and turns.size == at and loads.size == at
-    invariant done.checking == processed(loads, :checking)
-      and done.opening == processed(loads, :opening)
-      and done.flattening == processed(loads, :flattening)
-    invariant staffing.is_room_of(state, election, room, staffing.planned_among(resized))
+    invariant allotter.done.checking == processed(loads, :checking)
+      and allotter.done.opening == processed(loads, :opening)
+      and allotter.done.flattening == processed(loads, :flattening)
+    invariant staffing.is_room_of(state, election, allotter.room, staffing.planned_among(resized))
     invariant every i in 0..at {
       resized[i].0 == sessions[i].0 and is_resized(sessions[i].1, resized[i].1, election)
     }
@@ -210,25 +210,32 @@ fn staff_in_order(
     }
 
     spec staffed = staffing.planned_among(resized)
+    spec was = allotter.room
     answers = state.answers_for(id)
-    crew = room.crew(session.span, answers)
-    turn = schedule.turn_of(crew, session)
-    load = forecast.load(turn, done)
+    spec crew = was.crew(session.span, answers)
+    given = allotter.allot(session.step, session.span, session, answers)
+    spec turn = given.turn()
+    spec load = given.load
+    allotter.record(given)
     var next = copy session
-    if session.status is :planned {
-      next.resize(load.envelopes, crew.book_tables(session.step, load.envelopes, session.tables))
+    if take given.tables is some(tables) {
+      next.resize(given.load.envelopes, tables)
       prove if state.election == election and promises.only_workers_offer_hours(state) {
         staffing.is_staffed(state, election, staffed, id, next, turn.capacity)
       } by {
-        staffing.crew_is_free(state, election, room, staffed, id, answers, crew)
+        staffing.crew_is_free(state, election, was, staffed, id, answers, crew)
       }
 
-      spec was = room
-      room.add_shifts(next.span, next.tables)
-      proof staffing.shifts_add_up(was, room, next, promises.started_in(state), staffed, id)
+      proof staffing.shifts_add_up(
+        was,
+        allotter.room,
+        next,
+        promises.started_in(state),
+        staffed,
+        id,
+      )
     }
 
-    done.at(session.step) += load.envelopes
     resized.push((id, next))
     spec turns = turns + [turn]
     spec loads = loads + [load]

@@ -30,6 +30,12 @@ pub fn Room.crew(self, span: Span, answers: Answers = no_answers) -> Crew {
   Crew { election: @election, span, answers, free }
 }
 
+// Whether sitting at these tables would cost someone a later shift.
+pub fn Room.would_lose_shifts(self, span: Span, tables: [Pair]) -> Bool {
+  seated = seated_ids(tables)
+  @offers.any(offer => seated.has(offer.worker.id) and not offer.has_room_for(span))
+}
+
 // Records who sits at a session that has started, or has just been staffed.
 pub fn Room.add_shifts(edit self, span: Span, tables: [Pair]) {
   claim @adds_to(old self, span, tables)

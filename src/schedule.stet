@@ -1,10 +1,9 @@
 // Looks up the stored sessions, deliveries and workers, in the forms that decisions need.
-import ./crew { Crew, table_capacity }
 import ./election { Election }
 import ./limits
 import ./offer { Offer }
 import ./pairing { Worker }
-import ./projection { Arrival, Forecast, Turn }
+import ./projection { Arrival, Forecast }
 import ./promises
 import ./proofs/staffing
 import ./room { Room }
@@ -83,34 +82,6 @@ pub fn room_of(state: State, election: Election) -> Room {
   }
 
   room
-}
-
-// A planned session can grow as far as its crew allows, but a running one can't.
-pub fn turn_of(crew: Crew, session: Session) -> Turn {
-  require crew.span == session.span
-  claim result.step == session.step and result.starts_at == session.span.starts_at
-  claim if session.status is :running {
-    result.capacity == session.envelopes
-  } else {
-    any tables in 0..=crew.election.tables {
-      crew.can_staff(tables)
-        and result.capacity == tables * table_capacity(crew.election, session.step, session.span)
-    }
-  }
-
-  claim every tables in 0..=crew.election.tables {
-    if session.status is :planned and crew.can_staff(tables) {
-      tables * promises.table_work(session, crew.election) <= result.capacity
-    }
-  }
-
-  capacity = if session.status is :running {
-    session.envelopes
-  } else {
-    crew.capacities().at(session.step)
-  }
-
-  Turn { step: session.step, starts_at: session.span.starts_at, capacity }
 }
 
 // The rest defines the terms that the claims above use.

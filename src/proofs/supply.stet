@@ -1,4 +1,5 @@
-// Carries what `Forecast.loads` proves about a list of turns over to the stored sessions.
+// Shows that sessions which were sized one after another, as `staff_in_order` does it, take just
+// the piles that the promises give them once they're stored.
 import ../election { Election }
 import ../projection { Forecast, is_sized, Load, processed, Turn }
 import ../promises { done_by, pile_at, work_by }
