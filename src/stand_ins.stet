@@ -64,7 +64,7 @@ pub fn replaced(
   stand_in = approved_worker(state, stand_in_id) else fail Objection.not_a_worker
   if session.seats(stand_in_id) { fail Objection.already_seated }
 
-  election = state.election else panic("a session belongs to an election")
+  election = state.election_of_sessions()
   if not election.tells_apart(stand_in.affiliation, partner.affiliation) {
     fail Objection.same_affiliation
   }

@@ -57,6 +57,11 @@ pub State is store.Tables
 
 pub const database = saved_state.Database<State>.new()
 
+// A session can't be announced without an election, and the election is never removed.
+pub fn State.election_of_sessions(self) -> read Election {
+  @election else panic("a session belongs to an election")
+}
+
 pub fn State.lists(self, affiliation: Str) -> Bool {
   @election is some(election) and election.affiliations.any(listed => listed == affiliation)
 }

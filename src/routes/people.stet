@@ -8,8 +8,8 @@ import server/saved_state { Draft }
 import server/verbs { Verbs }
 import ../election { Affiliation }
 import ../person { Person, Role }
-import ../revision
 import ../state { database, State }
+import ./freshness
 
 pub fn add_routes(edit router: http.Router<Text>) {
   router.with(members.slow, group => group.write("POST /join", join))
@@ -102,7 +102,7 @@ fn remove(manager: Staff<Text>, request: Request, id: Str) -> Response {
   database.write(request, manager, (state, tx) => {
     if not state.people.has(id) { fail error.not_found() }
     members.remove_account(edit tx, id, members.as_staff(manager), database)
-    revision.revise(edit state, tx.now)  // A session may have been missed a moment ago.
+    freshness.catch_up(edit state, tx.now)
     state.remove_person(id)
     http.empty(204)
   })

@@ -3,8 +3,8 @@ import server/http { Request, Response, SignedIn }
 import server/verbs { Verbs }
 import ../access
 import ../state { database }
+import ./freshness
 import ./refusals
-import ./sessions
 import ./views { NoticeList }
 
 pub fn add_routes(edit router: http.Router<Text>) {
@@ -23,8 +23,8 @@ fn list(caller: SignedIn<Text>, request: Request) -> NoticeList {
 fn reserve(caller: SignedIn<Text>, request: Request, id: Str) -> Response {
   database.write(request, caller, (state, tx) => {
     access.check_observer(state, tx.user_id)
-    var session = sessions.find_current(edit state, id, tx.now)
-    election = state.election else panic("a session belongs to an election")
+    var session = freshness.find_current(edit state, id, tx.now)
+    election = state.election_of_sessions()
     session.reserve(tx.user_id, election.observer_places) catch e { fail refusals.of_session(e) }
     state.sessions.put(id, session)
     http.json_of(200, views.notice(state, id, session))
@@ -34,7 +34,7 @@ fn reserve(caller: SignedIn<Text>, request: Request, id: Str) -> Response {
 fn release(caller: SignedIn<Text>, request: Request, id: Str) -> Response {
   database.write(request, caller, (state, tx) => {
     access.check_observer(state, tx.user_id)
-    var session = sessions.find_current(edit state, id, tx.now)
+    var session = freshness.find_current(edit state, id, tx.now)
     if not session.holds_room() { fail refusals.of_session(:session_over) }
     session.release(tx.user_id)
     state.sessions.put(id, session)

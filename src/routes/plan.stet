@@ -6,10 +6,10 @@ import server/verbs { Verbs }
 import ../booking
 import ../projection { Shortfall }
 import ../proposal { Proposal }
-import ../revision
 import ../spans { Span }
 import ../state { database, State }
 import ../steps { Step }
+import ./freshness
 import ./refusals
 import ./sessions
 
@@ -70,7 +70,7 @@ fn preview(_: Staff<Text>, request: Request) -> PlanView {
 
 fn book(manager: Staff<Text>, request: Request) -> Response {
   database.write(request, manager, (state, tx) => {
-    revision.revise(edit state, tx.now)  // A session may have been missed a moment ago.
+    freshness.catch_up(edit state, tx.now)
     plan = proposal_for(state, tx.now)
     sessions.check_quota(state, adding: plan.additions.size)
     var booked = view(plan)

@@ -4,7 +4,6 @@ import json { Json }
 import server/http { Anyone, Created, Reply, Request, Response, SignedIn, Staff }
 import server/verbs { Verbs }
 import ../booking
-import ../revision
 import ../session { Outcome, Session }
 import ../spans { Span }
 import ../stand_ins
@@ -12,6 +11,7 @@ import ../starting
 import ../state { database, State }
 import ../steps { Step }
 import ../trays { Envelopes }
+import ./freshness
 import ./refusals
 import ./views { Detail, Notice, NoticeList }
 
@@ -33,13 +33,6 @@ pub fn check_quota(state: State, adding: Size) {
   }
 }
 
-// Looks up a session to change it. The schedule is revised first, since this session or an earlier
-// one may have been missed a moment ago, and the job that notices may not have run.
-pub inline fn find_current(edit state: State, id: Str, now: Moment) -> Session {
-  revision.revise(edit state, now)
-  error.found(state.sessions.get(id))
-}
-
 fn list(_: Anyone, request: Request) -> NoticeList {
   database.read(request, state => views.notices(state, _ => true))
 }
@@ -54,6 +47,8 @@ data Booking { step: Step, starts_at: Moment, ends_at: Moment }
 
 Booking is Json
 
+// This needn't catch up first. A session that has ended can't be in a new one's way, and booking
+// revises the schedule before it looks for work.
 fn book(manager: Staff<Text>, request: Request, wanted: Booking) -> Response {
   span = Span { starts_at: wanted.starts_at, ends_at: wanted.ends_at }
   database.write(request, manager, (state, tx) => {
@@ -69,7 +64,7 @@ fn book(manager: Staff<Text>, request: Request, wanted: Booking) -> Response {
 
 fn cancel(manager: Staff<Text>, request: Request, id: Str) -> Response {
   database.write(request, manager, (state, tx) => {
-    var session = find_current(edit state, id, tx.now)
+    var session = freshness.find_current(edit state, id, tx.now)
     session.cancel() catch e { fail refusals.of_session(e) }
     state.sessions.put(id, session)
     http.json_of(200, views.detail(state, id, session))
@@ -78,7 +73,7 @@ fn cancel(manager: Staff<Text>, request: Request, id: Str) -> Response {
 
 fn start(manager: Staff<Text>, request: Request, id: Str) -> Response {
   database.write(request, manager, (state, tx) => {
-    planned = find_current(edit state, id, tx.now)
+    planned = freshness.find_current(edit state, id, tx.now)
     session = starting.started(state, id, planned, tx.now) catch e { fail refusals.of_session(e) }
     state.sessions.put(id, session)
     http.json_of(200, views.detail(state, id, session))
@@ -90,10 +85,10 @@ data Handover is Json { worker: Text, stand_in: Text }
 
 fn replace_worker(manager: Staff<Text>, request: Request, id: Str, wanted: Handover) -> Response {
   database.write(request, manager, (state, tx) => {
-    current = error.found(state.sessions.get(id))
+    stored = freshness.find_as_stored(state, id)
     if not state.people.has(wanted.stand_in) { fail error.not_found() }
     session = stand_ins.replaced(
-      state, id, current, wanted.worker, wanted.stand_in, tx.now,
+      state, id, stored, wanted.worker, wanted.stand_in, tx.now,
     ) catch e {
       fail refusals.of_replacement(e)
     }
@@ -108,7 +103,7 @@ data TrayCount is Json { passed: Envelopes, set_aside: Envelopes }
 fn finish(manager: Staff<Text>, request: Request, id: Str, counted: TrayCount) -> Response {
   TrayCount { passed, set_aside } = counted
   database.write(request, manager, (state, _) => {
-    var session = error.found(state.sessions.get(id))
+    var session = freshness.find_as_stored(state, id)
     session.finish(Outcome { passed, set_aside }) catch e { fail refusals.of_session(e) }
     state.ledger.process(session.step, passed, set_aside) catch e { fail refusals.of_count(e) }
     state.sessions.put(id, session)

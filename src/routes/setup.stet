@@ -3,10 +3,10 @@ import error
 import server/http { Anyone, Request, Response, Staff }
 import server/verbs { Verbs }
 import ../election { Election }
-import ../revision
 import ../schedule
 import ../session { timing_refusal }
 import ../state { database, State }
+import ./freshness
 import ./refusals
 
 pub fn add_routes(edit router: http.Router<Text>) {
@@ -25,7 +25,7 @@ fn set_up(manager: Staff<Text>, request: Request, wanted: Election) -> Response 
       fail error.with_field(refusal, "affiliations")
     }
 
-    revision.revise(edit state, tx.now)  // A session may have been missed a moment ago.
+    freshness.catch_up(edit state, tx.now)
     if state.election is some(current) { check_change(state, current, wanted) }
     state.election = wanted
     http.json_of(200, wanted)

@@ -7,8 +7,8 @@ import ../answers { Answer }
 import ../revision
 import ../schedule
 import ../state { database, State }
+import ./freshness
 import ./refusals
-import ./sessions
 import ./views { Notice }
 
 pub fn add_routes(edit router: http.Router<Text>) {
@@ -64,7 +64,7 @@ table stored(choice: Choice) -> Answer? {
 fn take_answer(caller: SignedIn<Text>, request: Request, id: Str, given: Given) -> Response {
   database.write(request, caller, (state, tx) => {
     access.check_worker(state, tx.user_id)
-    session = sessions.find_current(edit state, id, tx.now)
+    session = freshness.find_current(edit state, id, tx.now)
     if given.answer is not :withdrawn and session.status is not :planned {
       fail refusals.of_session(:not_planned)
     }

@@ -41,7 +41,7 @@ pub data Detail {
 pub Detail is Json
 
 pub fn notice(state: State, id: Str, session: Session) -> Notice {
-  election = state.election else panic("a session belongs to an election")
+  election = state.election_of_sessions()
   unreserved = election.observer_places - session.observers.size
   Notice {
     id,
