@@ -434,7 +434,7 @@ fn History.adopt_seats(edit self, earlier: [Booking]) {
 }
 
 // Begins with a delivery that has come, one that's due, and a session for each step.
-fn opening_history(manager: TestClient) -> History {
+fn new_history(manager: TestClient) -> History {
   var history = History { manager, office: Office { now: 9, settings: samples.election() } }
   history.change_settings(settings => {
     settings = Election { ..settings, notice_hours: 1, counting_starts_at: time(last_hour) }
@@ -475,14 +475,14 @@ fn History.play(edit self, actions: [Action]) {
 test "the server agrees with a plain office, whatever happens" (actions: [Action; 60]) {
   set_time_limit(5m)
   with_election(manager => {
-    var history = opening_history(manager)
+    var history = new_history(manager)
     history.play(actions)
   })
 }
 
 fn beat_the_job(earlier: [Action], requests: [Action]) {
   with_election(manager => {
-    var history = opening_history(manager)
+    var history = new_history(manager)
     history.play(earlier)
     for request in requests {
       bookings = copy history.office.bookings
@@ -514,7 +514,7 @@ test "a recount that beats the job may keep a confirmed seat that the missed ses
 
 test "an election with a cancellation, a recount and a corrected count is worked to its end" {
   with_election(manager => {
-    var history = opening_history(manager)
+    var history = new_history(manager)
     history.play([:count_post(1, 200), :count_post(0, 340), :reserve(0, 0), :cancel(1), :plan])
     history.play([
       :start_next_on_time,
@@ -531,7 +531,7 @@ test "an election with a cancellation, a recount and a corrected count is worked
 
 test "stand-ins are found for a confirmed worker, a dismissed one and another stand-in" {
   with_election(manager => {
-    var history = opening_history(manager)
+    var history = new_history(manager)
     history.play([:confirm_seats(0, [0, 1]), :start_next_on_time, :find_stand_in(0, 1)])
     history.play([:dismiss(2), :find_stand_in(1, 0), :pass_time(1), :find_stand_in(0, 0), :crash])
     history.play([:finish_as_planned(0)])

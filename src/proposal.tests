@@ -127,7 +127,9 @@ fn merit(state: State) -> (Int, Int) {
 fn keeps_every_seat(before: State, after: State) -> Bool {
   schedule.upcoming(before).all(((id, was)) => {
     session = after.sessions.get(id) else return false
-    was.tables.all(pair => session.seats(pair.first.id) and session.seats(pair.second.id))
+    was.tables.all(
+      pair => session.has_seat_for(pair.first.id) and session.has_seat_for(pair.second.id)
+    )
   })
 }
 

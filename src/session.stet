@@ -83,10 +83,6 @@ pub spec fn Session.has_booking_of(self, other: Session) -> Bool {
   @has_notice_of(other) and @started_at == other.started_at and @replacements == other.replacements
 }
 
-pub fn Session.seats(self, worker_id: Str) -> Bool {
-  @tables.any(pair => pair.first.id == worker_id or pair.second.id == worker_id)
-}
-
 // The index of that worker's table, and their partner.
 pub fn Session.seat_of(self, worker_id: Str) -> (Size, Worker)? {
   claim match result {
@@ -99,6 +95,12 @@ pub fn Session.seat_of(self, worker_id: Str) -> (Size, Worker)? {
   }
 
   none
+}
+
+pub fn Session.has_seat_for(self, worker_id: Str) -> Bool {
+  claim result == pairing.sits(@tables, worker_id)
+
+  @seat_of(worker_id) is not none
 }
 
 pub fn Session.holds_room(self) -> Bool { @status is :planned | :running }

@@ -62,7 +62,7 @@ pub fn replaced(
   if session.status is not :running { fail Objection.not_running }
   (table_index, partner) = session.seat_of(worker_id) else fail Objection.not_seated
   stand_in = approved_worker(state, stand_in_id) else fail Objection.not_a_worker
-  if session.seats(stand_in_id) { fail Objection.already_seated }
+  if session.has_seat_for(stand_in_id) { fail Objection.already_seated }
 
   election = state.election_of_sessions()
   if not election.tells_apart(stand_in.affiliation, partner.affiliation) {

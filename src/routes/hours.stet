@@ -16,8 +16,8 @@ pub fn add_routes(edit router: http.Router<Text>) {
   router.write("PUT /me/hours", offer)
 }
 
-type Offers = List<Span> where it.size <= 200
-data OfferedHours is Json { hours: Offers }
+type OfferedSpans = List<Span> where it.size <= 200
+data OfferedHours is Json { hours: OfferedSpans }
 
 fn show(caller: SignedIn<Text>) -> OfferedHours {
   state = database.state()

@@ -23,15 +23,13 @@ data ShiftList is Json { shifts: List<Shift>, declined: List<Text>, stood_down: 
 fn shifts_of(state: State, worker_id: Str, now: Moment) -> ShiftList {
   var shifts = List<Shift>()
   for (id, session) in schedule.upcoming(state) {
-    for at, pair in session.tables {
-      partner = pair.partner_of(worker_id) else continue
-      shifts.push(Shift {
-        session: views.notice(state, id, session),
-        table_number: at + 1,
-        partner: partner.name,
-        confirmed: state.answer(id, worker_id) == :confirmed,
-      })
-    }
+    (table_index, partner) = session.seat_of(worker_id) else continue
+    shifts.push(Shift {
+      session: views.notice(state, id, session),
+      table_number: table_index + 1,
+      partner: partner.name,
+      confirmed: state.answer(id, worker_id) == :confirmed,
+    })
   }
 
   ids = views.ids_before_end(state, now)
@@ -69,7 +67,7 @@ fn take_answer(caller: SignedIn<Text>, request: Request, id: Str, given: Given) 
       fail refusals.of_session(:not_planned)
     }
 
-    if given.answer is :confirmed and not session.seats(tx.user_id) {
+    if given.answer is :confirmed and not session.has_seat_for(tx.user_id) {
       fail refusals.of_session(:not_seated)
     }
 
