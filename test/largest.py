@@ -1,57 +1,19 @@
 #!/usr/bin/env python3
 """Fills the built server to its limits, plans an election, and checks that it survives a kill.
 
-A session needs an hour's notice, so this begins with one that's running: see old_data.py. That
+A session needs an hour's notice, so this begins with one that's running: see old_running.py. That
 session and its delivery of 5,000 envelopes each take one place in their quotas.
 """
-import json
-import os
-import subprocess
-import time
-import urllib.error
-import urllib.request
-import zipfile
-from concurrent.futures import ThreadPoolExecutor
+import atexit
 from datetime import datetime, timedelta, timezone
-from pathlib import Path
+
+from harness import call, credentials, hire_all, log_in, print_slowest, restore, server
 
 WORKERS, OFFERS, TABLES, SLOTS, DELIVERIES = 1000, 200, 100, 500, 1000
 PLANNED = SLOTS - 1
-PASSWORD = "meg password"
 AFFILIATIONS = [name.rjust(100, "x") for name in ("Red", "Blue")]
 FIRST_SLOT = datetime.now(timezone.utc).replace(microsecond=0) + timedelta(days=2)
 RUNNING_DAY = {"starts_at": "2027-01-09T00:00:00Z", "ends_at": "2027-01-10T00:00:00Z"}
-
-slowest = {}
-
-
-def call(token, method, route, body=None, id=""):
-    headers = {"content-type": "application/json"}
-    if token:
-        headers["authorization"] = f"Bearer {token}"
-    data = None if body is None else json.dumps(body).encode()
-    url = os.environ["URL"].rstrip("/") + route.replace(":id", id)
-    began = time.monotonic()
-    try:
-        with urllib.request.urlopen(urllib.request.Request(url, data, headers, method=method)) as reply:
-            text = reply.read()
-    except urllib.error.HTTPError as refusal:
-        raise AssertionError(f"{method} {route}: {refusal.code} {refusal.read()}") from None
-    slowest[method, route] = max(slowest.get((method, route), 0), time.monotonic() - began)
-    return json.loads(text) if text else None
-
-
-def start():
-    settings = {**os.environ, "MANAGER_NAME": "meg", "MANAGER_PASSWORD": PASSWORD}
-    server = subprocess.Popen([os.environ["PROGRAM"]], env=settings, stdout=subprocess.PIPE)
-    assert server.stdout.readline(), "the server didn't start"
-    return server
-
-
-def restart(server):
-    server.kill()
-    server.wait()
-    return start()
 
 
 def hour(n):
@@ -75,38 +37,23 @@ def election(per_table_hour, max_hours=None):
     }
 
 
-def hire(manager, number):
-    # The second affiliation comes last, so pairing has to read the whole list.
-    affiliation = AFFILIATIONS[number >= WORKERS - TABLES]
-    login = {"name": str(number).rjust(64, "w"), "password": PASSWORD}
-    worker = call(None, "POST", "/join", {**login, "role": "worker", "affiliation": affiliation})
-    call(manager, "POST", "/people/:id/approve", id=worker["id"])
-    hours = [span(-2 * n, 1 - 2 * n) for n in range(2, OFFERS)] + [span(0, SLOTS), RUNNING_DAY]
-    call(worker["token"], "PUT", "/me/hours", {"hours": hours})
-    return worker
-
-
-os.umask(0o077)
-with zipfile.ZipFile(Path(__file__).with_name("old_running.zip")) as saved:
-    saved.extractall()
-
-server = start()
-try:
-    manager = call(None, "POST", "/login", {"name": "meg", "password": PASSWORD})["token"]
+atexit.register(print_slowest)
+restore("running_before_stand_ins.zip")
+with server("meg"):
+    manager = log_in("meg")
     running = call(None, "GET", "/sessions")["sessions"][0]["id"]
     for person in call(manager, "GET", "/people")["people"]:
-        call(manager, "DELETE", "/people/:id", id=person["id"])
+        call(manager, "DELETE", "/people/:id", status=204, id=person["id"])
     call(manager, "PUT", "/election", election(100))
 
-    # One address may sign up 600 people at once, and a restart resets that.
-    workers = []
-    for numbers in (range(WORKERS // 2), range(WORKERS // 2, WORKERS)):
-        with ThreadPoolExecutor(4) as pool:
-            workers += pool.map(lambda number: hire(manager, number), numbers)
-        server = restart(server)
+# The second affiliation comes last, so pairing has to read the whole list.
+applicants = [(str(n).rjust(64, "w"), AFFILIATIONS[n >= WORKERS - TABLES]) for n in range(WORKERS)]
+hours = [span(-2 * n, 1 - 2 * n) for n in range(2, OFFERS)] + [span(0, SLOTS), RUNNING_DAY]
+workers = hire_all(manager, applicants, hours)
 
+with server("meg"):
     for n in range(1, DELIVERIES):
-        delivery = call(manager, "POST", "/deliveries", {"due_at": hour(n // 3), "expected": 5000})
+        delivery = call(manager, "POST", "/deliveries", {"due_at": hour(n // 3), "expected": 5000}, 201)
     call(manager, "PUT", "/slots", {"slots": [span(n, n + 1) for n in range(SLOTS)]})
 
     # Under this limit, the second affiliation can staff only 20 slots a day.
@@ -131,8 +78,8 @@ try:
     waiting = {"checking": 0, "opening": 5 * 10**8, "flattening": 5 * 10**8}
     recount = {"received": 10**9 - 5000, "trays": {"waiting": waiting, "set_aside": 0, "finished": 0}}
     call(manager, "PUT", "/deliveries/:id/count", recount, id=delivery["id"])
-    call(manager, "DELETE", "/people/:id", id=workers[0]["id"])
-    call(None, "POST", "/join", {"name": "olga", "password": PASSWORD, "role": "observer"})
+    call(manager, "DELETE", "/people/:id", status=204, id=workers[0]["id"])
+    call(None, "POST", "/join", {**credentials("olga"), "role": "observer"}, 201)
     assert call(workers[1]["token"], "GET", "/me/shifts")["shifts"]
     assert call(None, "GET", "/sessions")["sessions"][1]["tables"] == TABLES
     assert len(call(manager, "GET", "/deliveries")["deliveries"]) == DELIVERIES
@@ -148,12 +95,9 @@ try:
     rota = call(manager, "GET", "/rota")
     assert len(rota["workers"]) == WORKERS - 1
     projection = call(manager, "GET", "/projection")
-    server = restart(server)
+
+with server("meg") as process:
     assert call(manager, "GET", "/rota") == rota
     assert call(manager, "GET", "/projection") == projection
-    server.terminate()
-    assert server.wait(30) == 0
-finally:
-    server.kill()
-    for (method, route), seconds in slowest.items():
-        print(f"{seconds:6.2f} s  {method} {route}")
+    process.terminate()
+    assert process.wait(30) == 0

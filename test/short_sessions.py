@@ -3,51 +3,14 @@
 
 That's the most work that a change can be, since each worker then has hundreds of shifts in a day.
 """
-import json
-import os
 import resource
 import shutil
-import subprocess
-import time
-import urllib.error
-import urllib.request
-from concurrent.futures import ThreadPoolExecutor
-from contextlib import contextmanager
 from datetime import datetime, timedelta, timezone
 
+from harness import call, hire_all, log_in, print_slowest, server
+
 WORKERS, SLOTS, ENVELOPES = 1000, 500, 5_000_000
-PASSWORD = "meg password"
 FIRST_SLOT = datetime.now(timezone.utc).replace(microsecond=0) + timedelta(days=2)
-
-slowest = {}
-
-
-def call(token, method, route, body=None, id=""):
-    headers = {"content-type": "application/json"}
-    if token:
-        headers["authorization"] = f"Bearer {token}"
-    data = None if body is None else json.dumps(body).encode()
-    url = os.environ["URL"].rstrip("/") + route.replace(":id", id)
-    began = time.monotonic()
-    try:
-        with urllib.request.urlopen(urllib.request.Request(url, data, headers, method=method)) as reply:
-            text = reply.read()
-    except urllib.error.HTTPError as refusal:
-        raise AssertionError(f"{method} {route}: {refusal.code} {refusal.read()}") from None
-    slowest[method, route] = max(slowest.get((method, route), 0), time.monotonic() - began)
-    return json.loads(text) if text else None
-
-
-@contextmanager
-def server():
-    settings = {**os.environ, "MANAGER_NAME": "meg", "MANAGER_PASSWORD": PASSWORD}
-    process = subprocess.Popen([os.environ["PROGRAM"]], env=settings, stdout=subprocess.PIPE)
-    try:
-        assert process.stdout.readline(), "the server didn't start"
-        yield
-    finally:
-        process.kill()
-        process.wait()
 
 
 def minute(n):
@@ -72,15 +35,6 @@ def set_room(tables, max_hours):
     call(manager, "PUT", "/election", election)
 
 
-def hire(number):
-    login = {"name": f"worker-{number}", "password": PASSWORD}
-    affiliation = ["Red", "Blue"][number % 2]
-    worker = call(None, "POST", "/join", {**login, "role": "worker", "affiliation": affiliation})
-    call(manager, "POST", "/people/:id/approve", id=worker["id"])
-    call(worker["token"], "PUT", "/me/hours", {"hours": [span(0, 60 * SLOTS)]})
-    return worker
-
-
 def most_tables():
     return max(session["tables"] for session in call(None, "GET", "/sessions")["sessions"])
 
@@ -94,7 +48,7 @@ def resize(minutes, max_hours):
     shutil.rmtree("data")
     shutil.copytree("hired", "data")
     before = resource.getrusage(resource.RUSAGE_CHILDREN).ru_utime
-    with server():
+    with server("meg"):
         set_room(100, max_hours)
         slots = [span(n * minutes, (n + 1) * minutes) for n in range(SLOTS)]
         call(manager, "PUT", "/slots", {"slots": slots})
@@ -113,18 +67,15 @@ def resize(minutes, max_hours):
     return seconds
 
 
-os.umask(0o077)
-with server():
-    manager = call(None, "POST", "/login", {"name": "meg", "password": PASSWORD})["token"]
+with server("meg"):
+    manager = log_in("meg")
     set_room(100, None)
-    delivery = call(manager, "POST", "/deliveries", {"due_at": minute(0), "expected": ENVELOPES})["id"]
+    expected = {"due_at": minute(0), "expected": ENVELOPES}
+    delivery = call(manager, "POST", "/deliveries", expected, 201)["id"]
     count(ENVELOPES)
 
-# One address may sign up 600 people at once, and a restart resets that.
-workers = []
-for numbers in (range(WORKERS // 2), range(WORKERS // 2, WORKERS)):
-    with server(), ThreadPoolExecutor(4) as pool:
-        workers += pool.map(hire, numbers)
+applicants = [(f"worker-{n}", ["Red", "Blue"][n % 2]) for n in range(WORKERS)]
+workers = hire_all(manager, applicants, [span(0, 60 * SLOTS)])
 shutil.copytree("data", "hired")
 
 # No change is refused. A faster machine could hide one that would be, so they also have to cost
@@ -133,5 +84,4 @@ usual = resize(minutes=60, max_hours=8)
 for minutes, max_hours in ((4, 8), (5, 5), (1, 24)):
     assert resize(minutes, max_hours) < 2.5 * usual
 
-for (method, route), seconds in slowest.items():
-    print(f"{seconds:6.2f} s  {method} {route}")
+print_slowest()
