@@ -16,7 +16,7 @@ pub data Allotter {
   room: Room,
   done: Progress = no_progress,
   // Choosing who sits is the slow part, and only limits make it matter.
-  seats_workers: Bool = true,
+  chooses_workers: Bool = true,
 }
 
 // What one session gets.
@@ -39,7 +39,8 @@ pub fn Allotter.allot(
   spec per_table = table_capacity(@room.election, step, span)
   claim result.span == span and result.load.step == step
   claim result.load == @forecast.load(result.turn(), @done)
-  claim (result.tables is not none) == (@seats_workers and booked?.status is none | some(:planned))
+  claim (result.tables is not none)
+    == (@chooses_workers and booked?.status is none | some(:planned))
   claim is_capacity_of(free, booked, step, result.capacity.at(step))
 
   // Those who sit are free. Their tables can do the work, and one fewer couldn't.
@@ -54,7 +55,7 @@ pub fn Allotter.allot(
   capacity = capacity_of(crew, booked)
   load =
     @forecast.load(Turn { step, starts_at: span.starts_at, capacity: capacity.at(step) }, @done)
-  tables = if @seats_workers and booked?.status is none | some(:planned) {
+  tables = if @chooses_workers and booked?.status is none | some(:planned) {
     some(crew.book_tables(step, load.envelopes, booked?.tables else []))
   } else {
     none
@@ -76,7 +77,7 @@ fn capacity_of(crew: Crew, booked: read Session?) -> PerStep<Size> {
 
 // Leaves later sessions the envelopes and the hours that remain after this one.
 pub fn Allotter.record(edit self, given: Allotment) {
-  claim @forecast == old @forecast and @seats_workers == old @seats_workers
+  claim @forecast == old @forecast and @chooses_workers == old @chooses_workers
   claim every step: Step {
     @done.at(step)
       == (old @done).at(step) + (if step == given.load.step { given.load.envelopes } else { 0 })

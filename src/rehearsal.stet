@@ -63,7 +63,7 @@ pub fn Diary.as_booked(self) -> Rehearsal {
 // `targets` has what each entry is meant to do, or none for a slot that isn't meant to be used.
 pub fn Diary.rehearse(self, targets: [Load?], spares_hours: Bool) -> Rehearsal {
   has_limits = @room.offers.any(offer => offer.limit is not none)
-  var allotter = Allotter { forecast: @forecast, room: @room, seats_workers: has_limits }
+  var allotter = Allotter { forecast: @forecast, room: @room, chooses_workers: has_limits }
   var plan = Rehearsal { wanted: total(targets) }
   for at, Entry { span, booked } in @entries {
     if booked is some(Booked { session, answers }) {

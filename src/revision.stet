@@ -180,7 +180,7 @@ fn staff_in_order(
   spec var turns = List<Turn>()
   spec var loads = List<Load>()
   for at, (id, session) in sessions {
-    invariant allotter.forecast == forecast and allotter.seats_workers
+    invariant allotter.forecast == forecast and allotter.chooses_workers
     invariant resized.size == at and turns.size == at and loads.size == at
     invariant allotter.done.checking == processed(loads, :checking)
       and allotter.done.opening == processed(loads, :opening)
