@@ -48,7 +48,10 @@ These are the ones that neither SPEC.md nor README.md gives.
 
 **Seats and hours**
 - Two unaffiliated workers aren't a mixed pair. If the manager lists "Unaffiliated", it's one affiliation like any other.
-- A seated pair is whole if both are still free. Among those who have confirmed, pairs in which both have come first. Pairs are split from the last table back.
+- Seats go down this order of free workers, passing over anyone whose affiliation already has half of them: those seated there who have confirmed, others seated there, those whose limit has room for their later shifts too, and the rest.
+  - Within the first two groups, whole pairs come first, which are those in which both are still free. Pairs in which both have confirmed are ahead of the other whole ones.
+  - Within the last two, the fewest hours worked or booked come first, and then whoever joined earliest.
+- Of the pairs in which both keep their seats, only as many are split as it takes to fill the tables, from the last table back.
 - A worker's later shifts, and their hours in all, are those that they hold as a session is staffed, before the sessions after it are revised.
 - A shift counts toward a limit for the part of it that's inside the 24 hours. If a session finishes early and another is booked in the time that this freed, both count in full.
 - A worker who's already over a lowered limit is kept out of only those sessions that share 24 hours with the excess.
