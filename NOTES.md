@@ -27,7 +27,7 @@ These are the ones that neither SPEC.md nor README.md gives.
 **People**
 - Anyone may ask to join, under any free name, at 600 an hour from one address and with no cap on the total.
 - To correct a role or an affiliation, or to replace a lost password, the manager removes the person and they join again.
-- A new password may be an earlier one, or even the current one. It then logs in, but no earlier token comes back.
+- Changing a password ends the account's tokens and changes nothing else. The new one may be an earlier one, or even the current one, but no earlier token comes back.
 - A replaced manager's name stays taken, and a login under it is refused as a wrong password is.
 - A removed observer's name is kept only if they have a place at a session that's over.
 
@@ -40,7 +40,7 @@ These are the ones that neither SPEC.md nor README.md gives.
 
 **Sessions**
 - Each session has its own notice period, which begins when it's booked and so appears on the public list. It goes on showing that period if the settings change. The service sends no messages.
-- A session that's booked by hand needn't be in a slot, and changing the slots moves no session.
+- A session has to end by the time that counting starts. One that's booked by hand needn't be in a slot, and changing the slots moves no session.
 - A plan may take some of a booked session's work for no gain, so long as everyone there keeps a seat.
 - A late start doesn't cut a session down. One that's cut down to its tray gives its seats in the usual order, and stands down the confirmed workers that it drops.
 - A running session keeps even a worker who withdraws or is removed, until they're replaced. Until it's finished, no session can be booked ahead of it (as one could be if the clock were set back), the trays can't be recounted, and no correction can take its envelopes away.
@@ -55,7 +55,7 @@ These are the ones that neither SPEC.md nor README.md gives.
 - A worker's later shifts, and their hours in all, are those that they hold as a session is staffed, before the sessions after it are revised.
 - A shift counts toward a limit for the part of it that's inside the 24 hours. If a session finishes early and another is booked in the time that this freed, both count in full.
 - A worker who's already over a lowered limit is kept out of only those sessions that share 24 hours with the excess.
-- An answer of "confirmed" or "none" from someone who's seated moves nobody. "none" is taken for any session, and `not_planned` comes before `not_seated`.
+- An answer of "confirmed" or "none" from someone who's seated moves nobody. "none" is taken for any session, a refused answer leaves the earlier one, and `not_planned` comes before `not_seated`.
 - A worker can be replaced for as long as the session is running, even past its announced end. The manager's own id and a removed person's are unknown stand-ins.
 - A stand-in's affiliation has to differ even from a removed partner's. If that one has since left the list, a look-alike of it counts as the same.
 
