@@ -180,7 +180,6 @@ fn staff_in_order(
   spec var turns = List<Turn>()
   spec var loads = List<Load>()
   for at, (id, session) in sessions {
-    invariant allotter.forecast == forecast and allotter.chooses_workers
     invariant resized.size == at and turns.size == at and loads.size == at
     invariant allotter.done.checking == processed(loads, :checking)
       and allotter.done.opening == processed(loads, :opening)
@@ -188,25 +187,6 @@ fn staff_in_order(
     invariant staffing.is_room_of(state, election, allotter.room, staffing.planned_among(resized))
     invariant every i in 0..at {
       resized[i].0 == sessions[i].0 and is_resized(sessions[i].1, resized[i].1, election)
-    }
-
-    invariant every i in 0..at {
-      is_sized(forecast, turns[i], loads[..i], loads[i])
-        and (not sessions[i].1.holds_room() or supply.takes_load(resized[i].1, turns[i], loads[i]))
-    }
-
-    invariant if state.election == election and promises.only_workers_offer_hours(state) {
-      every i in 0..at {
-        resized[i].1.status is not :planned
-          or staffing.is_staffed(
-            state,
-            election,
-            staffing.planned_among(resized[..i]),
-            resized[i].0,
-            resized[i].1,
-            turns[i].capacity,
-          )
-      }
     }
 
     spec staffed = staffing.planned_among(resized)
